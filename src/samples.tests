@@ -1,0 +1,22 @@
+// Boats and loads that several files' tests use.
+import ./plan { Hull, Kind, Length, Object, Offset, Plan, Pupil, Spot, Weight }
+
+// 10 m by 3 m, so every 300 kg sinks it by a centimetre.
+pub const barge = Hull { length: 1000, beam: 300, depth: 80, weight: 6000, centre_height: 40 }
+
+pub fn spot(along: Offset, across: Offset) -> Spot { Spot { along, across } }
+
+pub fn object(kind: Kind, weight: Weight, at: Spot, height: Offset = 15) -> Object {
+  Object { kind, name: kind.name, at, length: 50, width: 30, height, weight }
+}
+
+pub fn pupil(at: Spot, weight: Weight = 30, height: Length = 75) -> Pupil {
+  Pupil { lessons: at, boarding: at, dismissal: at, height, weight }
+}
+
+pub fn loaded(hull: Hull, objects: [Object], pupils: [Pupil] = []) -> Plan {
+  var boat = Plan.new(hull)
+  for each in objects { boat.add_object(each) }
+  for each in pupils { boat.add_pupil(each) }
+  boat
+}
