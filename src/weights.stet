@@ -1,0 +1,57 @@
+// Adds up what the boat weighs in one situation, and where that weight is.
+import ./plan { Hull, Plan, Situation, Spot }
+
+// `weight` is in kilograms. The others are moments in kilogram-millimetres, about the middle of the
+// bottom.
+pub data Totals { weight: Int, forward: Int, starboard: Int, up: Int }
+
+// `height` is above the deck.
+pub fn Totals.add(edit self, hull: Hull, weight: Int, at: Spot, height: Int) {
+  @weight += weight
+  @forward += weight * (10 * at.along - 5 * hull.length)
+  @starboard += weight * (10 * at.across)
+  @up += weight * (10 * (hull.depth + height))
+}
+
+pub fn totals(boat: Plan, situation: Situation) -> Totals {
+  // The hull, the roof, each object and each pupil are counted exactly once, where they are.
+  claim result.weight
+    == boat.hull.weight
+      + (if boat.roof is some(roof) { roof.weight } else { 0 })
+      + boat.objects.sum(object => object.weight)
+      + boat.pupils.sum(pupil => pupil.weight)
+  claim result.forward
+    == (if boat.roof is some(roof) { roof.weight * forward_of_middle(boat, roof.at) } else { 0 })
+      + boat.objects.sum(object => object.weight * forward_of_middle(boat, object.at))
+      + boat.pupils.sum(pupil => pupil.weight * forward_of_middle(boat, pupil.spot(situation)))
+  claim result.starboard
+    == (if boat.roof is some(roof) { roof.weight * to_starboard(roof.at) } else { 0 })
+      + boat.objects.sum(object => object.weight * to_starboard(object.at))
+      + boat.pupils.sum(pupil => pupil.weight * to_starboard(pupil.spot(situation)))
+  claim result.up
+    == boat.hull.weight * 10 * boat.hull.centre_height
+      + (if boat.roof is some(roof) { roof.weight * above_bottom(boat, roof.height) } else { 0 })
+      + boat.objects.sum(object => object.weight * above_bottom(boat, object.height))
+      + boat.pupils.sum(pupil => pupil.weight * above_bottom(boat, pupil.height))
+
+  hull = boat.hull
+  var sum = Totals {
+    weight: hull.weight,
+    forward: 0,
+    starboard: 0,
+    up: hull.weight * 10 * hull.centre_height,
+  }
+
+  if boat.roof is some(roof) { sum.add(hull, roof.weight, roof.at, roof.height) }
+  for object in boat.objects { sum.add(hull, object.weight, object.at, object.height) }
+  for pupil in boat.pupils {
+    sum.add(hull, pupil.weight, pupil.spot(situation), pupil.height)
+  }
+
+  sum
+}
+
+// These are in millimetres.
+spec fn forward_of_middle(boat: Plan, at: Spot) -> Int { 10 * at.along - 5 * boat.hull.length }
+spec fn to_starboard(at: Spot) -> Int { 10 * at.across }
+spec fn above_bottom(boat: Plan, height: Int) -> Int { 10 * (boat.hull.depth + height) }
