@@ -1,0 +1,178 @@
+// Estimates how a loaded box sits in still fresh water, by the small-angle (metacentric) method:
+//
+//     draught   T  = weight / (density × length × beam)
+//     stiffness GM = T / 2 + span² / (12 T) − height of the centre of weight
+//     slope        = offset of the centre of weight / GM
+//
+// The span is the beam for heel, and the length for trim. It's all done in whole numbers, and each
+// division rounds toward the worse answer.
+import ./plan { Hull }
+import ./weights { Totals }
+
+pub const nm_per_mm = 1_000_000
+const nm_per_cm = 10_000_000
+
+// A slope is the tangent of an angle, in millionths.
+pub const slope_scale = 1_000_000
+pub const max_degrees = 7
+const max_slope = 122_784
+
+// From the most serious to the least.
+pub type Warning = sinks | unstable | too_steep | deck_awash | bottom_lifts
+
+pub table Corner  | forward: Int | starboard: Int | title: Str {
+  port_bow        | 1            | -1             | "port bow"
+  starboard_bow   | 1            | 1              | "starboard bow"
+  port_stern      | -1           | -1             | "port stern"
+  starboard_stern | -1           | 1              | "starboard stern"
+}
+
+// `draught` is at the middle, in nanometres. `heel` is a slope down to starboard, and `trim` a
+// slope down to the bow.
+pub data Figures { draught: Int, heel: Int, trim: Int }
+
+pub type Estimate = floats(Figures) | warning(Warning)
+
+// The method's raw slopes, which may be far beyond the angles where it holds.
+pub data Tilt { heel: i128, trim: i128 }
+
+pub fn estimate(hull: Hull, load: Totals) -> Estimate {
+  require load.weight > 0
+
+  // There are figures only if the boat floats and is stable both ways.
+  claim (result is :warning(:sinks)) == (1000 * load.weight >= area_of(hull) * hull.depth)
+  claim if result is not :warning(:sinks) {
+    (result is :warning(:unstable)) == not is_stable(hull, load)
+  }
+
+  // They're the method's own, rounded toward the worse answer by less than one unit.
+  claim if result is :floats(figures) {
+    is_rounded_up(figures.draught, 10_000_000_000 * load.weight, area_of(hull))
+      and is_slope(figures.heel, hull, load.starboard, exact_gm(hull, load, hull.beam))
+      and is_slope(figures.trim, hull, load.forward, exact_gm(hull, load, hull.length))
+  }
+
+  // The lean is within 7°, with all of the deck above the water and all of the bottom below it.
+  claim if result is :floats(figures) {
+    figures.heel * figures.heel + figures.trim * figures.trim <= 122_784 * 122_784
+      and every corner: Corner {
+        0 < height_of(hull, figures, corner) < hull.depth * 10_000_000
+      }
+  }
+
+  if sinks(hull, load) { return :warning(:sinks) }
+  Tilt { heel, trim } = tilt(hull, load) else return :warning(:unstable)
+  if heel.abs() > max_slope or trim.abs() > max_slope { return :warning(:too_steep) }
+  if heel * heel + trim * trim > max_slope * max_slope { return :warning(:too_steep) }
+
+  draught = (load.weight * 1000 * nm_per_cm).ceil_div(hull.length * hull.beam)
+  figures = Figures { draught, heel: Int(heel), trim: Int(trim) }
+  clearance = figures.freeboard(hull, figures.lowest_corner())
+  if clearance <= 0 { return :warning(:deck_awash) }
+
+  // The opposite corner rises by as much as the lowest one dips. Once it's out of the water, the
+  // hull is less stiff than the method supposes.
+  dip = hull.depth * nm_per_cm - draught - clearance
+  if dip >= draught { return :warning(:bottom_lifts) }
+  :floats(figures)
+}
+
+// A kilogram of fresh water takes 1,000 cm³.
+fn sinks(hull: Hull, load: Totals) -> Bool {
+  load.weight * 1000 >= hull.length * hull.beam * hull.depth
+}
+
+// Returns none if the boat sinks or is unstable.
+pub fn tilt(hull: Hull, load: Totals) -> Tilt? {
+  if sinks(hull, load) { return none }
+  across = stiffness(hull, load, hull.beam)
+  along = stiffness(hull, load, hull.length)
+  if across <= 0 or along <= 0 { return none }
+  Tilt { heel: slope(hull, load.starboard, across), trim: slope(hull, load.forward, along) }
+}
+
+// GM in millimetres, times 1,200 × area × weight, which clears its fractions.
+fn stiffness(hull: Hull, load: Totals, span: Int) -> i128 {
+  area = i128(hull.length * hull.beam)
+  weight = i128(load.weight)
+  6_000_000 * weight * weight + area * area * span * span - 1200 * area * load.up
+}
+
+// Rounds away from level.
+fn slope(hull: Hull, moment: Int, scaled_gm: i128) -> i128 {
+  require scaled_gm > 0
+  claim is_slope(result, hull, moment, scaled_gm)
+
+  turning = i128(moment).abs() * 1200 * slope_scale * (hull.length * hull.beam)
+  steepness = (turning + scaled_gm - 1) / scaled_gm
+  if moment < 0 { -steepness } else { steepness }
+}
+
+// The lesser of the two metacentric heights, in millimetres.
+pub fn least_gm(hull: Hull, load: Totals) -> Int {
+  scale = i128(1200 * hull.length * hull.beam) * load.weight
+  Int(stiffness(hull, load, min(hull.beam, hull.length)).floor_div(scale))
+}
+
+// How far a corner of the deck is above the water, in nanometres, measured up the hull's side.
+pub fn Figures.freeboard(self, hull: Hull, corner: Corner) -> Int {
+  claim result == height_of(hull, self, corner)
+
+  // Millionths times millimetres are nanometres, and 5 × a span is half of it in millimetres.
+  hull.depth * nm_per_cm
+    - @draught
+    - corner.starboard * @heel * 5 * hull.beam
+    - corner.forward * @trim * 5 * hull.length
+}
+
+// If two are level, this is the one at the bow, or to port.
+pub fn Figures.lowest_corner(self) -> Corner {
+  match (@trim >= 0, @heel > 0) {
+    (true, false) => :port_bow
+    (true, true) => :starboard_bow
+    (false, false) => :port_stern
+    (false, true) => :starboard_stern
+  }
+}
+
+// The rest is the method as the claims state it, in exact arithmetic.
+
+spec fn area_of(hull: Hull) -> Int { hull.length * hull.beam }
+
+// KB + BM − KG in millimetres, times 1,200 × area × weight.
+spec fn exact_gm(hull: Hull, load: Totals, span: Int) -> Int {
+  kb = 6_000_000 * load.weight * load.weight
+  bm = area_of(hull) * area_of(hull) * span * span
+  kg = 1200 * area_of(hull) * load.up
+  kb + bm - kg
+}
+
+spec fn is_stable(hull: Hull, load: Totals) -> Bool {
+  exact_gm(hull, load, hull.beam) > 0 and exact_gm(hull, load, hull.length) > 0
+}
+
+spec fn is_rounded_up(quotient: Int, dividend: Int, divisor: Int) -> Bool {
+  (quotient - 1) * divisor < dividend <= quotient * divisor
+}
+
+// The boat leans toward the weight, by its offset over GM.
+spec fn is_slope(value: Int, hull: Hull, moment: Int, scaled_gm: Int) -> Bool {
+  if moment < 0 {
+    is_rounded_up(-value, -moment * 1_200_000_000 * area_of(hull), scaled_gm)
+  } else {
+    is_rounded_up(value, moment * 1_200_000_000 * area_of(hull), scaled_gm)
+  }
+}
+
+// A corner of the deck's height above the water, in nanometres.
+pub spec fn height_of(hull: Hull, figures: Figures, corner: Corner) -> Int {
+  level = hull.depth * 10_000_000 - figures.draught
+  bow_dip = figures.trim * 5 * hull.length
+  starboard_dip = figures.heel * 5 * hull.beam
+  match corner {
+    :port_bow => level - bow_dip + starboard_dip
+    :starboard_bow => level - bow_dip - starboard_dip
+    :port_stern => level + bow_dip + starboard_dip
+    :starboard_stern => level + bow_dip - starboard_dip
+  }
+}
