@@ -1,0 +1,67 @@
+// The one answer for the whole plan: a clearance, or a warning in its place.
+import ./plan { Plan, Situation }
+import ./stability { Corner, Estimate, Warning, nm_per_mm }
+import ./weights
+
+pub data Clearance { millimetres: Int, corner: Corner, situation: Situation }
+pub type Verdict = clear(Clearance) | warning(Warning, Situation)
+
+pub fn estimate_in(boat: Plan, situation: Situation) -> Estimate {
+  stability.estimate(boat.hull, weights.totals(boat, situation))
+}
+
+// If two situations are as bad as each other, this names the earlier one.
+pub fn judge(boat: Plan) -> Verdict {
+  claim is_borne_out(boat, result)
+
+  // A clearance means that no situation has a warning, and that no corner is ever lower.
+  claim if result is :clear(clearance) {
+    every situation: Situation { is_clear_by(boat, situation, clearance.millimetres) }
+  }
+
+  worse(worse(judge_in(boat, :lessons), judge_in(boat, :boarding)), judge_in(boat, :dismissal))
+}
+
+fn judge_in(boat: Plan, situation: Situation) -> Verdict {
+  claim is_borne_out(boat, result)
+  claim if result is :clear(clearance) { is_clear_by(boat, situation, clearance.millimetres) }
+
+  match estimate_in(boat, situation) {
+    :warning(warning) => :warning(warning, situation)
+    :floats(figures) => {
+      corner = figures.lowest_corner()
+      millimetres = figures.freeboard(boat.hull, corner).floor_div(nm_per_mm)
+      :clear(Clearance { millimetres, corner, situation })
+    }
+  }
+}
+
+fn worse(first: Verdict, second: Verdict) -> Verdict {
+  if first.is_better_than(second) { second } else { first }
+}
+
+pub fn Verdict.is_better_than(self, other: Verdict) -> Bool {
+  match (self, other) {
+    (:clear(ours), :clear(theirs)) => ours.millimetres > theirs.millimetres
+    (:clear(_), :warning(_, _)) => true
+    (:warning(_, _), :clear(_)) => false
+    (:warning(ours, _), :warning(theirs, _)) => Int(ours) > Int(theirs)
+  }
+}
+
+// A warning is one that its situation really has. The corner that a clearance names is less than a
+// millimetre higher than it says.
+spec fn is_borne_out(boat: Plan, answer: Verdict) -> Bool {
+  match answer {
+    :warning(warning, situation) => estimate_in(boat, situation) == :warning(warning)
+    :clear(clearance) => estimate_in(boat, clearance.situation) is :floats(figures)
+      and stability.height_of(boat.hull, figures, clearance.corner)
+        < (clearance.millimetres + 1) * 1_000_000
+  }
+}
+
+spec fn is_clear_by(boat: Plan, situation: Situation, millimetres: Int) -> Bool {
+  estimate_in(boat, situation) is :floats(figures) and every corner: Corner {
+    millimetres * 1_000_000 <= stability.height_of(boat.hull, figures, corner)
+  }
+}

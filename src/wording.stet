@@ -1,0 +1,81 @@
+// Numbers and sentences, shared by the screen and the surveyor's plan so that the two agree.
+import ./plan { Plan, Situation, Spot, Thing }
+import ./stability { Estimate, Warning, max_degrees, slope_scale }
+import ./verdict { Verdict }
+import ./weights
+
+pub type Metres = Decimal(2)
+
+// The least GM that's usually asked of a passenger boat.
+const usual_least_gm_mm = 150
+
+pub fn metres(centimetres: Int) -> Text { Metres.units(centimetres).text() }
+
+pub fn spot_text(spot: Spot) -> Text {
+  side = if spot.across < 0 { "port" } else { "starboard" }
+  across = if spot.across == 0 { "centre" } else { "{metres(spot.across.abs())} m to {side}" }
+  "{metres(spot.along)} m from stern, {across}"
+}
+
+pub fn thing_name(boat: Plan, thing: Thing) -> Text {
+  match thing {
+    :object(index) => "{boat.objects[index].name} (no. {index + 1})"
+    :pupil(index) => "Pupil {index + 1}"
+  }
+}
+
+// Rounds up, so that a lean is never shown as less than it is.
+fn degrees(slope: Int) -> Text {
+  angle = (F64(slope.abs()) / F64(slope_scale)).atan().to_degrees()
+  "{((angle * 100.0).ceil() / 100.0).to_fixed(2)}°"
+}
+
+pub fn heel_text(heel: Int) -> Text {
+  if heel == 0 { return "level" }
+  "{degrees(heel)} to {if heel < 0 { "port" } else { "starboard" }}"
+}
+
+pub fn trim_text(trim: Int) -> Text {
+  if trim == 0 { return "level" }
+  "{degrees(trim)} {if trim < 0 { "stern" } else { "bow" }} down"
+}
+
+pub fn warning_text(warning: Warning) -> Text {
+  match warning {
+    :sinks => "too heavy to float"
+    :unstable => "unstable, and may capsize"
+    :too_steep => "leans over {max_degrees}°, beyond small angles"
+    :deck_awash => "a corner of the deck goes under"
+    :bottom_lifts => "the bottom lifts out, beyond small angles"
+  }
+}
+
+pub fn estimate_text(estimate: Estimate) -> Text {
+  match estimate {
+    :floats(figures) => "heel {heel_text(figures.heel)}, trim {trim_text(figures.trim)}"
+    :warning(warning) => "WARNING: {warning_text(warning)}"
+  }
+}
+
+pub fn verdict_text(answer: Verdict) -> Text {
+  match answer {
+    :clear(clearance) => "Clearance {clearance.millimetres} mm, at the {clearance.corner.title} corner during {clearance.situation.name}"
+    // These don't depend on where the pupils stand.
+    :warning(:sinks, _) => "WARNING: {warning_text(:sinks)}"
+    :warning(:unstable, _) => "WARNING: {warning_text(:unstable)}"
+    :warning(warning, situation) => "WARNING during {situation.name}: {warning_text(warning)}"
+  }
+}
+
+// A well-balanced boat can show a good clearance when one step by a pupil would tip it.
+pub fn caution(boat: Plan) -> Text? {
+  if verdict.judge(boat) is :warning(_, _) { return none }
+  is_tender = Situation.all.any(
+    situation => stability.least_gm(boat.hull, weights.totals(boat, situation)) < usual_least_gm_mm
+  )
+  if is_tender {
+    "CAUTION: barely stable (GM under {usual_least_gm_mm} mm). Lower the weights."
+  } else {
+    none
+  }
+}

@@ -1,0 +1,29 @@
+import ./plan { Hull }
+import ./samples { barge, loaded, pupil, spot }
+
+expect spot_text(spot(1205, -40)) == "12.05 m from stern, 0.40 m to port"
+expect spot_text(spot(0, 0)) == "0.00 m from stern, centre"
+
+test "a lean names its side, and is rounded up" {
+  expect heel_text(40_000) == "2.30° to starboard" and heel_text(-1) == "0.01° to port"
+  expect trim_text(-6000) == "0.35° stern down" and trim_text(6000) == "0.35° bow down"
+  expect heel_text(0) == "level" and trim_text(0) == "level"
+}
+
+test "a verdict is a clearance or a warning, and never both" {
+  var boat = loaded(barge, [], [pupil(spot(500, 0), 1800)])
+  expect verdict_text(verdict.judge(boat))
+    == "Clearance 540 mm, at the port bow corner during lessons"
+  boat.move(:pupil(0), :boarding, spot(500, 150))
+  expect verdict_text(verdict.judge(boat))
+    == "WARNING during boarding: leans over 7°, beyond small angles"
+}
+
+test "a boat that's barely stable gets a caution beside its clearance" {
+  // The empty barge's metacentre is 3.85 m up.
+  expect caution(Plan.new(Hull { ..barge, centre_height: 370 })) is none
+  expect caution(Plan.new(Hull { ..barge, centre_height: 371 })) is not none
+  unstable = Plan.new(Hull { ..barge, centre_height: 385 })
+  expect caution(unstable) is none
+  expect verdict_text(verdict.judge(unstable)) == "WARNING: unstable, and may capsize"
+}
