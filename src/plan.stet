@@ -6,6 +6,9 @@
 pub const max_length = 10_000
 pub const max_weight = 1_000_000
 
+// The side of the square that a pupil stands in.
+pub const pupil_size = 30
+
 pub type Length = Int where 1 <= it <= max_length
 pub type Offset = Int where -max_length <= it <= max_length
 pub type Weight = Int where 1 <= it <= max_weight
@@ -45,6 +48,7 @@ pub data Object {
 pub data Pupil { lessons: Spot, boarding: Spot, dismissal: Spot, height: Length, weight: Weight }
 
 pub type Kind = bench | books | battery | other
+pub type Level = hold | deck | roof
 
 // Something that can be picked up, by its position in the plan's list.
 pub type Thing = object(Size) | pupil(Size)
@@ -62,6 +66,10 @@ pub type Plan {
   claim if @roof is some(roof) { @hull.has(roof.at) }
   claim every object in @objects { @hull.has(object.at) and object.height >= -@hull.depth }
   claim every pupil in @pupils { @hull.has_pupil(pupil) }
+
+pub fn Spot.squared_distance(self, other: Spot) -> Int {
+  (@along - other.along).pow(2) + (@across - other.across).pow(2)
+}
 
 pub fn Hull.has(self, spot: Spot) -> Bool {
   0 <= spot.along <= @length and -@beam <= 2 * spot.across <= @beam
@@ -152,6 +160,11 @@ pub fn Plan.remove(edit self, thing: Thing) {
     :object(index) => _ = @objects.remove(index)
     :pupil(index) => _ = @pupils.remove(index)
   }
+}
+
+pub fn Plan.level_of(self, object: Object) -> Level {
+  if object.height < 0 { return :hold }
+  if @roof is some(roof) and object.height >= roof.height { :roof } else { :deck }
 }
 
 pub fn Plan.spot_of(self, thing: Thing, situation: Situation) -> Spot {

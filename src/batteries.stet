@@ -1,0 +1,166 @@
+// Looks for better places for the batteries.
+//
+// It moves one battery at a time to its best free spot on a grid, until no move gains a millimetre
+// or brings a battery down. So it finds a good arrangement, which may not be the best one.
+import ./plan { Hull, Object, Plan, Situation, Spot, pupil_size }
+import ./stability { nm_per_mm }
+import ./verdict { judge }
+import ./weights { Totals }
+
+// The centre of a battery that stands on the deck. A higher one is brought down to this, but none
+// is sent below the deck, where it could get wet.
+const standing_height = 15
+
+// The grid's spacing in centimetres, which grows on a deck that would need more steps than this.
+const finest_step = 10
+const max_steps = 150
+
+// Higher is better. The first part is 0 if the boat sinks or is unstable, 1 for another warning and
+// 2 for a clearance, and the second part measures progress within that.
+type Score = (Int, i128)
+
+// Returns the plan with its batteries moved, or none if no move helps, or if a warning would
+// remain.
+pub fn suggest(boat: Plan) -> Plan? {
+  claim if result is some(moved) { differs_only_in_batteries(boat, moved) }
+
+  // It ends with no warning, and with at least the clearance that there was.
+  claim if result is some(moved) {
+    judge(moved) is :clear(after)
+      and if judge(boat) is :clear(before) { after.millimetres >= before.millimetres }
+  }
+
+  var moved = boat
+  while improve_each(edit moved) {
+    invariant differs_only_in_batteries(boat, moved)
+  }
+
+  answer = judge(moved)
+  if moved == boat or answer is :warning(_, _) or judge(boat).is_better_than(answer) { return none }
+  moved
+}
+
+// Returns whether any battery moved.
+fn improve_each(edit boat: Plan) -> Bool {
+  claim differs_only_in_batteries(old boat, boat)
+
+  var has_moved = false
+  for index in 0..boat.objects.size {
+    invariant differs_only_in_batteries(old boat, boat)
+
+    battery = boat.objects[index]
+    if battery.kind is not :battery { continue }
+    height = min(battery.height, standing_height)
+    at = better_spot(boat, index, height) else continue
+    boat.set_object(index, Object { ..battery, at, height }) catch _ {
+      panic("the search keeps to the deck")
+    }
+
+    has_moved = true
+  }
+
+  has_moved
+}
+
+// Of the free spots that would do the most good, returns the nearest.
+fn better_spot(boat: Plan, index: Size, height: Int) -> Spot? {
+  hull = boat.hull
+  battery = boat.objects[index]
+  loads = Situation.all.map(situation => weights.totals(boat, situation))
+  var best: Spot? = none, best_distance = 0
+  var best_score = score_after_move(hull, loads, battery, battery.at, battery.height)
+
+  // A high battery comes down even if it upsets the balance, which later moves can restore.
+  if height < battery.height { best_score = (-1, 0) }
+  for at in spots_to_try(hull, battery) {
+    score = score_after_move(hull, loads, battery, at, height)
+    distance = at.squared_distance(battery.at)
+    is_better = score > best_score or (score == best_score and distance < best_distance)
+    if is_better and is_free(boat, index, Object { ..battery, at, height }) {
+      (best, best_score, best_distance) = (at, score, distance)
+    }
+  }
+
+  best
+}
+
+// The spots where all of the battery is on the deck.
+fn spots_to_try(hull: Hull, battery: Object) -> List<Spot> {
+  (half_length, half_width) = (battery.length.ceil_div(2), battery.width.ceil_div(2))
+  reach = hull.beam / 2 - half_width
+  var spots = List<Spot>()
+  for along in steps(half_length, hull.length - half_length) {
+    for across in steps(-reach, reach) { spots.push(Spot { along, across }) }
+  }
+
+  spots
+}
+
+// Both ends, and round numbers between them.
+fn steps(low: Int, high: Int) -> List<Int> {
+  if low > high { return [] }
+  step = finest_step * ((high - low) / (finest_step * max_steps) + 1)
+  var values: List<Int> = [low]
+  for value in (low.floor_div(step) + 1) * step..high by step { values.push(value) }
+  values + [high]
+}
+
+// A spot is taken by an object on the same level, or by a pupil in any situation.
+fn is_free(boat: Plan, index: Size, battery: Object) -> Bool {
+  level = boat.level_of(battery)
+  for other_index, other in boat.objects {
+    if other_index == index or boat.level_of(other) != level { continue }
+    if overlaps(battery, other.at, other.length, other.width) { return false }
+  }
+
+  level is not :deck
+    or not boat.pupils.any(
+      pupil => Situation.all.any(
+        situation => overlaps(battery, pupil.spot(situation), pupil_size, pupil_size)
+      )
+    )
+}
+
+fn overlaps(battery: Object, at: Spot, length: Int, width: Int) -> Bool {
+  2 * (battery.at.along - at.along).abs() < battery.length + length
+    and 2 * (battery.at.across - at.across).abs() < battery.width + width
+}
+
+// The score of the worst situation.
+fn score_after_move(hull: Hull, loads: [Totals], battery: Object, to: Spot, height: Int) -> Score {
+  loads
+      .map(before => {
+        var load = before
+        load.add(hull, -battery.weight, battery.at, battery.height)
+        load.add(hull, battery.weight, to, height)
+        score_of(hull, load)
+      })
+      .min()
+    else panic("there are three situations")
+}
+
+fn score_of(hull: Hull, load: Totals) -> Score {
+  if stability.estimate(hull, load) is :floats(figures) {
+    return (2, figures.freeboard(hull, figures.lowest_corner()) / nm_per_mm)
+  }
+
+  tilt = stability.tilt(hull, load) else return (0, 0)
+  dip = tilt.heel.abs() * 5 * hull.beam + tilt.trim.abs() * 5 * hull.length
+  (1, -dip / nm_per_mm)
+}
+
+// Batteries may be in new places, though no higher. Everything else is as it was.
+spec fn differs_only_in_batteries(before: Plan, after: Plan) -> Bool {
+  after.hull == before.hull
+    and after.roof == before.roof
+    and after.pupils == before.pupils
+    and after.objects.size == before.objects.size
+    and every index, was in before.objects {
+      now = after.objects[index]
+      if was.kind is :battery {
+        now == Object { ..was, at: now.at, height: now.height } and now.height <= was.height
+      } else {
+        now == was
+      }
+    }
+}
