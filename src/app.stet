@@ -4,7 +4,16 @@ import ./plan { Plan, Situation, Spot, Thing, pupil_size }
 // How far outside a thing the cursor can be and still select it, since a cell is a coarse target.
 const reach = 10
 
-pub data App { boat: Plan, cursor: Spot, situation: Situation = :lessons, selected: Thing? = none }
+// What the keys do at the moment.
+pub type Mode = browsing | comparing
+
+pub data App {
+  boat: Plan,
+  cursor: Spot,
+  situation: Situation = :lessons,
+  selected: Thing? = none,
+  mode: Mode = :browsing,
+}
 
 pub fn App.new(take boat: Plan) -> App {
   var app = App { cursor: boat.hull.nearest_spot(boat.hull.length / 40 * 20, 0), boat }

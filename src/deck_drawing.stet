@@ -1,5 +1,6 @@
 // Draws the deck from above, to scale, with the bow to the right.
 import extra/tui { Frame, Style }
+import ./dots { nearest }
 import ./plan { Hull, Kind, Plan, Situation, Spot, Thing }
 
 pub const legend = "= bench  # books  B battery  * other  o pupil (2-9, + several)  . roof"
@@ -30,8 +31,6 @@ fn Layout.new(hull: Hull, columns: Int, rows: Int) -> Layout {
   spare = room - nearest(F64(hull.length) / cm_per_column)
   Layout { cm_per_column, stern_column: left_margin + spare / 2, centre_row: (rows - 1) / 2 }
 }
-
-pub fn nearest(value: F64) -> Int { value.round().to_int() else panic("a drawing is finite") }
 
 fn Layout.column(self, along: F64) -> Int { @stern_column + nearest(along / @cm_per_column) }
 fn Layout.row(self, across: F64) -> Int { @centre_row + nearest(across / 2.0 / @cm_per_column) }

@@ -3,6 +3,7 @@ import extra/term_ui as ui
 import extra/tui { Key, Run, Style }
 import ./app { App }
 import ./deck_drawing
+import ./lean_drawing { Aspect }
 import ./plan { Plan, Situation }
 import ./verdict
 import ./wording { metres }
@@ -18,14 +19,16 @@ const alarm = Style { color: :red, bold: true, reverse: true }
 
 // This runs again after every key or timer, so it changes the state only inside a handler.
 pub fn show(edit state: App) {
+  if state.mode is :comparing { return comparison(edit state) }
   situation_tabs(state)
   ui.canvas((edit frame) => {
     deck_drawing.draw(edit frame, state.boat, state.situation, state.selected, state.cursor)
   })
 
+  lean_views(state.boat, state.situation, :percent(34))
   verdict_lines(state.boat)
   ui.label(status(state))
-  ui.label("Arrows move  Tab next thing  q quit", style: faint)
+  ui.label("Arrows move  Tab next thing  v all views  q quit", style: faint)
   browsing_keys(edit state)
 }
 
@@ -39,6 +42,28 @@ fn situation_tabs(state: App) {
   (hull, pupils) = (state.boat.hull, state.boat.pupils.size.with_noun("pupil", "pupils"))
   runs.push(Run { text: "  {metres(hull.length)} × {metres(hull.beam)} m, {pupils}", style: faint })
   ui.styled_text(runs, wraps: false)
+}
+
+fn lean_views(boat: Plan, situation: Situation, height: ui.Length) {
+  ui.row(
+    height: height,
+    gap: 2,
+    () => for aspect in Aspect.all {
+      ui.column(width: if aspect is :side { :fill } else { :percent(33) }, () => {
+        title = lean_drawing.title(boat, situation, aspect)
+        ui.label(if aspect is :side { "{situation.title}. {title}" } else { title })
+        ui.canvas((edit frame) => lean_drawing.draw(edit frame, boat, situation, aspect))
+      })
+    },
+  )
+}
+
+fn comparison(edit state: App) {
+  for situation in Situation.all { lean_views(state.boat, situation, :fill) }
+  verdict_lines(state.boat)
+  ui.label("v or Esc back to the deck", style: faint)
+  if ui.is_pressed(:char('v')) or ui.is_pressed(:escape) { state.mode = :browsing }
+  if ui.is_pressed(:char('q')) { ui.quit() }
 }
 
 fn verdict_lines(boat: Plan) {
@@ -71,6 +96,7 @@ fn browsing_keys(edit state: App) {
 
   if ui.is_pressed(:tab) { state.select_next(1) }
   if ui.is_pressed(:tab, mods: :shift) { state.select_next(-1) }
+  if ui.is_pressed(:char('v')) { state.mode = :comparing }
   if ui.is_pressed(:char('q')) { ui.quit() }
 }
 

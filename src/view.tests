@@ -45,5 +45,22 @@ test "the cursor selects what's under it, and Tab reaches things that are stacke
 }
 
 test "any size of terminal can be drawn" {
-  expect after(example.classroom(), "", (each(0, 1, 12, 40, 250), each(0, 1, 5, 14, 70))) succeeds
+  expect after(
+    example.classroom(),
+    each("", "v"),
+    (each(0, 1, 12, 40, 250), each(0, 1, 5, 14, 70)),
+  ) succeeds
+}
+
+test "v shows the side and the end in all three situations" {
+  screen = after(example.classroom(), "v").1
+  expect Situation.all.all(situation => screen.contains("{situation.title}. Side:"))
+  expect screen.count("End:") == 3 and screen.contains("End: 1.66° to starboard")
+  expect after(example.classroom(), "v\x1b").0.mode is :browsing
+}
+
+test "an unstable boat gets warnings, and neither a figure nor a picture of its lean" {
+  screen = after(loaded(barge, [object(:other, 4000, spot(500, 0), 900)]), each("", "v")).1
+  expect screen.contains("WARNING: unstable") and screen.contains("No estimate")
+  expect not ["Clearance", " mm", "°", "level", "~"].any(figure => screen.contains(figure))
 }

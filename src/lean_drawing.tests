@@ -1,0 +1,20 @@
+import ./samples { barge, loaded, pupil, spot }
+
+test "the picture dips on the side where the pupils are, and keeps its deck dry and its bottom wet" {
+  (along, across) = (each(200, 800), each(-120, 120))
+  boat = loaded(barge, [], [pupil(spot(along, across), each(100, 1000))])
+  :floats(figures) = estimate_in(boat, :lessons) else panic("it floats")
+  aspect = each(Aspect.all)
+  view = Projection.new(Frame.new((40, 8)), boat, aspect, figures)
+  half = aspect.span(barge) / 2.0
+  is_loaded_on_right = if aspect is :side { along > 500 } else { across > 0 }
+  expect (view.point(half, 0).y > view.point(-half, 0).y) == is_loaded_on_right
+
+  edge = each(-1.0, 1.0) * half
+  expect view.point(edge, 0).y < view.water_y < view.point(edge, -barge.depth).y < 32.0
+}
+
+test "a slight lean is magnified, and a large one isn't" {
+  expect magnification(loaded(barge, [], [pupil(spot(500, 100), 100)])) == 4
+  expect magnification(loaded(barge, [], [pupil(spot(500, 150), 1200)])) == 1
+}
