@@ -1,11 +1,13 @@
 // The state of the interface, and what the builder can do to it. There are no ports here.
-import ./plan { Plan, Situation, Spot, Thing, pupil_size }
+import ./example
+import ./plan { Kind, Misfit, Object, Plan, Pupil, Situation, Spot, Thing, pupil_size }
+import ./wording
 
 // How far outside a thing the cursor can be and still select it, since a cell is a coarse target.
 const reach = 10
 
 // What the keys do at the moment.
-pub type Mode = browsing | comparing
+pub type Mode = browsing | comparing | carrying(Thing)
 
 pub data App {
   boat: Plan,
@@ -13,6 +15,10 @@ pub data App {
   situation: Situation = :lessons,
   selected: Thing? = none,
   mode: Mode = :browsing,
+  // The plans that undo goes back to, the latest last.
+  past: List<Frozen<Plan>> = [],
+  // Shown until the next key.
+  notice: Text = "",
 }
 
 pub fn App.new(take boat: Plan) -> App {
@@ -38,6 +44,85 @@ pub fn App.select_next(edit self, step: Int) {
   if all.is_empty() { return }
   current = all.find_where(thing => @selected == thing) else if step > 0 { -1 } else { 0 }
   @select(all[(current + step).floor_mod(all.size)])
+}
+
+// A new object copies the last of its kind, so that a weight only has to be entered once.
+pub fn App.add_object(edit self, kind: Kind) {
+  model =
+    @boat.objects.last_where(object => object.kind == kind) else example.usual_object(kind, @cursor)
+  object = Object { ..model, at: @cursor }
+  if @change((edit boat) => boat.add_object(object)) { @select(:object(@boat.objects.size - 1)) }
+}
+
+pub fn App.add_pupil(edit self) {
+  at = @cursor
+  model = @boat.pupils.last() else example.usual_pupil(at)
+  pupil = Pupil { ..model, lessons: at, boarding: at, dismissal: at }
+  if @change((edit boat) => boat.add_pupil(pupil)) { @select(:pupil(@boat.pupils.size - 1)) }
+}
+
+pub fn App.remove_selected(edit self) {
+  thing = @selection() else return
+  @notice = "Removed {wording.thing_name(@boat, thing)} from every situation. Press u to undo."
+  _ = @change((edit boat) => boat.remove(thing))
+  @select_at_cursor()
+}
+
+pub fn App.turn_selected(edit self) {
+  :object(index) = (@selection() else return) else return
+  object = @boat.objects[index]
+  turned = Object { ..object, length: object.width, width: object.length }
+  _ = @change((edit boat) => boat.set_object(index, turned))
+}
+
+pub fn App.pick_up(edit self) {
+  thing = @selection() else return
+  @select(thing)
+  @begin(:carrying(thing))
+}
+
+pub fn App.carry(edit self, thing: Thing, forward: Int, starboard: Int) {
+  @move_cursor(forward, starboard)
+  @boat.move(thing, @situation, @cursor) catch _ { panic("the cursor is on the deck") }
+  @selected = thing
+}
+
+// Starts a change that takes several keys. It ends in `finish` or `undo`, and is undone as one.
+fn App.begin(edit self, take mode: Mode) {
+  @past.push(Frozen.of(@boat))
+  @mode = mode
+}
+
+pub fn App.finish(edit self) {
+  if @past.last() is some(before) and before.value == @boat { _ = @past.pop() }
+  @mode = :browsing
+}
+
+pub fn App.undo(edit self) {
+  before = @past.pop() else return @notice.add("There's nothing to undo.")
+  @boat = before.value
+  @mode = :browsing
+  @move_cursor(0, 0)
+}
+
+// Makes a change that can be undone. If it's refused, this says why and returns false.
+fn App.change(edit self, apply: fn(edit Plan) fails Misfit) -> Bool {
+  var changed = @boat
+  apply(edit changed) catch misfit {
+    @notice = wording.misfit_text(@boat, misfit)
+    return false
+  }
+
+  if changed != @boat { @past.push(Frozen.of(replace(edit @boat, changed))) }
+  true
+}
+
+fn App.selection(edit self) -> Thing? {
+  if @selected is none {
+    @notice = "There's nothing here. Tab goes to the next thing."
+  }
+
+  @selected
 }
 
 fn App.select(edit self, thing: Thing) {

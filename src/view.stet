@@ -4,7 +4,7 @@ import extra/tui { Key, Run, Style }
 import ./app { App }
 import ./deck_drawing
 import ./lean_drawing { Aspect }
-import ./plan { Plan, Situation }
+import ./plan { Kind, Plan, Situation, Thing }
 import ./verdict
 import ./wording { metres }
 
@@ -14,11 +14,19 @@ const long_step = 100
 
 const arrows: [(Key, Int, Int); 4] = [(:left, -1, 0), (:right, 1, 0), (:up, 0, -1), (:down, 0, 1)]
 
+const kind_keys: [(Char, Kind); 4] = [('b', :bench), ('k', :books), ('t', :battery), ('o', :other)]
+
 const faint = Style { dim: true }
+const attention = Style { color: :yellow, bold: true }
 const alarm = Style { color: :red, bold: true, reverse: true }
 
 // This runs again after every key or timer, so it changes the state only inside a handler.
 pub fn show(edit state: App) {
+  ui.intercept_keys(_ => {
+    state.notice.clear()
+    false
+  })
+
   if state.mode is :comparing { return comparison(edit state) }
   situation_tabs(state)
   ui.canvas((edit frame) => {
@@ -27,9 +35,16 @@ pub fn show(edit state: App) {
 
   lean_views(state.boat, state.situation, :percent(34))
   verdict_lines(state.boat)
-  ui.label(status(state))
-  ui.label("Arrows move  Tab next thing  v all views  q quit", style: faint)
-  browsing_keys(edit state)
+  if state.notice.is_empty() {
+    ui.label(status(state))
+  } else {
+    ui.label(state.notice, style: attention)
+  }
+
+  match state.mode {
+    :browsing | :comparing => browsing_keys(edit state)
+    :carrying(thing) => carrying_keys(edit state, thing)
+  }
 }
 
 fn situation_tabs(state: App) {
@@ -72,9 +87,7 @@ fn verdict_lines(boat: Plan) {
     wording.verdict_text(answer),
     style: if answer is :clear(_) { Style { bold: true } } else { alarm },
   )
-  if wording.caution(boat) is some(caution) {
-    ui.text(caution, style: Style { color: :yellow, bold: true })
-  }
+  if wording.caution(boat) is some(caution) { ui.text(caution, style: attention) }
 }
 
 fn status(state: App) -> Text {
@@ -88,7 +101,15 @@ fn status(state: App) -> Text {
   "{wording.thing_name(state.boat, thing)}: {weight} kg, {metres(height)} m up, {place}"
 }
 
+fn hints(first: Str, second: Str) {
+  for line in [first, second] { ui.label(line, style: faint) }
+}
+
 fn browsing_keys(edit state: App) {
+  hints(
+    "Add: b bench  k books  t battery  o other  p pupil",
+    "Arrows move  Space carry  x remove  u undo  v all views  q quit",
+  )
   on_arrow((forward, starboard) => state.move_cursor(forward, starboard))
   for index, digit in "123".char_list() {
     if ui.is_pressed(:char(digit)) { state.show_situation(Situation.all[index]) }
@@ -96,8 +117,28 @@ fn browsing_keys(edit state: App) {
 
   if ui.is_pressed(:tab) { state.select_next(1) }
   if ui.is_pressed(:tab, mods: :shift) { state.select_next(-1) }
+  for (letter, kind) in kind_keys {
+    if ui.is_pressed(:char(letter)) { state.add_object(kind) }
+  }
+
+  if ui.is_pressed(:char('p')) { state.add_pupil() }
+  if ui.is_pressed(:char(' ')) { state.pick_up() }
+  if ui.is_pressed(:char('/')) { state.turn_selected() }
+  if ui.is_pressed(:char('x')) or ui.is_pressed(:delete) { state.remove_selected() }
+  if ui.is_pressed(:char('u')) { state.undo() }
   if ui.is_pressed(:char('v')) { state.mode = :comparing }
   if ui.is_pressed(:char('q')) { ui.quit() }
+}
+
+fn carrying_keys(edit state: App, thing: Thing) {
+  scope = if thing is :pupil(_) { "for {state.situation.name} only" } else { "for every situation" }
+  hints(
+    "Moving {wording.thing_name(state.boat, thing)}, {scope}.",
+    "Arrows move  Space put down  Esc put back",
+  )
+  on_arrow((forward, starboard) => state.carry(thing, forward, starboard))
+  if ui.is_pressed(:char(' ')) or ui.is_pressed(:enter) { state.finish() }
+  if ui.is_pressed(:escape) { state.undo() }
 }
 
 fn on_arrow(move: fn(Int, Int)) {

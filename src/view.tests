@@ -64,3 +64,50 @@ test "an unstable boat gets warnings, and neither a figure nor a picture of its 
   expect screen.contains("WARNING: unstable") and screen.contains("No estimate")
   expect not ["Clearance", " mm", "°", "level", "~"].any(figure => screen.contains(figure))
 }
+
+test "each letter adds its kind at the cursor, and a pupil is in every situation at once" {
+  boat = after(Plan.new(barge), "2bkt{right}op").0.boat
+  expect boat.objects.map(each => each.kind) == [:bench, :books, :battery, :other]
+  expect boat.objects[3].at == spot(520, 0) and boat.pupils == [pupil(spot(520, 0))]
+}
+
+test "a new object or pupil copies the last of its kind" {
+  start = loaded(barge, [object(:battery, 77, spot(0, 0), -50)], [pupil(spot(0, 0), 22)])
+  boat = after(start, "btp").0.boat
+  expect boat.objects[2] == object(:battery, 77, spot(500, 0), -50) and boat.pupils[1].weight == 22
+}
+
+test "a pupil is carried in the situation that's shown, over whatever is in the way" {
+  boat = after(Plan.new(barge), "{right}b{left}p2 {right}{right} ").0.boat
+  expect boat.pupils[0].boarding == spot(540, 0) and boat.pupils[0].lessons == spot(500, 0)
+  expect boat.objects[0].at == spot(520, 0)
+}
+
+test "Esc puts back what's being carried, and u undoes a whole move" {
+  placed = after(Plan.new(barge), "t").0.boat
+  expect after(placed, " {right}{up}{each("\x1b", " u")}").0.boat == placed
+  expect after(Plan.new(barge), "t  u").0.boat == Plan.new(barge)
+  expect after(placed, "u").1.contains("nothing to undo")
+}
+
+test "x removes the selected thing, and / turns it" {
+  boat = after(Plan.new(barge), "b/px").0.boat
+  expect boat.pupils.is_empty() and (boat.objects[0].length, boat.objects[0].width) == (110, 30)
+  expect after(Plan.new(barge), "x").1.contains("nothing here")
+  expect not after(Plan.new(barge), "x{up}").1.contains("nothing here")
+}
+
+test "whatever is pressed, undo leads back to the start" (choices: List<u8>) {
+  start = loaded(barge, [object(:battery, 200, spot(500, 20))], [pupil(spot(500, 0))])
+  var state = App.new(start), session = ui.Session.new((80, 24))
+  _ = render(edit session, edit state)
+  for choice in choices.first_items(60) {
+    events = session.active_events()
+    session.send_event(events[choice % events.size])
+    _ = render(edit session, edit state)
+    expect state.boat.hull.has(state.cursor)
+  }
+
+  while not state.past.is_empty() { state.undo() }
+  expect state.boat == start
+}

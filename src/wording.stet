@@ -1,5 +1,5 @@
 // Numbers and sentences, shared by the screen and the surveyor's plan so that the two agree.
-import ./plan { Plan, Situation, Spot, Thing }
+import ./plan { Misfit, Plan, Situation, Spot, Thing }
 import ./stability { Estimate, Warning, max_degrees, slope_scale }
 import ./verdict { Verdict }
 import ./weights
@@ -21,6 +21,14 @@ pub fn thing_name(boat: Plan, thing: Thing) -> Text {
   match thing {
     :object(index) => "{boat.objects[index].name} (no. {index + 1})"
     :pupil(index) => "Pupil {index + 1}"
+  }
+}
+
+pub fn misfit_text(boat: Plan, misfit: Misfit) -> Text {
+  match misfit {
+    :roof_off_deck => "The middle of the roof would be off the deck."
+    :off_deck(thing) => "{thing_name(boat, thing)} would be off the deck."
+    :below_bottom(thing) => "{thing_name(boat, thing)} would be below the bottom."
   }
 }
 
