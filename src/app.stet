@@ -1,10 +1,15 @@
 // The state of the interface, and what the builder can do to it. There are no ports here.
 import ./example
-import ./plan { Kind, Misfit, Object, Plan, Pupil, Situation, Spot, Thing, pupil_size }
+import ./plan { Hull, Kind, Misfit, Object, Plan, Pupil, Situation, Spot, Thing, pupil_size }
 import ./wording
 
 // How far outside a thing the cursor can be and still select it, since a cell is a coarse target.
 const reach = 10
+
+// The distance between pupils in a crowd.
+const crowd_spacing = 40
+
+const no_pupils = "There are no pupils yet. Press p to add one."
 
 // What the keys do at the moment.
 pub type Mode = browsing | comparing | carrying(Thing)
@@ -15,6 +20,8 @@ pub data App {
   situation: Situation = :lessons,
   selected: Thing? = none,
   mode: Mode = :browsing,
+  // The pupil whom `mark_next_pupil` calls next.
+  next_pupil: Size = 0,
   // The plans that undo goes back to, the latest last.
   past: List<Frozen<Plan>> = [],
   // Shown until the next key.
@@ -28,6 +35,7 @@ pub fn App.new(take boat: Plan) -> App {
 }
 
 pub fn App.show_situation(edit self, situation: Situation) {
+  if situation != @situation { @next_pupil = 0 }
   @situation = situation
   @select_at_cursor()
 }
@@ -59,6 +67,42 @@ pub fn App.add_pupil(edit self) {
   model = @boat.pupils.last() else example.usual_pupil(at)
   pupil = Pupil { ..model, lessons: at, boarding: at, dismissal: at }
   if @change((edit boat) => boat.add_pupil(pupil)) { @select(:pupil(@boat.pupils.size - 1)) }
+}
+
+// Calls the pupils to the cursor one by one, like a register.
+pub fn App.mark_next_pupil(edit self) {
+  count = @boat.pupils.size
+  if count == 0 { return @notice.add(no_pupils) }
+  (index, situation, at) = (@next_pupil % count, @situation, @cursor)
+  _ = @change((edit boat) => boat.move(:pupil(index), situation, at))
+  @selected = :pupil(index)
+  @next_pupil = index + 1
+  @notice = "Marked pupil {index + 1} of {count} for {situation.name}."
+}
+
+// Crowds the whole class around the cursor. They share spots only if the deck has too few.
+pub fn App.gather_pupils(edit self) {
+  if @boat.pupils.is_empty() { return @notice.add(no_pupils) }
+  (spots, situation) = (spots_around(@boat.hull, @cursor), @situation)
+  _ = @change(
+    (edit boat) => for index in 0..boat.pupils.size {
+      boat.move(:pupil(index), situation, spots[index % spots.size])
+    }
+  )
+  @select_at_cursor()
+  @notice = "Gathered every pupil here for {situation.name}. Press u to undo."
+}
+
+// The nearest come first.
+fn spots_around(hull: Hull, centre: Spot) -> List<Spot> {
+  port_edge = -(hull.beam / 2)
+  first_across = port_edge + (centre.across - port_edge) % crowd_spacing
+  var spots = List<Spot>()
+  for along in centre.along % crowd_spacing..=hull.length by crowd_spacing {
+    for across in first_across..=-port_edge by crowd_spacing { spots.push(Spot { along, across }) }
+  }
+
+  spots.sorted_by(spot => spot.squared_distance(centre))
 }
 
 pub fn App.remove_selected(edit self) {

@@ -107,7 +107,7 @@ fn hints(first: Str, second: Str) {
 
 fn browsing_keys(edit state: App) {
   hints(
-    "Add: b bench  k books  t battery  o other  p pupil",
+    "b bench  k books  t battery  o other  p pupil  m mark next  g gather all",
     "Arrows move  Space carry  x remove  u undo  v all views  q quit",
   )
   on_arrow((forward, starboard) => state.move_cursor(forward, starboard))
@@ -122,6 +122,8 @@ fn browsing_keys(edit state: App) {
   }
 
   if ui.is_pressed(:char('p')) { state.add_pupil() }
+  if ui.is_pressed(:char('m')) { state.mark_next_pupil() }
+  if ui.is_pressed(:char('g')) { state.gather_pupils() }
   if ui.is_pressed(:char(' ')) { state.pick_up() }
   if ui.is_pressed(:char('/')) { state.turn_selected() }
   if ui.is_pressed(:char('x')) or ui.is_pressed(:delete) { state.remove_selected() }

@@ -1,5 +1,6 @@
 // A Session runs the view with no terminal.
 import ./example
+import ./plan { Hull }
 import ./samples { barge, loaded, object, pupil, spot }
 
 const up = "\x1b[A"
@@ -95,6 +96,28 @@ test "x removes the selected thing, and / turns it" {
   expect boat.pupils.is_empty() and (boat.objects[0].length, boat.objects[0].width) == (110, 30)
   expect after(Plan.new(barge), "x").1.contains("nothing here")
   expect not after(Plan.new(barge), "x{up}").1.contains("nothing here")
+}
+
+test "m calls each pupil in turn, and starts again in another situation" {
+  (state, screen) = after(Plan.new(barge), "ppp2{up}m{up}m3{right}m")
+  expect state.boat.pupils.map(each => each.boarding)
+    == [spot(500, -20), spot(500, -40), spot(500, 0)]
+  expect state.boat.pupils.map(each => each.dismissal)
+    == [spot(520, -40), spot(500, 0), spot(500, 0)]
+  expect screen.contains("Marked pupil 1 of 3 for dismissal.")
+  expect after(Plan.new(barge), each("m", "g")).1.contains("no pupils yet")
+}
+
+test "g crowds the class at the cursor, in one situation" {
+  pupils = after(Plan.new(barge), "pppp2{far_down}{far_down}g").0.boat.pupils
+  expect pupils.map(each => each.boarding)
+    == [spot(500, 150), spot(460, 150), spot(500, 110), spot(540, 150)]
+  expect pupils.all(each => each.lessons == spot(500, 0) and each.dismissal == spot(500, 0))
+}
+
+test "a class that's too big for the deck shares its spots, and nobody is lost" {
+  raft = Hull { ..barge, length: 30, beam: 30 }
+  expect after(Plan.new(raft), "pppg").0.boat.pupils == List.filled(3, pupil(spot(0, 0)))
 }
 
 test "whatever is pressed, undo leads back to the start" (choices: List<u8>) {
