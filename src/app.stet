@@ -1,5 +1,6 @@
 // The state of the interface, and what the builder can do to it. There are no ports here.
 import ./example
+import ./form { Form }
 import ./plan { Hull, Kind, Misfit, Object, Plan, Pupil, Situation, Spot, Thing, pupil_size }
 import ./wording
 
@@ -12,7 +13,7 @@ const crowd_spacing = 40
 const no_pupils = "There are no pupils yet. Press p to add one."
 
 // What the keys do at the moment.
-pub type Mode = browsing | comparing | carrying(Thing)
+pub type Mode = browsing | comparing | carrying(Thing) | editing(Form)
 
 pub data App {
   boat: Plan,
@@ -129,6 +130,21 @@ pub fn App.carry(edit self, thing: Thing, forward: Int, starboard: Int) {
   @move_cursor(forward, starboard)
   @boat.move(thing, @situation, @cursor) catch _ { panic("the cursor is on the deck") }
   @selected = thing
+}
+
+pub fn App.edit_selected(edit self) {
+  thing = @selection() else return
+  @begin(:editing(form.of_thing(@boat, thing, @situation)))
+}
+
+// The form stays open if it has a problem.
+pub fn App.submit_form(edit self) {
+  if edit @mode is :editing(entries) and entries.submit(@boat) is some(changed) {
+    subject = entries.subject
+    @boat = changed
+    @finish()
+    if subject is :thing(thing, _) { @select(thing) } else { @move_cursor(0, 0) }
+  }
 }
 
 // Starts a change that takes several keys. It ends in `finish` or `undo`, and is undone as one.

@@ -44,6 +44,7 @@ pub fn show(edit state: App) {
   match state.mode {
     :browsing | :comparing => browsing_keys(edit state)
     :carrying(thing) => carrying_keys(edit state, thing)
+    :editing(_) => form_dialog(edit state)
   }
 }
 
@@ -108,7 +109,7 @@ fn hints(first: Str, second: Str) {
 fn browsing_keys(edit state: App) {
   hints(
     "b bench  k books  t battery  o other  p pupil  m mark next  g gather all",
-    "Arrows move  Space carry  x remove  u undo  v all views  q quit",
+    "Arrows move  Space carry  Enter edit  x remove  u undo  v all views  q quit",
   )
   on_arrow((forward, starboard) => state.move_cursor(forward, starboard))
   for index, digit in "123".char_list() {
@@ -125,6 +126,7 @@ fn browsing_keys(edit state: App) {
   if ui.is_pressed(:char('m')) { state.mark_next_pupil() }
   if ui.is_pressed(:char('g')) { state.gather_pupils() }
   if ui.is_pressed(:char(' ')) { state.pick_up() }
+  if ui.is_pressed(:enter) { state.edit_selected() }
   if ui.is_pressed(:char('/')) { state.turn_selected() }
   if ui.is_pressed(:char('x')) or ui.is_pressed(:delete) { state.remove_selected() }
   if ui.is_pressed(:char('u')) { state.undo() }
@@ -141,6 +143,37 @@ fn carrying_keys(edit state: App, thing: Thing) {
   on_arrow((forward, starboard) => state.carry(thing, forward, starboard))
   if ui.is_pressed(:char(' ')) or ui.is_pressed(:enter) { state.finish() }
   if ui.is_pressed(:escape) { state.undo() }
+}
+
+fn form_dialog(edit state: App) {
+  hints("Type over a value to change it.", "Up, Down or Tab next field  Enter done  Esc cancel")
+  var is_done = false, is_canceled = false
+  if edit state.mode is :editing(entries) {
+    ui.dialog("form", entries.title, width: :fixed(76), () => {
+      for edit field in entries.fields {
+        ui.row(gap: 1, () => {
+          ui.label(field.label.title, width: :fixed(16))
+          width: ui.Length = if field.label is :called { :fill } else { :fixed(9) }
+          if ui.text_input(
+            field.label.name,
+            edit field.typed,
+            placeholder: field.current,
+            width: width,
+          ) {
+            is_done = true
+          }
+
+          ui.label(field.label.unit, style: faint)
+        })
+      }
+
+      if not entries.problem.is_empty() { ui.text(entries.problem, style: attention) }
+      if ui.is_pressed(:escape) { is_canceled = true }
+    })
+  }
+
+  if is_done { state.submit_form() }
+  if is_canceled { state.undo() }
 }
 
 fn on_arrow(move: fn(Int, Int)) {

@@ -120,6 +120,18 @@ test "a class that's too big for the deck shares its spots, and nobody is lost" 
   expect after(Plan.new(raft), "pppg").0.boat.pupils == List.filled(3, pupil(spot(0, 0)))
 }
 
+test "Enter opens a form, whose entries are undone together" {
+  (state, screen) = after(Plan.new(barge), "t\r600\t-0.5{down}2\r")
+  expect screen.contains("Battery (no. 1): 600 kg, -0.50 m up, 2.00 m from stern, centre")
+  expect state.cursor == spot(200, 0)
+  expect after(state.boat, "\t\r5\t1{each("\ru", "\x1b")}").0.boat == state.boat
+}
+
+test "a form with a problem stays open, and letters in it aren't commands" {
+  (state, screen) = after(Plan.new(barge), "t\rqx\r")
+  expect screen.contains("Weight must be whole kilograms") and state.boat.objects.size == 1
+}
+
 test "whatever is pressed, undo leads back to the start" (choices: List<u8>) {
   start = loaded(barge, [object(:battery, 200, spot(500, 20))], [pupil(spot(500, 0))])
   var state = App.new(start), session = ui.Session.new((80, 24))
