@@ -1,7 +1,9 @@
 // The state of the interface, and what the builder can do to it. There are no ports here.
 import ./example
 import ./form { Form }
-import ./plan { Hull, Kind, Misfit, Object, Plan, Pupil, Situation, Spot, Thing, pupil_size }
+import ./plan {
+  Hull, Kind, Length, Misfit, Object, Offset, Plan, Pupil, Roof, Situation, Spot, Thing, pupil_size,
+}
 import ./wording
 
 // How far outside a thing the cursor can be and still select it, since a cell is a coarse target.
@@ -12,8 +14,20 @@ const crowd_spacing = 40
 
 const no_pupils = "There are no pupils yet. Press p to add one."
 
+// The corner that the arrows pull, and which way it is from the roof's middle.
+pub table RoofCorner | outward: Int | title: Str {
+  starboard_bow      | 1            | "starboard bow"
+  port_stern         | -1           | "port stern"
+}
+
 // What the keys do at the moment.
-pub type Mode = browsing | comparing | carrying(Thing) | editing(Form)
+pub type Mode =
+  | browsing
+  | comparing
+  | carrying(Thing)
+  | editing(Form)
+  | drawing_deck
+  | drawing_roof(RoofCorner)
 
 pub data App {
   boat: Plan,
@@ -135,6 +149,53 @@ pub fn App.carry(edit self, thing: Thing, forward: Int, starboard: Int) {
 pub fn App.edit_selected(edit self) {
   thing = @selection() else return
   @begin(:editing(form.of_thing(@boat, thing, @situation)))
+}
+
+pub fn App.draw_deck(edit self) { @begin(:drawing_deck) }
+
+// The stern and the centreline stay where they are, and so does everything aboard.
+pub fn App.stretch_deck(edit self, longer: Int, wider: Int) {
+  (some(length), some(beam)) =
+    (Length.of(@boat.hull.length + longer), Length.of(@boat.hull.beam + wider)) else return
+  @boat.set_hull(Hull { ..@boat.hull, length, beam }) catch misfit {
+    @notice = wording.misfit_text(@boat, misfit)
+  }
+
+  @move_cursor(0, 0)
+}
+
+pub fn App.draw_roof(edit self) {
+  @begin(:drawing_roof(:starboard_bow))
+  if @boat.roof is none {
+    @boat.set_roof(example.usual_roof(@boat.hull)) catch _ {
+      panic("it's over the middle of the deck")
+    }
+  }
+}
+
+// The opposite corner stays where it is.
+pub fn App.pull_roof(edit self, corner: RoofCorner, forward: Int, starboard: Int) {
+  roof = @roof()
+  length = Length.of(roof.length + corner.outward * forward) else return
+  width = Length.of(roof.width + corner.outward * starboard) else return
+  along = Offset.of(roof.at.along + forward / 2) else return
+  at = Spot { along, across: roof.at.across + starboard / 2 }
+  @boat.set_roof(Roof { ..roof, at, length, width }) catch misfit {
+    @notice = wording.misfit_text(@boat, misfit)
+  }
+}
+
+pub fn App.remove_roof(edit self) {
+  @boat.remove_roof()
+  @finish()
+}
+
+// Drawing ends in a form, since a new size usually means a new weight.
+pub fn App.weigh_hull(edit self) { @mode = :editing(form.of_hull(@boat.hull)) }
+pub fn App.weigh_roof(edit self) { @mode = :editing(form.of_roof(@roof())) }
+
+pub fn App.roof(self) -> Roof {
+  @boat.roof else panic("there's a roof while it's being drawn")
 }
 
 // The form stays open if it has a problem.

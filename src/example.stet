@@ -5,6 +5,10 @@ const usual_hull = Hull { length: 1200, beam: 320, depth: 70, weight: 4200, cent
 
 pub fn bare_boat() -> Plan { Plan.new(usual_hull) }
 
+pub fn usual_roof(hull: Hull) -> Roof {
+  Roof { at: hull.middle(), length: hull.length, width: hull.beam, height: 210, weight: 350 }
+}
+
 pub fn usual_object(kind: Kind, at: Spot) -> Object {
   match kind {
     :bench => Object { kind, name: "Bench", at, length: 30, width: 110, height: 30, weight: 20 }

@@ -1,12 +1,12 @@
 // What the screen shows, and what each key does.
 import extra/term_ui as ui
 import extra/tui { Key, Run, Style }
-import ./app { App }
+import ./app { App, RoofCorner }
 import ./deck_drawing
 import ./lean_drawing { Aspect }
-import ./plan { Kind, Plan, Situation, Thing }
+import ./plan { Kind, Plan, Situation, Spot, Thing }
 import ./verdict
-import ./wording { metres }
+import ./wording { metres, size_text }
 
 // How far an arrow goes in centimetres, alone and with Shift.
 const step = 20
@@ -30,7 +30,7 @@ pub fn show(edit state: App) {
   if state.mode is :comparing { return comparison(edit state) }
   situation_tabs(state)
   ui.canvas((edit frame) => {
-    deck_drawing.draw(edit frame, state.boat, state.situation, state.selected, state.cursor)
+    deck_drawing.draw(edit frame, state.boat, state.situation, state.selected, pointer(state))
   })
 
   lean_views(state.boat, state.situation, :percent(34))
@@ -45,7 +45,21 @@ pub fn show(edit state: App) {
     :browsing | :comparing => browsing_keys(edit state)
     :carrying(thing) => carrying_keys(edit state, thing)
     :editing(_) => form_dialog(edit state)
+    :drawing_deck => deck_keys(edit state)
+    :drawing_roof(corner) => roof_keys(edit state, corner)
   }
+}
+
+// The point that the arrows move.
+fn pointer(state: App) -> Spot {
+  hull = state.boat.hull
+  if state.mode is :drawing_deck { return hull.nearest_spot(hull.length, hull.beam) }
+  :drawing_roof(corner) = state.mode else return state.cursor
+  roof = state.roof()
+  hull.nearest_spot(
+    roof.at.along + corner.outward * roof.length / 2,
+    roof.at.across + corner.outward * roof.width / 2,
+  )
 }
 
 fn situation_tabs(state: App) {
@@ -56,7 +70,7 @@ fn situation_tabs(state: App) {
   }
 
   (hull, pupils) = (state.boat.hull, state.boat.pupils.size.with_noun("pupil", "pupils"))
-  runs.push(Run { text: "  {metres(hull.length)} × {metres(hull.beam)} m, {pupils}", style: faint })
+  runs.push(Run { text: "  {size_text(hull.length, hull.beam)}, {pupils}", style: faint })
   ui.styled_text(runs, wraps: false)
 }
 
@@ -92,6 +106,14 @@ fn verdict_lines(boat: Plan) {
 }
 
 fn status(state: App) -> Text {
+  if state.mode is :drawing_deck {
+    return "Deck: {size_text(state.boat.hull.length, state.boat.hull.beam)}"
+  }
+
+  if state.mode is :drawing_roof(_) {
+    return "Roof: {size_text(state.roof().length, state.roof().width)}"
+  }
+
   thing = state.selected else return "Cursor: {wording.spot_text(state.cursor)}"
   (weight, height) = match thing {
     :object(index) => (state.boat.objects[index].weight, state.boat.objects[index].height)
@@ -108,7 +130,7 @@ fn hints(first: Str, second: Str) {
 
 fn browsing_keys(edit state: App) {
   hints(
-    "b bench  k books  t battery  o other  p pupil  m mark next  g gather all",
+    "d deck  r roof  b bench  k books  t battery  o other  p pupil  m mark  g gather",
     "Arrows move  Space carry  Enter edit  x remove  u undo  v all views  q quit",
   )
   on_arrow((forward, starboard) => state.move_cursor(forward, starboard))
@@ -123,6 +145,8 @@ fn browsing_keys(edit state: App) {
   }
 
   if ui.is_pressed(:char('p')) { state.add_pupil() }
+  if ui.is_pressed(:char('d')) { state.draw_deck() }
+  if ui.is_pressed(:char('r')) { state.draw_roof() }
   if ui.is_pressed(:char('m')) { state.mark_next_pupil() }
   if ui.is_pressed(:char('g')) { state.gather_pupils() }
   if ui.is_pressed(:char(' ')) { state.pick_up() }
@@ -142,6 +166,31 @@ fn carrying_keys(edit state: App, thing: Thing) {
   )
   on_arrow((forward, starboard) => state.carry(thing, forward, starboard))
   if ui.is_pressed(:char(' ')) or ui.is_pressed(:enter) { state.finish() }
+  if ui.is_pressed(:escape) { state.undo() }
+}
+
+fn deck_keys(edit state: App) {
+  hints(
+    "Drawing the deck.",
+    "Right longer  Left shorter  Down wider  Up narrower  Enter next  Esc cancel",
+  )
+  on_arrow((longer, wider) => state.stretch_deck(longer, wider))
+  if ui.is_pressed(:enter) { state.weigh_hull() }
+  if ui.is_pressed(:escape) { state.undo() }
+}
+
+fn roof_keys(edit state: App, corner: RoofCorner) {
+  hints(
+    "Drawing the roof, by its {corner.title} corner.",
+    "Arrows pull  Tab other corner  x no roof  Enter next  Esc cancel",
+  )
+  on_arrow((forward, starboard) => state.pull_roof(corner, forward, starboard))
+  if ui.is_pressed(:tab) {
+    state.mode = :drawing_roof(if corner is :port_stern { :starboard_bow } else { :port_stern })
+  }
+
+  if ui.is_pressed(:char('x')) { state.remove_roof() }
+  if ui.is_pressed(:enter) { state.weigh_roof() }
   if ui.is_pressed(:escape) { state.undo() }
 }
 

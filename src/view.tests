@@ -1,6 +1,6 @@
 // A Session runs the view with no terminal.
 import ./example
-import ./plan { Hull }
+import ./plan { Hull, Roof }
 import ./samples { barge, loaded, object, pupil, spot }
 
 const up = "\x1b[A"
@@ -130,6 +130,25 @@ test "Enter opens a form, whose entries are undone together" {
 test "a form with a problem stays open, and letters in it aren't commands" {
   (state, screen) = after(Plan.new(barge), "t\rqx\r")
   expect screen.contains("Weight must be whole kilograms") and state.boat.objects.size == 1
+}
+
+test "the deck is drawn with the arrows, and then weighed" {
+  keys = "d{far_right}{left}{down}\r7000"
+  expect after(Plan.new(barge), "{keys}\r").0.boat.hull
+    == Hull { ..barge, length: 1080, beam: 320, weight: 7000 }
+  expect after(Plan.new(barge), "{keys}{each("\x1b", "\ru")}").0.boat.hull == barge
+}
+
+test "the deck can't be pulled out from under a pupil in another situation" {
+  (state, screen) = after(Plan.new(barge), "p3{far_down}{far_down}m1d{up}")
+  expect screen.contains("Pupil 1 would be off the deck.") and state.boat.hull == barge
+}
+
+test "the roof starts over the whole deck, and is pulled in by two corners" {
+  boat = after(Plan.new(barge), "r{left}{up}\t{far_right}\r200\t1.9\r").0.boat
+  expect boat.roof == Roof { at: spot(540, -10), length: 880, width: 280, height: 190, weight: 200 }
+  expect after(boat, "r\r\r").0.boat == boat and after(boat, "rx").0.boat.roof is none
+  expect after(Plan.new(barge), "r\x1b").0.boat.roof is none
 }
 
 test "whatever is pressed, undo leads back to the start" (choices: List<u8>) {

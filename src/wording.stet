@@ -11,6 +11,8 @@ const usual_least_gm_mm = 150
 
 pub fn metres(centimetres: Int) -> Text { Metres.units(centimetres).text() }
 
+pub fn size_text(length: Int, width: Int) -> Text { "{metres(length)} x {metres(width)} m" }
+
 pub fn spot_text(spot: Spot) -> Text {
   side = if spot.across < 0 { "port" } else { "starboard" }
   across = if spot.across == 0 { "centre" } else { "{metres(spot.across.abs())} m to {side}" }
