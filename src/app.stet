@@ -1,4 +1,5 @@
 // The state of the interface, and what the builder can do to it. There are no ports here.
+import ./batteries
 import ./example
 import ./form { Form }
 import ./plan {
@@ -28,6 +29,8 @@ pub type Mode =
   | editing(Form)
   | drawing_deck
   | drawing_roof(RoofCorner)
+  | advising(Plan)
+  | helping
 
 pub data App {
   boat: Plan,
@@ -206,6 +209,18 @@ pub fn App.submit_form(edit self) {
     @finish()
     if subject is :thing(thing, _) { @select(thing) } else { @move_cursor(0, 0) }
   }
+}
+
+pub fn App.ask_for_advice(edit self) {
+  moved = batteries.suggest(@boat) else return @notice.add(wording.no_advice_text(@boat))
+  @mode = :advising(moved)
+}
+
+pub fn App.accept_advice(edit self) {
+  :advising(moved) = @mode else return
+  @past.push(Frozen.of(replace(edit @boat, moved)))
+  @mode = :browsing
+  @select_at_cursor()
 }
 
 // Starts a change that takes several keys. It ends in `finish` or `undo`, and is undone as one.

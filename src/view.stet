@@ -20,6 +20,28 @@ const faint = Style { dim: true }
 const attention = Style { color: :yellow, bold: true }
 const alarm = Style { color: :red, bold: true, reverse: true }
 
+const help_text = """
+  Draw the boat    d  the deck, and then the hull's depth and weight
+                   r  the roof, and then its height and weight
+  Get around       Arrows  move the cursor 20 cm, or 1 m with Shift
+                   Tab  go to the next object or pupil
+                   1 2 3  show lessons, boarding or dismissal
+  Add at cursor    b bench   k books   t battery   o other   p pupil
+  Change a thing   Enter  type its weight, height, position and size
+                   Space  carry it     /  turn it     x  remove it
+  Mark the pupils  m  call the next pupil to the cursor, in this situation
+                   g  gather the whole class there, in this situation
+  See the result   v  side and end views of all three situations
+                   s  suggest where to move the batteries
+  Also             u  undo     q  quit
+
+  Every pupil is aboard in all three situations. Enter a teacher or a boatman
+  as a heavier pupil. A height is from the deck up to the centre of the weight,
+  and is negative in the hold. The clearance is from the water up to the deck,
+  at the lowest corner in the worst situation. It's an estimate for still
+  water, and only a qualified surveyor can say that the boat is safe.
+  """
+
 // This runs again after every key or timer, so it changes the state only inside a handler.
 pub fn show(edit state: App) {
   ui.intercept_keys(_ => {
@@ -27,7 +49,19 @@ pub fn show(edit state: App) {
     false
   })
 
-  if state.mode is :comparing { return comparison(edit state) }
+  match state.mode {
+    :browsing => browsing(edit state)
+    :carrying(thing) => carrying(edit state, thing)
+    :editing(_) => editing(edit state)
+    :drawing_deck => drawing_deck(edit state)
+    :drawing_roof(corner) => drawing_roof(edit state, corner)
+    :comparing => comparing(edit state)
+    :advising(moved) => advising(edit state, moved)
+    :helping => helping(edit state)
+  }
+}
+
+fn deck_screen(state: App) {
   situation_tabs(state)
   ui.canvas((edit frame) => {
     deck_drawing.draw(edit frame, state.boat, state.situation, state.selected, pointer(state))
@@ -39,14 +73,6 @@ pub fn show(edit state: App) {
     ui.label(status(state))
   } else {
     ui.label(state.notice, style: attention)
-  }
-
-  match state.mode {
-    :browsing | :comparing => browsing_keys(edit state)
-    :carrying(thing) => carrying_keys(edit state, thing)
-    :editing(_) => form_dialog(edit state)
-    :drawing_deck => deck_keys(edit state)
-    :drawing_roof(corner) => roof_keys(edit state, corner)
   }
 }
 
@@ -88,7 +114,7 @@ fn lean_views(boat: Plan, situation: Situation, height: ui.Length) {
   )
 }
 
-fn comparison(edit state: App) {
+fn comparing(edit state: App) {
   for situation in Situation.all { lean_views(state.boat, situation, :fill) }
   verdict_lines(state.boat)
   ui.label("v or Esc back to the deck", style: faint)
@@ -128,10 +154,11 @@ fn hints(first: Str, second: Str) {
   for line in [first, second] { ui.label(line, style: faint) }
 }
 
-fn browsing_keys(edit state: App) {
+fn browsing(edit state: App) {
+  deck_screen(state)
   hints(
     "d deck  r roof  b bench  k books  t battery  o other  p pupil  m mark  g gather",
-    "Arrows move  Space carry  Enter edit  x remove  u undo  v all views  q quit",
+    "Space carry  Enter edit  s suggest  v all views  u undo  ? help  q quit",
   )
   on_arrow((forward, starboard) => state.move_cursor(forward, starboard))
   for index, digit in "123".char_list() {
@@ -145,6 +172,8 @@ fn browsing_keys(edit state: App) {
   }
 
   if ui.is_pressed(:char('p')) { state.add_pupil() }
+  if ui.is_pressed(:char('s')) { state.ask_for_advice() }
+  if ui.is_pressed(:char('?')) { state.mode = :helping }
   if ui.is_pressed(:char('d')) { state.draw_deck() }
   if ui.is_pressed(:char('r')) { state.draw_roof() }
   if ui.is_pressed(:char('m')) { state.mark_next_pupil() }
@@ -158,7 +187,8 @@ fn browsing_keys(edit state: App) {
   if ui.is_pressed(:char('q')) { ui.quit() }
 }
 
-fn carrying_keys(edit state: App, thing: Thing) {
+fn carrying(edit state: App, thing: Thing) {
+  deck_screen(state)
   scope = if thing is :pupil(_) { "for {state.situation.name} only" } else { "for every situation" }
   hints(
     "Moving {wording.thing_name(state.boat, thing)}, {scope}.",
@@ -169,7 +199,8 @@ fn carrying_keys(edit state: App, thing: Thing) {
   if ui.is_pressed(:escape) { state.undo() }
 }
 
-fn deck_keys(edit state: App) {
+fn drawing_deck(edit state: App) {
+  deck_screen(state)
   hints(
     "Drawing the deck.",
     "Right longer  Left shorter  Down wider  Up narrower  Enter next  Esc cancel",
@@ -179,7 +210,8 @@ fn deck_keys(edit state: App) {
   if ui.is_pressed(:escape) { state.undo() }
 }
 
-fn roof_keys(edit state: App, corner: RoofCorner) {
+fn drawing_roof(edit state: App, corner: RoofCorner) {
+  deck_screen(state)
   hints(
     "Drawing the roof, by its {corner.title} corner.",
     "Arrows pull  Tab other corner  x no roof  Enter next  Esc cancel",
@@ -194,7 +226,8 @@ fn roof_keys(edit state: App, corner: RoofCorner) {
   if ui.is_pressed(:escape) { state.undo() }
 }
 
-fn form_dialog(edit state: App) {
+fn editing(edit state: App) {
+  deck_screen(state)
   hints("Type over a value to change it.", "Up, Down or Tab next field  Enter done  Esc cancel")
   var is_done = false, is_canceled = false
   if edit state.mode is :editing(entries) {
@@ -223,6 +256,30 @@ fn form_dialog(edit state: App) {
 
   if is_done { state.submit_form() }
   if is_canceled { state.undo() }
+}
+
+fn advising(edit state: App, moved: Plan) {
+  ui.label("Suggested places for the batteries, shown during {state.situation.name}", style: Style {
+    bold: true,
+  })
+
+  ui.canvas((edit frame) => deck_drawing.draw(edit frame, moved, state.situation))
+  moves = wording.moves_text(state.boat, moved)
+  ui.scroll_list("moves", moves.size, height: :percent(25), index => ui.label(moves[index]))
+  ui.text("Now: {wording.verdict_text(verdict.judge(state.boat))}")
+  ui.label("After these moves:")
+  verdict_lines(moved)
+  ui.label("Enter move them  Esc leave them", style: faint)
+  if ui.is_pressed(:enter) { state.accept_advice() }
+  if ui.is_pressed(:escape) { state.mode = :browsing }
+}
+
+fn helping(edit state: App) {
+  ui.scroll("help", () => for line in help_text.lines() { ui.label(line) })
+  ui.label(deck_drawing.legend)
+  ui.label("? or Esc back to the deck", style: faint)
+  if ui.is_pressed(:char('?')) or ui.is_pressed(:escape) { state.mode = :browsing }
+  if ui.is_pressed(:char('q')) { ui.quit() }
 }
 
 fn on_arrow(move: fn(Int, Int)) {

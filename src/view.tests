@@ -48,7 +48,7 @@ test "the cursor selects what's under it, and Tab reaches things that are stacke
 test "any size of terminal can be drawn" {
   expect after(
     example.classroom(),
-    each("", "v"),
+    each("", "v", "s", "?", "d", "r", "\t\r"),
     (each(0, 1, 12, 40, 250), each(0, 1, 5, 14, 70)),
   ) succeeds
 }
@@ -149,6 +149,28 @@ test "the roof starts over the whole deck, and is pulled in by two corners" {
   expect boat.roof == Roof { at: spot(540, -10), length: 880, width: 280, height: 190, weight: 200 }
   expect after(boat, "r\r\r").0.boat == boat and after(boat, "rx").0.boat.roof is none
   expect after(Plan.new(barge), "r\x1b").0.boat.roof is none
+}
+
+test "a suggestion changes nothing until it's accepted, and then gives what it promised" {
+  start = example.classroom()
+  (state, offer) = after(start, "s")
+  expect state.boat == start and after(start, "s{each("\x1b", "\ru")}").0.boat == start
+
+  moved = after(start, "s\r").0.boat
+  expect verdict.judge(moved).is_better_than(verdict.judge(start))
+  expect offer.contains("After these moves:\n{wording.verdict_text(verdict.judge(moved))}")
+  expect offer.contains("Battery (no. 11) to {wording.spot_text(moved.objects[10].at)}")
+}
+
+test "s says why it has no suggestion" {
+  expect after(Plan.new(barge), "s").1.contains("no batteries")
+  expect after(Plan.new(barge), "ts").1.contains("No better places")
+  expect after(Plan.new(barge), "t\r30000\rs").1.contains("that would clear the warning")
+}
+
+test "? shows all of the help" {
+  screen = after(Plan.new(barge), "?").1
+  expect help_text.lines().all(line => screen.contains(line))
 }
 
 test "whatever is pressed, undo leads back to the start" (choices: List<u8>) {

@@ -89,3 +89,27 @@ pub fn caution(boat: Plan) -> Text? {
     none
   }
 }
+
+pub fn no_advice_text(boat: Plan) -> Text {
+  if not boat.objects.any(object => object.kind is :battery) {
+    return "There are no batteries to move."
+  }
+
+  match verdict.judge(boat) {
+    :clear(_) => "No better places were found for the batteries."
+    :warning(_, _) => "No places were found for the batteries that would clear the warning."
+  }
+}
+
+// A line for each object that a suggestion moves.
+pub fn moves_text(boat: Plan, moved: Plan) -> List<Text> {
+  var lines = List<Text>()
+  for index, after in moved.objects {
+    before = boat.objects[index]
+    if after == before { continue }
+    lowering = if after.height < before.height { ", down to {metres(after.height)} m" } else { "" }
+    lines.push("{thing_name(boat, :object(index))} to {spot_text(after.at)}{lowering}")
+  }
+
+  lines
+}
