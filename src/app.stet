@@ -44,6 +44,8 @@ pub data App {
   past: List<Frozen<Plan>> = [],
   // Shown until the next key.
   notice: Text = "",
+  // Why the latest save failed.
+  save_problem: Text? = none,
 }
 
 pub fn App.new(take boat: Plan) -> App {
@@ -227,6 +229,15 @@ pub fn App.accept_advice(edit self) {
 fn App.begin(edit self, take mode: Mode) {
   @past.push(Frozen.of(@boat))
   @mode = mode
+}
+
+// The plan without a change that's been begun and not finished.
+pub fn App.settled_plan(self) -> Plan {
+  match @mode {
+    :browsing | :comparing | :advising(_) | :helping => @boat
+    :carrying(_) | :editing(_) | :drawing_deck | :drawing_roof(_) =>
+      (@past.last() else panic("`begin` kept the plan")).value
+  }
 }
 
 pub fn App.finish(edit self) {

@@ -2,6 +2,7 @@
 //
 // Lengths are in centimetres and weights in kilograms. Their ranges are far beyond any school boat,
 // and are there so that the arithmetic can be exact.
+import json { Json }
 
 pub const max_length = 10_000
 pub const max_weight = 1_000_000
@@ -66,6 +67,8 @@ pub type Plan {
   claim if @roof is some(roof) { @hull.has(roof.at) }
   claim every object in @objects { @hull.has(object.at) and object.height >= -@hull.depth }
   claim every pupil in @pupils { @hull.has_pupil(pupil) }
+
+pub Plan is Json { is_saved = true }
 
 pub fn Spot.squared_distance(self, other: Spot) -> Int {
   (@along - other.along).pow(2) + (@across - other.across).pow(2)

@@ -49,6 +49,7 @@ pub fn show(edit state: App) {
     false
   })
 
+  if state.save_problem is some(problem) { ui.text("NOT SAVED: {problem}", style: alarm) }
   match state.mode {
     :browsing => browsing(edit state)
     :carrying(thing) => carrying(edit state, thing)

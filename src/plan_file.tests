@@ -1,0 +1,39 @@
+import sim
+import system { FakeDisk }
+import ./example
+import ./samples { barge, loaded, pupil, spot }
+
+with Fs, Disk, FileInfo, FileControl = FakeDisk.new()
+
+fn class_of(size: Size) -> Plan { loaded(barge, [], List.filled(size, pupil(spot(0, 0)))) }
+
+test "any plan reads back as it was saved" (boat: Plan) {
+  run_as_written()
+  var file = open("boat.json").0
+  file.save(boat)
+  expect open("boat.json").1 == boat
+}
+
+test "after any disk failures the file has a whole plan, and the next save works" {
+  var file = open("boat.json").0
+  file.save(class_of(0))
+  simulate(
+    () => for size in [1, 2, 0, 3] {
+      file.save(class_of(size)) catch e { expect e is io.Error(_) }
+    }
+  )
+
+  expect open("boat.json").1 is some(boat) and boat == class_of(boat.pupils.size)
+  file.save(class_of(0))
+  Disk.restart(Sim.below(9))
+  expect open("boat.json").1 == class_of(0)
+}
+
+test "a file that appears or changes meanwhile is left alone" {
+  var file = open("boat.json").0
+  if each(true, false) { file.save(class_of(1)) }
+  other = each(Text("shopping list"), json.encode(example.classroom()))
+  io.save("boat.json", other)
+  expect file.save(class_of(2)) fails ChangedElsewhere {}
+  expect io.read_text("boat.json") == other
+}

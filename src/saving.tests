@@ -1,0 +1,79 @@
+// These tests run copies of the whole program on a simulated machine.
+import json
+import extra/tui
+import server/scenarios {
+  HostProcess, becomes_true, read_file, run_command, start_command, write_file,
+}
+import ./example
+import ./main
+import ./plan { Plan }
+
+fn screen(process: HostProcess) -> Text {
+  var pane = tui.Pane.new(80, 24, 0)
+  _ = pane.push(process.terminal_output().bytes)
+  pane.frame(0).text()
+}
+
+// Types the keys, and waits for the screen to show the text.
+fn press(process: HostProcess, keys: Str, expected: Str) {
+  process.type_text(keys)
+  expect becomes_true(5s, () => screen(process).contains(expected))
+}
+
+fn start(arguments: Str = "boat.json") -> HostProcess {
+  process = start_command(arguments, has_terminal: true)
+  press(process, "", "Clearance")
+  process
+}
+
+fn saved_plan() -> Plan? { json.try_decode<Plan>(try read_file("boat.json")) }
+
+test "work is saved on quitting, and is there the next time" with scenarios {
+  scenarios.run(main.main, autostart: false, () => {
+    first = start("boat.json --example")
+    first.type_text(each("pq", "p\x03"))
+    expect first.wait_for_exit(5s) is some(0 | 130) and saved_plan()?.pupils.size == 25
+    press(start("boat.json --example"), "", "25 pupils")
+  })
+}
+
+test "work is saved as it goes, apart from a change that's half made" with scenarios {
+  scenarios.run(main.main, autostart: false, () => {
+    process = start()
+    press(process, "pd\x1b[C", "Deck: 12.20")
+    expect becomes_true(1s, () => saved_plan()?.pupils.size == 1)
+    process.signal(:kill)
+    expect saved_plan()?.hull.length == 1200
+  })
+}
+
+test "a second copy doesn't overwrite the first one's work, and prints its own" with scenarios {
+  scenarios.run(main.main, autostart: false, () => {
+    write_file("boat.json", json.encode(example.bare_boat()))
+    (first, second) = (start(), start())
+    first.type_text("b")
+    expect becomes_true(2s, () => saved_plan()?.objects.size == 1)
+    press(second, "k", "NOT SAVED: something else has changed the file")
+    second.type_text("q")
+    expect second.wait_for_exit(5s) == 1 and second.terminal_output().contains(`"kind":"books"`)
+    expect saved_plan()?.objects.map(object => object.name) == ["Bench"]
+  })
+}
+
+test "a file that isn't a sound plan is refused, and left alone" with scenarios {
+  scenarios.run(main.main, autostart: false, () => {
+    sound = json.encode(example.classroom())
+    damaged = each(
+      Text("shopping list"),
+      Text(""),
+      sound.replace(`"pupils"`, `"pupil"`),
+      sound.replace(`"beam":320`, `"beam":200`),
+      sound.replace(`"weight":55`, `"weight":-55`),
+      sound.replace("Bench", `\u001b[2J`),
+    )
+    write_file("boat.json", damaged)
+    result = run_command("boat.json")
+    expect result.exit_code == 1 and result.stderr.contains("can't read the plan")
+    expect read_file("boat.json") == damaged
+  })
+}
