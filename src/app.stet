@@ -44,6 +44,8 @@ pub data App {
   past: List<Frozen<Plan>> = [],
   // Shown until the next key.
   notice: Text = "",
+  // Set by a key, and cleared by main once it has written the surveyor's plan.
+  wants_paper: Bool = false,
   // Why the latest save failed.
   save_problem: Text? = none,
 }

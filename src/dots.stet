@@ -40,9 +40,17 @@ pub fn Dots.draw(self, edit frame: Frame, style: Style) {
   }
 }
 
+// Returns the ASCII character that looks most like a Braille one, or none for any other character.
+pub fn ascii_likeness(char: Char) -> Char? {
+  mask = try u8.of(Int(char) - blank_braille)
+  rows = [0, 1, 2, 3].filter(row => bits[row].any(bit => (mask & bit) != 0))
+  if rows.size > 2 { '|' } else { ['"', '-', '-', '_'][try rows.last()] }
+}
+
 test "a line that slopes steps down a dot at a time" {
   var dots = Dots.new(), frame = Frame.new((4, 1))
   dots.line(Point { x: 0.0, y: 0.0 }, Point { x: 7.0, y: 3.0 })
   dots.draw(edit frame, Style {})
   expect frame.text().trim() == "⠉⠒⠤⣀"
+  expect "⠉⠒⠤⣀⡇a".char_list().map(ascii_likeness) == ['"', '-', '-', '_', '|', none]
 }

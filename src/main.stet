@@ -6,16 +6,21 @@ import io
 import json
 import screen_io { ScreenIo }
 import terminal
+import time
 import extra/term_ui as ui
 import ./app { App }
 import ./example
+import ./paper
+import ./plan { Plan }
 import ./plan_file { PlanFile }
 import ./view
 
 // Plans the deck of a school boat. Your work is saved in FILE as you go.
 data Options {
   file: cli.File,
-  example: Bool,  // if FILE is new, start from a furnished classroom
+  example: Bool,    // if FILE is new, start from a furnished classroom
+  plan: cli.File?,  // where w writes the surveyor's plan (default: survey-plan.txt)
+  print: Bool,      // print the surveyor's plan for FILE, and exit
 }
 
 Options is cli.Cli { file as "FILE" }
@@ -28,18 +33,41 @@ type Failure { message: LogLine }
 type State { app: App, file: PlanFile }
 
 // A save that fails is tried again, and the screen says so until one works.
-fn autosave(edit state: State) {
-  if not ui.every("save", save_interval) { return }
+fn save(edit state: State) {
   state.app.save_problem = none
   state.file.save(state.app.settled_plan()) catch e { state.app.save_problem = "{e}" }
 }
 
-fn run_on_screen(edit state: State) -> ui.Ending {
+fn paper_text(options: Options, boat: Plan) -> Text {
+  paper.text(boat, "From {options.file.path().display()}, on {time.date(Clock.now())} (UTC)")
+}
+
+// Returns what to tell the builder.
+fn write_paper(options: Options, boat: Plan) -> Text {
+  path: Path = options.plan?.path() else "survey-plan.txt"
+  {
+    if io.is_same_file(path, options.file.path()) {
+      return "Not written: --plan has to name another file."
+    }
+
+    io.save(path, paper_text(options, boat))
+  } catch e {
+    return "Not written: {e}"
+  }
+
+  "Wrote {path.display()}, to print for the surveyor."
+}
+
+fn run_on_screen(options: Options, edit state: State) -> ui.Ending {
   (ending, received) = terminal.full_screen(time_to_stop, screen => with ScreenIo = screen.io() {
-    options = ui.Options { uses_mouse: false, uses_alt: false }
-    ui.run(edit state, options, (edit draft, edit provider) => with ui.View = edit provider {
+    keys_only = ui.Options { uses_mouse: false, uses_alt: false }
+    ui.run(edit state, keys_only, (edit draft, edit provider) => with ui.View = edit provider {
       view.show(edit draft.app)
-      autosave(edit draft)
+      if ui.every("save", save_interval) { save(edit draft) }
+      if replace(edit draft.app.wants_paper, false) {
+        save(edit draft)  // A new boat's file has to exist before it can be told from the paper's.
+        draft.app.notice = write_paper(options, draft.app.boat)
+      }
     })
   }) catch e {
     fail Failure { message: "can't use the terminal: {e}" }
@@ -55,9 +83,18 @@ fn run(options: Options) -> u8 {
     fail Failure { message: "can't read the plan: {e}" }
   }
 
+  if options.print {
+    existing = saved else fail Failure { message: "there's no such file to print" }
+    io.write_stdout(paper_text(options, existing)) catch e {
+      fail Failure { message: "can't print the plan: {e}" }
+    }
+
+    return 0
+  }
+
   boat = saved else if options.example { example.classroom() } else { example.bare_boat() }
   var state = State { app: App.new(boat), file }
-  ending = run_on_screen(edit state)
+  ending = run_on_screen(options, edit state)
   state.file.save(state.app.settled_plan()) catch e {
     Console.print(json.encode(state.app.settled_plan()))
     fail Failure { message: "can't save the plan, so it's above, to copy into a new file: {e}" }

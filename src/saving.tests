@@ -77,3 +77,28 @@ test "a file that isn't a sound plan is refused, and left alone" with scenarios 
     expect read_file("boat.json") == damaged
   })
 }
+
+test "w and --print give the surveyor the same plan, with the screen's clearance" with scenarios {
+  scenarios.run(main.main, autostart: false, () => {
+    (option, name) = each(("", "survey-plan.txt"), ("--plan sheet.txt", "sheet.txt"))
+    process = start("boat.json --example {option}")
+    press(process, "s\rw", "Wrote {name}")
+    shown = screen(process).lines().first_where(line => line.starts_with("Clearance"))
+      else panic("it's shown")
+    process.type_text("q")
+    expect process.wait_for_exit(5s) == 0
+
+    printed = run_command("boat.json --print")
+    expect printed.exit_code == 0 and printed.stdout.contains(shown)
+    expect read_file(name) == printed.stdout
+  })
+}
+
+test "the surveyor's plan never replaces the boat's own file" with scenarios {
+  scenarios.run(main.main, autostart: false, () => {
+    process = start("boat.json --plan ./boat.json")
+    press(process, "w", "Not written: --plan has to name another file.")
+    expect becomes_true(1s, () => saved_plan() == example.bare_boat())
+    expect run_command("missing.json --print").exit_code == 1
+  })
+}

@@ -33,6 +33,7 @@ const help_text = """
                    g  gather the whole class there, in this situation
   See the result   v  side and end views of all three situations
                    s  suggest where to move the batteries
+                   w  write the plan for the surveyor, as a file to print
   Also             u  undo     q  quit
 
   Every pupil is aboard in all three situations. Enter a teacher or a boatman
@@ -159,7 +160,7 @@ fn browsing(edit state: App) {
   deck_screen(state)
   hints(
     "d deck  r roof  b bench  k books  t battery  o other  p pupil  m mark  g gather",
-    "Space carry  Enter edit  s suggest  v all views  u undo  ? help  q quit",
+    "Space carry  Enter edit  s suggest  v views  w write plan  ? help  q quit",
   )
   on_arrow((forward, starboard) => state.move_cursor(forward, starboard))
   for index, digit in "123".char_list() {
@@ -173,6 +174,7 @@ fn browsing(edit state: App) {
   }
 
   if ui.is_pressed(:char('p')) { state.add_pupil() }
+  if ui.is_pressed(:char('w')) { state.wants_paper = true }
   if ui.is_pressed(:char('s')) { state.ask_for_advice() }
   if ui.is_pressed(:char('?')) { state.mode = :helping }
   if ui.is_pressed(:char('d')) { state.draw_deck() }

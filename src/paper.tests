@@ -1,0 +1,49 @@
+import ./example
+import ./samples { barge, loaded, object, pupil, spot }
+
+fn body_of(page: Str, title: Str) -> Text {
+  rest = page.cut_text("\n{title}\n---").1 else panic("there's no section {title}")
+  rest.cut_text("Total").0
+}
+
+test "the plan has the clearance once, and fits the page in ASCII" {
+  page = text(example.classroom(), "From a test")
+  expect page.count("Clearance") == 1
+  expect page.contains("Clearance 477 mm, at the starboard bow corner during boarding")
+  expect page.contains("Boarding   heel 1.66 deg to starboard, trim 0.24 deg bow down")
+  expect page.count("Weight 5815 kg, with 15 objects and 24 pupils") == 3
+  expect page.contains(
+    "Centre of weight 328 mm forward of the middle, 144 mm to starboard, KG 710 mm"
+  )
+  expect page.is_ascii() and page.lines().all(line => line.size <= page_columns)
+}
+
+test "each object and pupil has one row, with all of its numbers" {
+  var boat = loaded(barge, [object(:battery, 55, spot(120, -130), -40)], [pupil(spot(1, 2), 28)])
+  boat.move(:pupil(0), :boarding, spot(3, 4))
+  boat.move(:pupil(0), :dismissal, spot(5, -6))
+  page = text(boat, "")
+  expect rows(body_of(page, "Objects")) == ["1 55 -0.40 1.20 -1.30 0.50 0.30 battery"]
+  expect rows(body_of(page, "Pupils")) == ["1 28 0.75 0.01 0.02 0.03 0.04 0.05 -0.06"]
+  expect rows(body_of(text(example.classroom(), ""), "Pupils")).size == 24
+}
+
+fn rows(table_text: Str) -> List<Text> {
+  table_text.lines()
+    .map(line => line.words().list().join(" "))
+    .filter(row => row.size > 0 and row.bytes[0].is_digit())
+}
+
+test "a situation with a warning has no figures, and the plan has no clearance" {
+  var boat = loaded(barge, [], [pupil(spot(500, 0), 1800)])
+  boat.move(:pupil(0), :boarding, spot(500, 150))
+  page = text(boat, "")
+  expect page.contains("WARNING during boarding: leans over 7 deg")
+    and not page.contains("Clearance")
+  boarding = body_of(page, "Boarding").cut_text("Dismissal").0
+  expect not ["draught", "GM", "Side:", "End:"].any(figure => boarding.contains(figure))
+}
+
+test "any plan can be printed, and leads with its verdict" (boat: Plan) {
+  expect text(boat, "").lines()[7] == wording.verdict_text(verdict.judge(boat)).replace("°", " deg")
+}
