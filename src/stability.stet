@@ -45,34 +45,46 @@ pub fn estimate(hull: Hull, load: Totals) -> Estimate {
     (result is :warning(:unstable)) == not is_stable(hull, load)
   }
 
-  // They're the method's own, rounded toward the worse answer by less than one unit.
+  // They're the method's own, and are within the angles where it holds.
   claim if result is :floats(figures) {
-    is_rounded_up(figures.draught, 10_000_000_000 * load.weight, area_of(hull))
-      and is_slope(figures.heel, hull, load.starboard, exact_gm(hull, load, hull.beam))
-      and is_slope(figures.trim, hull, load.forward, exact_gm(hull, load, hull.length))
+    is_by_method(hull, load, figures) and is_in_range(hull, figures)
   }
 
-  // The lean is within 7°, with all of the deck above the water and all of the bottom below it.
-  claim if result is :floats(figures) {
-    figures.heel * figures.heel + figures.trim * figures.trim <= 122_784 * 122_784
-      and every corner: Corner {
-        0 < height_of(hull, figures, corner) < hull.depth * 10_000_000
-      }
+  // Figures that meet all of that are never withheld.
+  claim every figures: Figures {
+    if result is :warning(:too_steep | :deck_awash | :bottom_lifts)
+        and is_by_method(hull, load, figures) {
+      not is_in_range(hull, figures)
+    }
   }
 
   if sinks(hull, load) { return :warning(:sinks) }
   Tilt { heel, trim } = tilt(hull, load) else return :warning(:unstable)
+  prove every figures: Figures {
+    if is_by_method(hull, load, figures) { figures.heel == heel and figures.trim == trim }
+  } by {
+    slope_is_unique(figures.heel, heel, hull, load.starboard, exact_gm(hull, load, hull.beam))
+    slope_is_unique(figures.trim, trim, hull, load.forward, exact_gm(hull, load, hull.length))
+  }
+
+  proof steep_one_way_is_steep(heel, trim)
   if heel.abs() > max_slope or trim.abs() > max_slope { return :warning(:too_steep) }
   if heel * heel + trim * trim > max_slope * max_slope { return :warning(:too_steep) }
 
   draught = (load.weight * 1000 * nm_per_cm).ceil_div(hull.length * hull.beam)
   figures = Figures { draught, heel: Int(heel), trim: Int(trim) }
+  prove every other: Figures {
+    if is_by_method(hull, load, other) { other == figures }
+  }
+
   clearance = figures.freeboard(hull, figures.lowest_corner())
   if clearance <= 0 { return :warning(:deck_awash) }
 
   // The opposite corner rises by as much as the lowest one dips. Once it's out of the water, the
   // hull is less stiff than the method supposes.
   dip = hull.depth * nm_per_cm - draught - clearance
+  prove height_of(hull, figures, opposite(figures.lowest_corner()))
+    == hull.depth * nm_per_cm - draught + dip
   if dip >= draught { return :warning(:bottom_lifts) }
   :floats(figures)
 }
@@ -151,6 +163,21 @@ spec fn is_stable(hull: Hull, load: Totals) -> Bool {
   exact_gm(hull, load, hull.beam) > 0 and exact_gm(hull, load, hull.length) > 0
 }
 
+// Each figure is rounded toward the worse answer, by less than one unit.
+spec fn is_by_method(hull: Hull, load: Totals, figures: Figures) -> Bool {
+  is_rounded_up(figures.draught, 10_000_000_000 * load.weight, area_of(hull))
+    and is_slope(figures.heel, hull, load.starboard, exact_gm(hull, load, hull.beam))
+    and is_slope(figures.trim, hull, load.forward, exact_gm(hull, load, hull.length))
+}
+
+// The lean is within 7°, with all of the deck above the water and all of the bottom below it.
+spec fn is_in_range(hull: Hull, figures: Figures) -> Bool {
+  figures.heel * figures.heel + figures.trim * figures.trim <= 122_784 * 122_784
+    and every corner: Corner {
+      0 < height_of(hull, figures, corner) < hull.depth * 10_000_000
+    }
+}
+
 spec fn is_rounded_up(quotient: Int, dividend: Int, divisor: Int) -> Bool {
   (quotient - 1) * divisor < dividend <= quotient * divisor
 }
@@ -161,6 +188,26 @@ spec fn is_slope(value: Int, hull: Hull, moment: Int, scaled_gm: Int) -> Bool {
     is_rounded_up(-value, -moment * 1_200_000_000 * area_of(hull), scaled_gm)
   } else {
     is_rounded_up(value, moment * 1_200_000_000 * area_of(hull), scaled_gm)
+  }
+}
+
+proof fn slope_is_unique(a: Int, b: Int, hull: Hull, moment: Int, scaled_gm: Int) {
+  require scaled_gm > 0
+  claim if is_slope(a, hull, moment, scaled_gm) and is_slope(b, hull, moment, scaled_gm) { a == b }
+}
+
+proof fn steep_one_way_is_steep(heel: Int, trim: Int) {
+  claim if heel * heel + trim * trim <= 122_784 * 122_784 {
+    -122_784 <= heel <= 122_784 and -122_784 <= trim <= 122_784
+  }
+}
+
+spec fn opposite(corner: Corner) -> Corner {
+  match corner {
+    :port_bow => :starboard_stern
+    :starboard_bow => :port_stern
+    :port_stern => :starboard_bow
+    :starboard_stern => :port_bow
   }
 }
 
