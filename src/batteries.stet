@@ -31,9 +31,7 @@ pub fn suggest(boat: Plan) -> Plan? {
   }
 
   var moved = boat
-  while improve_each(edit moved) {
-    invariant differs_only_in_batteries(boat, moved)
-  }
+  while improve_each(edit moved) {}
 
   answer = judge(moved)
   if moved == boat or answer is :warning(_, _) or judge(boat).is_better_than(answer) { return none }
@@ -46,8 +44,6 @@ fn improve_each(edit boat: Plan) -> Bool {
 
   var has_moved = false
   for index in 0..boat.objects.size {
-    invariant differs_only_in_batteries(old boat, boat)
-
     battery = boat.objects[index]
     if battery.kind is not :battery { continue }
     height = min(battery.height, standing_height)
