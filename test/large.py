@@ -1,0 +1,70 @@
+#!/usr/bin/env python3
+"""Takes the largest hull, with far more aboard than any school has, through the built program."""
+import fcntl
+import json
+import os
+import pty
+import select
+import struct
+import subprocess
+import termios
+import time
+
+PROGRAM = os.environ["PROGRAM"]
+PUPILS, BENCHES, BATTERIES = 2000, 1000, 100
+
+
+def spot(number, first_across):
+    return {"along": 100 + number % 100 * 90, "across": first_across + number // 100 * 120}
+
+
+def thing(kind, at, weight):
+    return {"kind": kind, "name": kind, "at": at, "length": 50, "width": 30, "height": 15, "weight": weight}
+
+
+def wait_for(terminal, text):
+    started, seen = time.monotonic(), b""
+    while text.encode() not in seen:
+        ready, _, _ = select.select([terminal], [], [], 100)
+        assert ready, f"it didn't show {text}"
+        seen += os.read(terminal, 65536)
+    print(f"{text}: {time.monotonic() - started:.2f} s")
+
+
+def printed():
+    return subprocess.run([PROGRAM, "boat.json", "--print"], check=True, capture_output=True, text=True).stdout
+
+
+def clearance(page):
+    return int(page.split("Clearance ")[1].split()[0])
+
+
+with open("boat.json", "w") as file:
+    json.dump({
+        "hull": {"length": 10000, "beam": 10000, "depth": 300, "weight": 1000000, "centre_height": 100},
+        "objects": [thing("bench", spot(n, -600), 5000) for n in range(BENCHES)]
+        + [thing("battery", spot(n, 4000), 10000) for n in range(BATTERIES)],
+        "pupils": [
+            {"lessons": spot(n, -1000), "boarding": spot(n, 2000), "dismissal": spot(n, -4000), "height": 75, "weight": 30}
+            for n in range(PUPILS)
+        ],
+    }, file)
+
+before = printed()
+assert before.count(f"Weight 7060000 kg, with {BENCHES + BATTERIES:,} objects and {PUPILS:,} pupils") == 3
+
+terminal, other_end = pty.openpty()
+fcntl.ioctl(terminal, termios.TIOCSWINSZ, struct.pack("HHHH", 24, 80, 0, 0))
+child = subprocess.Popen([PROGRAM, "boat.json"], stdin=other_end, stdout=other_end, stderr=other_end)
+try:
+    wait_for(terminal, "Clearance")
+    for keys, expected in [("g", "Gathered"), ("us", "After these moves"), ("\rw", "Wrote")]:
+        os.write(terminal, keys.encode())
+        wait_for(terminal, expected)
+    os.write(terminal, b"q")
+    assert child.wait(30) == 0
+finally:
+    child.kill()
+
+with open("survey-plan.txt") as file:
+    assert clearance(file.read()) == clearance(printed()) > clearance(before)
