@@ -13,3 +13,20 @@
 5. Nothing is ever placed off the boat, or dropped when I redraw the deck.
 6. The surveyor's plan says what the screen says.
 7. My saved work is never lost or overwritten without my knowing.
+
+## Other rules
+- A boat whose GM is positive but under 150 mm gets a caution beside its clearance.
+- If several situations have warnings, the most serious is given: sinking, instability, a lean over 7°, the deck under water, and then the bottom lifting.
+- The clearance is measured up the hull's side to the deck, and is rounded down to a millimetre. Angles are rounded up. On a tie, the earlier situation is named.
+- Lengths are whole centimetres up to 100 m, and weights are whole kilograms up to 1,000 t, so that the arithmetic is exact. There's no limit on the number of things.
+- A height is from the deck up to the centre of the weight, and is negative in the hold. The hull's own weight acts at its middle.
+- Pupils stand on the deck, at the same height in every situation. An adult is entered as a heavier pupil.
+- A new pupil is on the same spot in all three situations until marked elsewhere. Removing one removes them from all three.
+- A new object or pupil copies the last of its kind. The first has typical figures, as do the hull and the roof, and the builder should replace them.
+- Things may overlap, and their edges may overhang the deck. Gathering the class ignores the furniture.
+- The deck grows and shrinks at the bow, and evenly on both sides.
+- A suggestion brings high batteries down to the deck, and leaves those in the hold at their height. There's none if a warning would remain.
+- The side and end views stretch the hull's depth, and magnify the lean up to four times, as their title says.
+- A change that's half made, such as a deck that's still being drawn, isn't saved.
+- If saving fails, or something else has changed the file, the screen says so. If it still fails on quitting, the plan is printed as JSON and the exit code is 1.
+- `w` replaces the last surveyor's plan of that name, but never the boat's own file.
