@@ -76,10 +76,11 @@ pub fn App.select_next(edit self, step: Int) {
   @select(all[(current + step).floor_mod(all.size)])
 }
 
-// A new object copies the last of its kind, so that a weight only has to be entered once.
+// A new object copies the last of its kind, so that a weight only has to be entered once. Two
+// "other" objects needn't be alike, so those start afresh.
 pub fn App.add_object(edit self, kind: Kind) {
-  model =
-    @boat.objects.last_where(object => object.kind == kind) else example.usual_object(kind, @cursor)
+  model = @boat.objects.last_where(object => object.kind == kind and kind is not :other)
+    else example.usual_object(kind, @cursor)
   object = Object { ..model, at: @cursor }
   if @change((edit boat) => boat.add_object(object)) { @select(:object(@boat.objects.size - 1)) }
 }

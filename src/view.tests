@@ -78,6 +78,11 @@ test "a new object or pupil copies the last of its kind" {
   expect boat.objects[2] == object(:battery, 77, spot(500, 0), -50) and boat.pupils[1].weight == 22
 }
 
+test "another object doesn't copy the solar panels" {
+  added = after(example.classroom(), "o").0.boat.objects[15]
+  expect added == example.usual_object(:other, spot(600, 0))
+}
+
 test "a pupil is carried in the situation that's shown, over whatever is in the way" {
   boat = after(Plan.new(barge), "{right}b{left}p2 {right}{right} ").0.boat
   expect boat.pupils[0].boarding == spot(540, 0) and boat.pupils[0].lessons == spot(500, 0)
