@@ -75,10 +75,14 @@ pub fn Spot.squared_distance(self, other: Spot) -> Int {
 }
 
 pub fn Hull.has(self, spot: Spot) -> Bool {
+  claim result == is_on_deck(self, spot)
+
   0 <= spot.along <= @length and -@beam <= 2 * spot.across <= @beam
 }
 
 fn Hull.has_pupil(self, pupil: Pupil) -> Bool {
+  claim result == pupil_fits(self, pupil)
+
   @has(pupil.lessons) and @has(pupil.boarding) and @has(pupil.dismissal)
 }
 
@@ -90,6 +94,8 @@ pub fn Hull.nearest_spot(self, along: Int, across: Int) -> Spot {
 }
 
 pub fn Pupil.spot(self, situation: Situation) -> Spot {
+  claim result == spot_in(self, situation)
+
   match situation {
     :lessons => @lessons
     :boarding => @boarding
@@ -98,6 +104,8 @@ pub fn Pupil.spot(self, situation: Situation) -> Spot {
 }
 
 pub fn Pupil.moved(self, situation: Situation, to: Spot) -> Pupil {
+  claim is_moved(self, result, situation, to)
+
   match situation {
     :lessons => Pupil { ..self, lessons: to }
     :boarding => Pupil { ..self, boarding: to }
@@ -120,6 +128,7 @@ pub fn Plan.new(hull: Hull) -> Plan { Plan { hull } }
 pub fn Plan.set_hull(edit self, hull: Hull) {
   claim @roof == old @roof and @objects == old @objects and @pupils == old @pupils
   claim @hull == if succeeds { hull } else { old @hull }
+  claim succeeds == all_fits(hull, old self)
 
   if @roof is some(roof) and not hull.has(roof.at) { fail Misfit.roof_off_deck }
   for index, object in @objects { check_object(hull, index, object) }
@@ -128,37 +137,60 @@ pub fn Plan.set_hull(edit self, hull: Hull) {
 }
 
 pub fn Plan.set_roof(edit self, roof: Roof) {
+  claim succeeds == is_on_deck(old @hull, roof.at)
+  claim if succeeds { @roof == roof } else { @roof == old @roof }
+  claim @hull == old @hull and @objects == old @objects and @pupils == old @pupils
+
   if not @hull.has(roof.at) { fail Misfit.roof_off_deck }
   @roof = roof
 }
 
-pub fn Plan.remove_roof(edit self) { @roof = none }
+pub fn Plan.remove_roof(edit self) {
+  claim @roof is none
+  claim @hull == old @hull and @objects == old @objects and @pupils == old @pupils
+
+  @roof = none
+}
 
 pub fn Plan.add_object(edit self, take object: Object) {
+  claim succeeds == object_fits(old @hull, object)
+  claim if succeeds { adds_object(old self, self, object) } else { self == old self }
+
   check_object(@hull, @objects.size, object)
   @objects.push(object)
 }
 
 pub fn Plan.set_object(edit self, index: Size, take object: Object) {
   require index < @objects.size
+  claim succeeds == object_fits(old @hull, object)
+  claim if succeeds { @objects[index] == object } else { self == old self }
+  claim changes_only(old self, self, :object(index))
 
   check_object(@hull, index, object)
   @objects[index] = object
 }
 
 pub fn Plan.add_pupil(edit self, pupil: Pupil) {
+  claim succeeds == pupil_fits(old @hull, pupil)
+  claim if succeeds { adds_pupil(old self, self, pupil) } else { self == old self }
+
   check_pupil(@hull, @pupils.size, pupil)
   @pupils.push(pupil)
 }
 
 pub fn Plan.set_pupil(edit self, index: Size, pupil: Pupil) {
   require index < @pupils.size
+  claim succeeds == pupil_fits(old @hull, pupil)
+  claim if succeeds { @pupils[index] == pupil } else { self == old self }
+  claim changes_only(old self, self, :pupil(index))
 
   check_pupil(@hull, index, pupil)
   @pupils[index] = pupil
 }
 
 pub fn Plan.remove(edit self, thing: Thing) {
+  claim removes(old self, self, thing)
+
   match thing {
     :object(index) => _ = @objects.remove(index)
     :pupil(index) => _ = @pupils.remove(index)
@@ -179,8 +211,102 @@ pub fn Plan.spot_of(self, thing: Thing, situation: Situation) -> Spot {
 
 // An object moves in every situation, and a pupil only in this one.
 pub fn Plan.move(edit self, thing: Thing, situation: Situation, to: Spot) {
+  claim succeeds == is_on_deck(old @hull, to)
+  claim if succeeds { moves(old self, self, thing, situation, to) } else { self == old self }
+
   match thing {
     :object(index) => @set_object(index, Object { ..@objects[index], at: to })
     :pupil(index) => @set_pupil(index, @pupils[index].moved(situation, to))
   }
+}
+
+// The rest is what the claims mean by a thing that fits, and by each kind of change.
+
+pub spec fn is_on_deck(hull: Hull, spot: Spot) -> Bool {
+  0 <= spot.along <= hull.length and 2 * spot.across.abs() <= hull.beam
+}
+
+pub spec fn spot_in(pupil: Pupil, situation: Situation) -> Spot {
+  match situation {
+    :lessons => pupil.lessons
+    :boarding => pupil.boarding
+    :dismissal => pupil.dismissal
+  }
+}
+
+spec fn object_fits(hull: Hull, object: Object) -> Bool {
+  is_on_deck(hull, object.at) and hull.depth + object.height >= 0
+}
+
+spec fn pupil_fits(hull: Hull, pupil: Pupil) -> Bool {
+  is_on_deck(hull, pupil.lessons)
+    and is_on_deck(hull, pupil.boarding)
+    and is_on_deck(hull, pupil.dismissal)
+}
+
+spec fn all_fits(hull: Hull, boat: Plan) -> Bool {
+  (if boat.roof is some(roof) { is_on_deck(hull, roof.at) })
+    and (every object in boat.objects { object_fits(hull, object) })
+    and (every pupil in boat.pupils { pupil_fits(hull, pupil) })
+}
+
+pub spec fn keeps_hull_and_roof(before: Plan, after: Plan) -> Bool {
+  after.hull == before.hull and after.roof == before.roof
+}
+
+pub spec fn adds_object(before: Plan, after: Plan, object: Object) -> Bool {
+  keeps_hull_and_roof(before, after)
+    and after.objects == before.objects + [object]
+    and after.pupils == before.pupils
+}
+
+pub spec fn adds_pupil(before: Plan, after: Plan, pupil: Pupil) -> Bool {
+  keeps_hull_and_roof(before, after)
+    and after.objects == before.objects
+    and after.pupils == before.pupils + [pupil]
+}
+
+// The others keep their order.
+pub spec fn removes(before: Plan, after: Plan, thing: Thing) -> Bool {
+  keeps_hull_and_roof(before, after) and match thing {
+    :object(index) => index < before.objects.size
+      and after.objects == before.objects[..index] + before.objects[index + 1..]
+      and after.pupils == before.pupils
+    :pupil(index) => index < before.pupils.size
+      and after.pupils == before.pupils[..index] + before.pupils[index + 1..]
+      and after.objects == before.objects
+  }
+}
+
+// Nothing is added or removed, and everything but this thing is as it was.
+pub spec fn changes_only(before: Plan, after: Plan, thing: Thing) -> Bool {
+  keeps_hull_and_roof(before, after) and match thing {
+    :object(index) => index < before.objects.size == after.objects.size
+      and (every other, was in before.objects { other == index or after.objects[other] == was })
+      and after.pupils == before.pupils
+    :pupil(index) => index < before.pupils.size == after.pupils.size
+      and (every other, was in before.pupils { other == index or after.pupils[other] == was })
+      and after.objects == before.objects
+  }
+}
+
+// Only this thing changes, and only in where it is.
+pub spec fn moves(before: Plan, after: Plan, thing: Thing, situation: Situation, to: Spot) -> Bool {
+  changes_only(before, after, thing) and match thing {
+    :object(index) => after.objects[index] == Object { ..before.objects[index], at: to }
+    :pupil(index) => is_moved(before.pupils[index], after.pupils[index], situation, to)
+  }
+}
+
+pub spec fn is_moved(was: Pupil, now: Pupil, situation: Situation, to: Spot) -> Bool {
+  spot_in(now, situation) == to
+    and keeps_other_spots(was, now, situation)
+    and now.weight == was.weight
+    and now.height == was.height
+}
+
+pub spec fn keeps_other_spots(was: Pupil, now: Pupil, situation: Situation) -> Bool {
+  (situation is :lessons or now.lessons == was.lessons)
+    and (situation is :boarding or now.boarding == was.boarding)
+    and (situation is :dismissal or now.dismissal == was.dismissal)
 }

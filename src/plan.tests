@@ -30,6 +30,15 @@ test "a pupil moves in one situation, and an object in all of them" {
     == if seen_in == moved_in { spot(5, 5) } else { spot(0, 0) }
 }
 
+test "removing a thing keeps the others, in their order" {
+  objects = [1, 2, 3, 4].map(weight => object(:books, weight, spot(0, 0)))
+  pupils = [1, 2, 3, 4].map(weight => pupil(spot(0, 0), weight))
+  var boat = loaded(barge, objects, pupils)
+  boat.remove(:object(1))
+  boat.remove(:pupil(0))
+  expect boat == loaded(barge, [objects[0], objects[2], objects[3]], pupils[1..])
+}
+
 expect is_name("পানির ট্যাংক")
   and not is_name(" ")
   and not is_name("a\nb")
