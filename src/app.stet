@@ -79,6 +79,15 @@ pub fn App.select_next(edit self, step: Int) {
 // A new object copies the last of its kind, so that a weight only has to be entered once. Two
 // "other" objects needn't be alike, so those start afresh.
 pub fn App.add_object(edit self, kind: Kind) {
+  claim if plan.is_on_deck(old @boat.hull, old @cursor) {
+    @boat.objects.last() is some(added)
+      and plan.adds_object(old @boat, @boat, added)
+      and added.kind == kind
+      and added.at == old @cursor
+  } else {
+    @boat == old @boat
+  }
+
   model = @boat.objects.last_where(object => object.kind == kind and kind is not :other)
     else example.usual_object(kind, @cursor)
   object = Object { ..model, at: @cursor }
@@ -86,6 +95,14 @@ pub fn App.add_object(edit self, kind: Kind) {
 }
 
 pub fn App.add_pupil(edit self) {
+  claim if plan.is_on_deck(old @boat.hull, old @cursor) {
+    @boat.pupils.last() is some(added)
+      and plan.adds_pupil(old @boat, @boat, added)
+      and every situation: Situation { plan.spot_in(added, situation) == old @cursor }
+  } else {
+    @boat == old @boat
+  }
+
   at = @cursor
   model = @boat.pupils.last() else example.usual_pupil(at)
   pupil = Pupil { ..model, lessons: at, boarding: at, dismissal: at }
@@ -94,6 +111,13 @@ pub fn App.add_pupil(edit self) {
 
 // Calls the pupils to the cursor one by one, like a register.
 pub fn App.mark_next_pupil(edit self) {
+  claim if (old @boat.pupils).size > 0 and plan.is_on_deck(old @boat.hull, old @cursor) {
+    @selected is some(:pupil(called))
+      and plan.moves(old @boat, @boat, :pupil(called), old @situation, old @cursor)
+  } else {
+    @boat == old @boat
+  }
+
   count = @boat.pupils.size
   if count == 0 { return @notice.add(no_pupils) }
   (index, situation, at) = (@next_pupil % count, @situation, @cursor)
@@ -105,6 +129,8 @@ pub fn App.mark_next_pupil(edit self) {
 
 // Crowds the whole class around the cursor. They share spots only if the deck has too few.
 pub fn App.gather_pupils(edit self) {
+  claim moves_only_pupils(old @boat, @boat, old @situation)
+
   if @boat.pupils.is_empty() { return @notice.add(no_pupils) }
   (spots, situation) = (spots_around(@boat.hull, @cursor), @situation)
   _ = @change(
@@ -129,6 +155,12 @@ fn spots_around(hull: Hull, centre: Spot) -> List<Spot> {
 }
 
 pub fn App.remove_selected(edit self) {
+  claim if old @selected is some(thing) {
+    plan.removes(old @boat, @boat, thing)
+  } else {
+    @boat == old @boat
+  }
+
   thing = @selection() else return
   @notice = "Removed {wording.thing_name(@boat, thing)} from every situation. Press u to undo."
   _ = @change((edit boat) => boat.remove(thing))
@@ -136,6 +168,14 @@ pub fn App.remove_selected(edit self) {
 }
 
 pub fn App.turn_selected(edit self) {
+  claim if old @selected is some(:object(index)) {
+    was = (old @boat).objects[index]
+    plan.changes_only(old @boat, @boat, :object(index))
+      and @boat.objects[index] == Object { ..was, length: was.width, width: was.length }
+  } else {
+    @boat == old @boat
+  }
+
   :object(index) = (@selection() else return) else return
   object = @boat.objects[index]
   turned = Object { ..object, length: object.width, width: object.length }
@@ -149,6 +189,8 @@ pub fn App.pick_up(edit self) {
 }
 
 pub fn App.carry(edit self, thing: Thing, forward: Int, starboard: Int) {
+  claim plan.moves(old @boat, @boat, thing, old @situation, @cursor)
+
   @move_cursor(forward, starboard)
   @boat.move(thing, @situation, @cursor) catch _ { panic("the cursor is on the deck") }
   @selected = thing
@@ -163,6 +205,8 @@ pub fn App.draw_deck(edit self) { @begin(:drawing_deck) }
 
 // The stern and the centreline stay where they are, and so does everything aboard.
 pub fn App.stretch_deck(edit self, longer: Int, wider: Int) {
+  claim plan.keeps_things(old @boat, @boat) and @boat.roof == old @boat.roof
+
   (some(length), some(beam)) =
     (Length.of(@boat.hull.length + longer), Length.of(@boat.hull.beam + wider)) else return
   @boat.set_hull(Hull { ..@boat.hull, length, beam }) catch misfit {
@@ -173,6 +217,8 @@ pub fn App.stretch_deck(edit self, longer: Int, wider: Int) {
 }
 
 pub fn App.draw_roof(edit self) {
+  claim plan.keeps_things(old @boat, @boat) and @boat.hull == old @boat.hull
+
   @begin(:drawing_roof(:starboard_bow))
   if @boat.roof is none {
     @boat.set_roof(example.usual_roof(@boat.hull)) catch _ {
@@ -183,6 +229,8 @@ pub fn App.draw_roof(edit self) {
 
 // The opposite corner stays where it is.
 pub fn App.pull_roof(edit self, corner: RoofCorner, forward: Int, starboard: Int) {
+  claim plan.keeps_things(old @boat, @boat) and @boat.hull == old @boat.hull
+
   roof = @roof()
   length = Length.of(roof.length + corner.outward * forward) else return
   width = Length.of(roof.width + corner.outward * starboard) else return
@@ -194,6 +242,8 @@ pub fn App.pull_roof(edit self, corner: RoofCorner, forward: Int, starboard: Int
 }
 
 pub fn App.remove_roof(edit self) {
+  claim plan.keeps_things(old @boat, @boat) and @boat.hull == old @boat.hull
+
   @boat.remove_roof()
   @finish()
 }
@@ -208,6 +258,9 @@ pub fn App.roof(self) -> Roof {
 
 // The form stays open if it has a problem.
 pub fn App.submit_form(edit self) {
+  claim @boat == old @boat
+    or (old @mode is :editing(entries) and form.edits_only(old @boat, @boat, entries.subject))
+
   if edit @mode is :editing(entries) and entries.submit(@boat) is some(changed) {
     subject = entries.subject
     @boat = changed
@@ -299,4 +352,15 @@ fn App.is_under_cursor(self, thing: Thing) -> Bool {
 fn things(boat: Plan) -> List<Thing> {
   List.filled_by(boat.objects.size, index => Thing.object(index))
     + List.filled_by(boat.pupils.size, index => Thing.pupil(index))
+}
+
+// Any pupil may be on a new spot in this situation. Everything else is as it was.
+spec fn moves_only_pupils(before: Plan, after: Plan, situation: Situation) -> Bool {
+  plan.keeps_hull_and_roof(before, after)
+    and after.objects == before.objects
+    and after.pupils.size == before.pupils.size
+    and every index, was in before.pupils {
+      now = after.pupils[index]
+      plan.is_moved(was, now, situation, plan.spot_in(now, situation))
+    }
 }

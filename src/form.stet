@@ -79,6 +79,8 @@ fn distance_field(label: Label, centimetres: Int) -> Field {
 
 // Returns the plan with the form's entries, or else notes the problem and returns none.
 pub fn Form.submit(edit self, boat: Plan) -> Plan? {
+  claim if result is some(changed) { edits_only(boat, changed, old @subject) }
+
   var changed = boat
   @apply(edit changed) catch e {
     @problem = match e {
@@ -156,5 +158,17 @@ fn Form.centimetres(self, label: Label, least: Int) -> Int {
   range = "{metres(least)} to {metres(plan.max_length)}"
   fail BadEntry {
     message: "{label.title} must be metres, from {range}, with two decimals at most.",
+  }
+}
+
+// A form changes only its own subject. An object keeps its kind, and a pupil their other two spots.
+pub spec fn edits_only(before: Plan, after: Plan, subject: Subject) -> Bool {
+  match subject {
+    :hull => plan.keeps_things(before, after) and after.roof == before.roof
+    :roof => plan.keeps_things(before, after) and after.hull == before.hull
+    :thing(:object(index), _) => plan.changes_only(before, after, :object(index))
+      and after.objects[index].kind == before.objects[index].kind
+    :thing(:pupil(index), situation) => plan.changes_only(before, after, :pupil(index))
+      and plan.keeps_other_spots(before.pupils[index], after.pupils[index], situation)
   }
 }

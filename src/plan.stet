@@ -139,7 +139,7 @@ pub fn Plan.set_hull(edit self, hull: Hull) {
 pub fn Plan.set_roof(edit self, roof: Roof) {
   claim succeeds == is_on_deck(old @hull, roof.at)
   claim if succeeds { @roof == roof } else { @roof == old @roof }
-  claim @hull == old @hull and @objects == old @objects and @pupils == old @pupils
+  claim keeps_things(old self, self) and @hull == old @hull
 
   if not @hull.has(roof.at) { fail Misfit.roof_off_deck }
   @roof = roof
@@ -147,7 +147,7 @@ pub fn Plan.set_roof(edit self, roof: Roof) {
 
 pub fn Plan.remove_roof(edit self) {
   claim @roof is none
-  claim @hull == old @hull and @objects == old @objects and @pupils == old @pupils
+  claim keeps_things(old self, self) and @hull == old @hull
 
   @roof = none
 }
@@ -252,6 +252,10 @@ spec fn all_fits(hull: Hull, boat: Plan) -> Bool {
 
 pub spec fn keeps_hull_and_roof(before: Plan, after: Plan) -> Bool {
   after.hull == before.hull and after.roof == before.roof
+}
+
+pub spec fn keeps_things(before: Plan, after: Plan) -> Bool {
+  after.objects == before.objects and after.pupils == before.pupils
 }
 
 pub spec fn adds_object(before: Plan, after: Plan, object: Object) -> Bool {

@@ -1,6 +1,6 @@
 // A Session runs the view with no terminal.
 import ./example
-import ./plan { Hull, Roof }
+import ./plan { Hull, Object, Pupil, Roof }
 import ./samples { barge, loaded, object, pupil, spot }
 
 const up = "\x1b[A"
@@ -101,6 +101,60 @@ test "x removes the selected thing, and / turns it" {
   expect boat.pupils.is_empty() and (boat.objects[0].length, boat.objects[0].width) == (110, 30)
   expect after(Plan.new(barge), "x").1.contains("nothing here")
   expect not after(Plan.new(barge), "x{up}").1.contains("nothing here")
+}
+
+// No two things, and no two of a pupil's spots, are alike or near each other.
+fn mixed_boat() -> Plan {
+  objects = [0, 1, 2].map(n => object(:battery, 40 + n, spot(100 + 300 * n, 120), 10 + n))
+  pupils = [0, 1, 2].map(n => Pupil {
+    ..pupil(spot(100 + 300 * n, -120), 20 + n, 70 + n),
+    boarding: spot(200 + 300 * n, -40),
+    dismissal: spot(300 + 300 * n, 40),
+  })
+
+  loaded(barge, objects, pupils)
+}
+
+// Shows a situation, and selects the thing at this position, counting the objects first.
+fn selecting(situation: Situation, position: Size) -> Text {
+  "{Int(situation) + 1}{"\t".repeat(position + 1)}"
+}
+
+test "the keys for one object change that object alone" {
+  (boat, index) = (mixed_boat(), each(0..3))
+  was = boat.objects[index]
+  outcomes: List<(Text, List<Object>)> = [
+    (" {right} ", [Object { ..was, at: spot(was.at.along + 20, was.at.across) }]),
+    ("\r9\t\t\t-1\r", [Object { ..was, weight: 9, at: spot(was.at.along, -100) }]),
+    ("/", [Object { ..was, length: 30, width: 50 }]),
+    ("x", []),
+  ]
+  (keys, in_its_place) = each(outcomes)
+  objects = boat.objects[..index] + in_its_place + boat.objects[index + 1..]
+  expect after(boat, selecting(each(Situation.all), index) + keys).0.boat
+    == loaded(barge, objects, boat.pupils)
+}
+
+test "the keys for one pupil change that pupil alone, and only the spot that's shown" {
+  (boat, index, situation) = (mixed_boat(), each(0..3), each(Situation.all))
+  was = boat.pupils[index]
+  from = was.spot(situation)
+  outcomes: List<(Text, List<Pupil>)> = [
+    (" {right} ", [was.moved(situation, spot(from.along + 20, from.across))]),
+    ("\r9\t\t\t-1\r", [Pupil { ..was.moved(situation, spot(from.along, -100)), weight: 9 }]),
+    ("/", [was]),
+    ("x", []),
+  ]
+  (keys, in_their_place) = each(outcomes)
+  pupils = boat.pupils[..index] + in_their_place + boat.pupils[index + 1..]
+  expect after(boat, selecting(situation, 3 + index) + keys).0.boat
+    == loaded(barge, boat.objects, pupils)
+}
+
+test "looking around, or opening something and leaving it as it is, changes nothing" {
+  keys = each("123", "{up}{far_right}", "vv", "??", "s\x1b", "w", "  ", "\r\r", "d\r\r", "r\x1b")
+  state = after(mixed_boat(), selecting(:boarding, each(1, 4)) + keys).0
+  expect state.boat == mixed_boat() and state.past.is_empty()
 }
 
 test "m calls each pupil in turn, and starts again in another situation" {
