@@ -122,8 +122,24 @@ fn slope(hull: Hull, moment: Int, scaled_gm: i128) -> i128 {
 
 // The lesser of the two metacentric heights, in millimetres.
 pub fn least_gm(hull: Hull, load: Totals) -> Int {
+  require load.weight > 0
+
+  // It's rounded down, so the boat never looks stiffer than it is.
+  claim every millimetres: Int {
+    has_gm_of(hull, load, millimetres) == (millimetres <= result)
+  }
+
   scale = i128(1200 * hull.length * hull.beam) * load.weight
-  Int(stiffness(hull, load, min(hull.beam, hull.length)).floor_div(scale))
+  least = stiffness(hull, load, min(hull.beam, hull.length))
+  prove least == exact_gm(hull, load, min(hull.beam, hull.length))
+  proof shorter_span_is_less_stiff(
+    hull,
+    load,
+    min(hull.beam, hull.length),
+    max(hull.beam, hull.length),
+  )
+  prove scale == gm_scale(hull, load)
+  Int(least.floor_div(scale))
 }
 
 // How far a corner of the deck is above the water, in nanometres, measured up the hull's side.
@@ -157,6 +173,14 @@ spec fn exact_gm(hull: Hull, load: Totals, span: Int) -> Int {
   bm = area_of(hull) * area_of(hull) * span * span
   kg = 1200 * area_of(hull) * load.up
   kb + bm - kg
+}
+
+spec fn gm_scale(hull: Hull, load: Totals) -> Int { 1200 * area_of(hull) * load.weight }
+
+// GM is at least this, both across the boat and along it.
+pub spec fn has_gm_of(hull: Hull, load: Totals, millimetres: Int) -> Bool {
+  least = millimetres * gm_scale(hull, load)
+  exact_gm(hull, load, hull.beam) >= least and exact_gm(hull, load, hull.length) >= least
 }
 
 spec fn is_stable(hull: Hull, load: Totals) -> Bool {
@@ -194,6 +218,11 @@ spec fn is_slope(value: Int, hull: Hull, moment: Int, scaled_gm: Int) -> Bool {
 proof fn slope_is_unique(a: Int, b: Int, hull: Hull, moment: Int, scaled_gm: Int) {
   require scaled_gm > 0
   claim if is_slope(a, hull, moment, scaled_gm) and is_slope(b, hull, moment, scaled_gm) { a == b }
+}
+
+proof fn shorter_span_is_less_stiff(hull: Hull, load: Totals, shorter: Int, longer: Int) {
+  require 0 < shorter <= longer
+  claim exact_gm(hull, load, shorter) <= exact_gm(hull, load, longer)
 }
 
 proof fn steep_one_way_is_steep(heel: Int, trim: Int) {

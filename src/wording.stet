@@ -79,6 +79,13 @@ pub fn verdict_text(answer: Verdict) -> Text {
 
 // A well-balanced boat can show a good clearance when one step by a pupil would tip it.
 pub fn caution(boat: Plan) -> Text? {
+  // There's a caution exactly when there's a clearance and some situation's GM is under 150 mm.
+  claim (result is none)
+    == (verdict.judge(boat) is :warning(_, _)
+      or (stability.has_gm_of(boat.hull, weights.totals(boat, :lessons), 150)
+        and stability.has_gm_of(boat.hull, weights.totals(boat, :boarding), 150)
+        and stability.has_gm_of(boat.hull, weights.totals(boat, :dismissal), 150)))
+
   if verdict.judge(boat) is :warning(_, _) { return none }
   is_tender = Situation.all.any(
     situation => stability.least_gm(boat.hull, weights.totals(boat, situation)) < usual_least_gm_mm
