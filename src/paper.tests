@@ -1,5 +1,5 @@
 import ./example
-import ./samples { barge, loaded, object, pupil, spot }
+import ./samples { barge, caution_line, loaded, object, pupil, spot, tender_barge }
 
 fn body_of(page: Str, title: Str) -> Text {
   rest = page.cut_text("\n{title}\n---").1 else panic("there's no section {title}")
@@ -42,6 +42,12 @@ test "a situation with a warning has no figures, and the plan has no clearance" 
     and not page.contains("Clearance")
   boarding = body_of(page, "Boarding").cut_text("Dismissal").0
   expect not ["draught", "GM", "Side:", "End:"].any(figure => boarding.contains(figure))
+}
+
+test "a boat that's barely stable has a caution under its clearance, and a stiff one has none" {
+  expect text(Plan.new(tender_barge), "")
+    .contains("Clearance 600 mm, at the port bow corner during lessons\n{caution_line}\n")
+  expect not text(Plan.new(barge), "").contains("CAUTION")
 }
 
 test "any plan can be printed, and leads with its verdict" (boat: Plan) {

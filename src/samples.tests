@@ -4,6 +4,11 @@ import ./plan { Hull, Kind, Length, Object, Offset, Plan, Pupil, Spot, Weight }
 // 10 m by 3 m, so every 300 kg sinks it by a centimetre.
 pub const barge = Hull { length: 1000, beam: 300, depth: 80, weight: 6000, centre_height: 40 }
 
+// Its metacentre is 3.85 m up, so its GM is 100 mm.
+pub const tender_barge = Hull { ..barge, centre_height: 375 }
+
+pub const caution_line = "CAUTION: barely stable (GM under 150 mm). Lower the weights."
+
 pub fn spot(along: Offset, across: Offset) -> Spot { Spot { along, across } }
 
 pub fn object(kind: Kind, weight: Weight, at: Spot, height: Offset = 15) -> Object {

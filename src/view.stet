@@ -130,6 +130,10 @@ fn verdict_lines(boat: Plan) {
     wording.verdict_text(answer),
     style: if answer is :clear(_) { Style { bold: true } } else { alarm },
   )
+  show_caution(boat)
+}
+
+fn show_caution(boat: Plan) {
   if wording.caution(boat) is some(caution) { ui.text(caution, style: attention) }
 }
 
@@ -270,6 +274,7 @@ fn advising(edit state: App, moved: Plan) {
   moves = wording.moves_text(state.boat, moved)
   ui.scroll_list("moves", moves.size, height: :percent(25), index => ui.label(moves[index]))
   ui.text("Now: {wording.verdict_text(verdict.judge(state.boat))}")
+  show_caution(state.boat)
   ui.label("After these moves:")
   verdict_lines(moved)
   ui.label("Enter move them  Esc leave them", style: faint)

@@ -1,7 +1,7 @@
 // A Session runs the view with no terminal.
 import ./example
 import ./plan { Hull, Object, Pupil, Roof }
-import ./samples { barge, loaded, object, pupil, spot }
+import ./samples { barge, caution_line, loaded, object, pupil, spot, tender_barge }
 
 const up = "\x1b[A"
 const down = "\x1b[B"
@@ -64,6 +64,47 @@ test "an unstable boat gets warnings, and neither a figure nor a picture of its 
   screen = after(loaded(barge, [object(:other, 4000, spot(500, 0), 900)]), each("", "v")).1
   expect screen.contains("WARNING: unstable") and screen.contains("No estimate")
   expect not ["Clearance", " mm", "°", "level", "~"].any(figure => screen.contains(figure))
+}
+
+// Each of these leads to a different screen with the verdict on it, if there's an object to select.
+const verdict_screens: List<Text> = ["1", "2", "3", "v", "w", "d", "r", "\t ", "\t\r", "d\r", "r\r"]
+
+// The line that starts with this, and the one under it.
+fn lines_from(screen: Str, start: Str) -> (Text, Text) {
+  lines = screen.lines()
+  row = lines.find_where(line => line.starts_with(start)) else panic("no {start} in {screen}")
+  (lines[row].trim_end(), lines[row + 1].trim_end())
+}
+
+test "every screen has the plan's own clearance, with a caution under it if it's barely stable" {
+  hull = each(barge, tender_barge)
+  var boat = loaded(hull, [object(:books, 1, spot(500, 0))], [pupil(spot(500, 0), 2)])
+  boat.move(:pupil(0), :dismissal, spot(500, 150))
+  boat.set_roof(Roof { at: spot(500, 0), length: 800, width: 300, height: 200, weight: 1 })
+  screen = after(boat, each(verdict_screens)).1
+  (clearance, under) = lines_from(screen, "Clearance")
+  expect clearance == wording.verdict_text(verdict.judge(boat)) and screen.count("Clearance") == 1
+  expect (under == caution_line) == (hull == tender_barge)
+}
+
+test "every screen has a warning in place of the clearance, whichever situation is shown" {
+  var boat = loaded(barge, [object(:books, 1, spot(500, 0))], [pupil(spot(500, 0), 1800)])
+  boat.move(:pupil(0), :dismissal, spot(500, 150))
+  screen = after(boat, each(verdict_screens)).1
+  expect screen.contains("WARNING during dismissal: leans over 7°")
+  expect not screen.contains("Clearance") and not screen.contains(" mm")
+}
+
+test "a suggestion's two clearances each have their own caution" {
+  // Bringing the battery down from 6 m raises GM by 95 mm.
+  (centre_height, was_tender, stays_tender) =
+    each((340, false, false), (360, true, false), (372, true, true))
+  boat = loaded(Hull { ..barge, centre_height }, [object(:battery, 100, spot(700, 0), 600)])
+  screen = after(boat, "s").1
+  (now, under_now) = lines_from(screen, "Now:")
+  expect now == "Now: {wording.verdict_text(verdict.judge(boat))}"
+  expect (under_now == caution_line) == was_tender
+  expect (lines_from(screen, "Clearance").1 == caution_line) == stays_tender
 }
 
 test "each letter adds its kind at the cursor, and a pupil is in every situation at once" {
