@@ -23,10 +23,11 @@ const method = """
       T = weight / (density x length x B)      GM = T / 2 + B x B / (12 T) - KG
       tan(heel) = offset of the centre of weight / GM
 
-  Trim is the same, with the length for B. The clearance is measured up the
-  hull's side, from the water to the deck, and is rounded down. There's a
-  warning in its place if the boat sinks, GM isn't positive, heel and trim
-  together pass {max_degrees} deg, the deck goes under or the bottom lifts out.
+  Trim is the same, with the length for B. The GM that's printed is the lesser
+  of the two. The clearance is measured up the hull's side, from the water to
+  the deck, and is rounded down. There's a warning in its place if the boat
+  sinks, GM isn't positive, heel and trim together pass {max_degrees} deg, the deck goes
+  under or the bottom lifts out.
 
   Left out: wind, waves, wash, turning, loose water in the bilge or in tanks,
   openings below the deck, and the strength of the hull and the roof.

@@ -1,0 +1,83 @@
+// The method that's printed on the plan, done in floating point and with none of the program's own
+// sums. Lengths are in millimetres.
+import ./plan { Plan, Situation, Spot }
+
+pub data Working {
+  weight: F64,
+  forward: F64,
+  starboard: F64,
+  kg: F64,
+  draught: F64,
+  gm: F64,
+  heel: F64,
+  trim: F64,
+  // The deck's height above the water, at its middle and at its lowest corner.
+  reserve: F64,
+  clearance: F64,
+  // The bottom's depth below the water, at its highest corner.
+  immersion: F64,
+}
+
+pub fn work_out(boat: Plan, situation: Situation) -> Working {
+  hull = boat.hull
+  (length, beam, depth) = (mm(hull.length), mm(hull.beam), mm(hull.depth))
+  var loads: List<(Int, Spot, Int)> = []
+  if boat.roof is some(roof) { loads.push((roof.weight, roof.at, roof.height)) }
+  for object in boat.objects { loads.push((object.weight, object.at, object.height)) }
+  for pupil in boat.pupils {
+    at = [pupil.lessons, pupil.boarding, pupil.dismissal][Int(situation)]
+    loads.push((pupil.weight, at, pupil.height))
+  }
+
+  var weight = F64(hull.weight), x = 0.0, y = 0.0, z = F64(hull.weight) * mm(hull.centre_height)
+  for (kilograms, at, height) in loads {
+    weight += F64(kilograms)
+    x += F64(kilograms) * (mm(at.along) - length / 2.0)
+    y += F64(kilograms) * mm(at.across)
+    z += F64(kilograms) * (depth + mm(height))
+  }
+
+  (forward, starboard, kg) = (x / weight, y / weight, z / weight)
+  draught = weight * 1e6 / (length * beam)
+  gm_across = draught / 2.0 + beam * beam / (12.0 * draught) - kg
+  gm_along = draught / 2.0 + length * length / (12.0 * draught) - kg
+  (heel, trim) = (starboard / gm_across, forward / gm_along)
+  dip = heel.abs() * beam / 2.0 + trim.abs() * length / 2.0
+  Working {
+    weight,
+    forward,
+    starboard,
+    kg,
+    draught,
+    gm: min(gm_across, gm_along),
+    heel,
+    trim,
+    clearance: depth - draught - dip,
+    immersion: draught - dip,
+    reserve: depth - draught,
+  }
+}
+
+fn mm(centimetres: Int) -> F64 { 10.0 * F64(centimetres) }
+
+// Each warning's words, from the most serious, with how far the boat is from earning it.
+pub fn Working.margins(self) -> List<(Text, F64)> {
+  lean = (@heel * @heel + @trim * @trim).sqrt()
+  [
+    ("too heavy to float", @reserve),
+    ("unstable, and may capsize", @gm),
+    ("leans over 7 deg, beyond small angles", 10_000.0 * (7.0.to_radians().tan() - lean)),
+    ("a corner of the deck goes under", @clearance),
+    ("the bottom lifts out, beyond small angles", @immersion),
+  ]
+}
+
+// The program rounds each slope up to a millionth, which can move a corner of a 20 m hull by this.
+pub const slack = 0.025
+
+// Whether rounding could decide between two answers. stability.tests has the limits themselves.
+pub fn Working.is_at_a_limit(self) -> Bool {
+  (@gm - 150.0).abs() < slack or @margins().any(((_, margin)) => margin.abs() < slack)
+}
+
+pub fn Working.warning(self) -> Size? { @margins().find_where(((_, margin)) => margin < 0.0) }
