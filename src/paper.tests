@@ -1,5 +1,10 @@
 import ./example
+import ./page_reader
+import ./pictures {
+  deck_cells, lean_cells, swapped_with_lessons, thirds_in, thirds_of_pupil, wanderer,
+}
 import ./samples { barge, caution_line, loaded, object, pupil, spot, tender_barge }
+import ./sketches { Sketch }
 
 fn body_of(page: Str, title: Str) -> Text {
   rest = page.cut_text("\n{title}\n---").1 else panic("there's no section {title}")
@@ -48,6 +53,34 @@ test "a boat that's barely stable has a caution under its clearance, and a stiff
   expect text(Plan.new(tender_barge), "")
     .contains("Clearance 600 mm, at the port bow corner during lessons\n{caution_line}\n")
   expect not text(Plan.new(barge), "").contains("CAUTION")
+}
+
+test "each situation's three drawings have the pupil at that situation's spot" {
+  situation = each(Situation.all)
+  lines = page_reader.section(text(wanderer(), ""), situation.title)
+  expect thirds_of_pupil(deck_cells(lines)) == thirds_in(situation)
+  titles = lines.find_where(line => line.starts_with("Side:")) else panic("the lean is drawn")
+  (side, end) = lean_cells(lines, titles, lean_rows, page_columns)
+  expect (thirds_of_pupil(side).0, thirds_of_pupil(end).0) == thirds_in(situation)
+}
+
+test "a situation's page is the one that lessons would have with the same spots" (sketch: Sketch) {
+  boat = sketch.boat()
+  page = text(boat, "")
+  for situation in [Situation.boarding, :dismissal] {
+    expect page_reader.section(page, situation.title)
+      == page_reader.section(text(swapped_with_lessons(boat, situation), ""), "Lessons")
+  }
+}
+
+test "each deck plan shows every pupil once, whatever they stand on" (sketch: Sketch) {
+  boat = sketch.boat()
+  page = text(boat, "")
+  for situation in Situation.all {
+    marks = deck_cells(page_reader.section(page, situation.title)).flat_map(row => row)
+    expect marks.sum(mark => if mark == 'o' { 1 } else { mark.to_digit(10) else 0 })
+      == boat.pupils.size
+  }
 }
 
 test "any plan can be printed, and leads with its verdict" (boat: Plan) {

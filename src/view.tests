@@ -1,5 +1,8 @@
 // A Session runs the view with no terminal.
 import ./example
+import ./pictures {
+  deck_cells, lean_cells, swapped_with_lessons, thirds_in, thirds_of_pupil, wanderer,
+}
 import ./plan { Hull, Object, Pupil, Roof }
 import ./samples { barge, caution_line, loaded, object, pupil, spot, tender_barge }
 
@@ -58,6 +61,40 @@ test "v shows the side and the end in all three situations" {
   expect Situation.all.all(situation => screen.contains("{situation.title}. Side:"))
   expect screen.count("End:") == 3 and screen.contains("End: 1.66° to starboard")
   expect after(example.classroom(), "v\x1b").0.mode is :browsing
+}
+
+// Checks the side and end views that are under this situation's title.
+fn check_wanderer(lines: [Text], situation: Situation) {
+  titles = lines.find_where(line => line.starts_with("{situation.title}. Side:"))
+    else panic("the lean is drawn")
+  (side, end) = lean_cells(lines, titles, 6, 80)
+  expect (thirds_of_pupil(side).0, thirds_of_pupil(end).0) == thirds_in(situation)
+}
+
+test "the screen draws the pupil at the spot for the situation that it names" {
+  situation = each(Situation.all)
+  lines = after(wanderer(), "{Int(situation) + 1}").1.lines().map(line => Text(line))
+  expect thirds_of_pupil(deck_cells(lines)) == thirds_in(situation)
+  check_wanderer(lines, situation)
+  check_wanderer(after(wanderer(), "v").1.lines().map(line => Text(line)), situation)
+}
+
+// The lines between the heading and the verdict, without the situation's name.
+fn drawings_in(boat: Plan, situation: Situation, keys: Str) -> List<Text> {
+  screen = after(boat, "{Int(situation) + 1}{keys}", (100, 24)).1
+  screen.cut_text("Clearance").0.lines()[1..].map(line => if line.contains("Side:") {
+    line.words().list()[1..].join(" ")
+  } else {
+    Text(line)
+  })
+}
+
+test "a situation is drawn as lessons would be with the same spots, in a suggestion too" {
+  (boat, situation, keys) =
+    (example.classroom(), each(Situation.boarding, :dismissal), each("", "s"))
+  drawings = drawings_in(boat, situation, keys)
+  expect drawings == drawings_in(swapped_with_lessons(boat, situation), :lessons, keys)
+  expect drawings != drawings_in(boat, :lessons, keys)
 }
 
 test "an unstable boat gets warnings, and neither a figure nor a picture of its lean" {
