@@ -50,6 +50,16 @@ pub fn estimate(hull: Hull, load: Totals) -> Estimate {
     is_by_method(hull, load, figures) and is_in_range(hull, figures)
   }
 
+  // Any other warning is for the first limit that the method's figures break.
+  claim every figures: Figures {
+    if result is :warning(:too_steep | :deck_awash | :bottom_lifts)
+        and is_by_method(hull, load, figures) {
+      (result is :warning(:too_steep)) == is_steep(figures)
+        and (result is :warning(:deck_awash))
+          == (not is_steep(figures) and not is_dry(hull, figures))
+    }
+  }
+
   // Figures that meet all of that are never withheld.
   claim every figures: Figures {
     if result is :warning(:too_steep | :deck_awash | :bottom_lifts)
@@ -200,6 +210,14 @@ spec fn is_in_range(hull: Hull, figures: Figures) -> Bool {
     and every corner: Corner {
       0 < height_of(hull, figures, corner) < hull.depth * 10_000_000
     }
+}
+
+spec fn is_steep(figures: Figures) -> Bool {
+  figures.heel * figures.heel + figures.trim * figures.trim > 122_784 * 122_784
+}
+
+spec fn is_dry(hull: Hull, figures: Figures) -> Bool {
+  every corner: Corner { height_of(hull, figures, corner) > 0 }
 }
 
 spec fn is_rounded_up(quotient: Int, dividend: Int, divisor: Int) -> Bool {

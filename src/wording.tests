@@ -10,6 +10,13 @@ test "a lean names its side, and is rounded up" {
   expect heel_text(0) == "level" and trim_text(0) == "level"
 }
 
+test "every lean that can be shown is rounded up, by less than a hundredth of a degree" {
+  for slope in 1..=122_784 {
+    shown = degrees(slope).trim_suffix("°").to_float() else panic("it's a number")
+    expect (shown - 0.01).to_radians().tan() * 1e6 < F64(slope) <= shown.to_radians().tan() * 1e6
+  }
+}
+
 test "a verdict is a clearance or a warning, and never both" {
   var boat = loaded(barge, [], [pupil(spot(500, 0), 1800)])
   expect verdict_text(verdict.judge(boat))
