@@ -145,7 +145,8 @@ fn score_of(hull: Hull, load: Totals) -> Score {
   (1, -dip / nm_per_mm)
 }
 
-// Batteries may be in new places, though no higher. Everything else is as it was.
+// Batteries may be in new places, and a high one may have come down to stand on the deck.
+// Everything else is as it was.
 spec fn differs_only_in_batteries(before: Plan, after: Plan) -> Bool {
   after.hull == before.hull
     and after.roof == before.roof
@@ -154,9 +155,24 @@ spec fn differs_only_in_batteries(before: Plan, after: Plan) -> Bool {
     and every index, was in before.objects {
       now = after.objects[index]
       if was.kind is :battery {
-        now == Object { ..was, at: now.at, height: now.height } and now.height <= was.height
+        now == Object { ..was, at: now.at, height: now.height }
+          and (now.height == was.height or now.height == 15 < was.height)
       } else {
         now == was
       }
     }
+}
+
+// A suggestion never buys its clearance with stability.
+pub proof fn never_lowers_gm(boat: Plan, situation: Situation, millimetres: Int) {
+  claim if suggest(boat) is some(moved)
+      and stability.has_gm_of(boat.hull, weights.totals(boat, situation), millimetres) {
+    stability.has_gm_of(moved.hull, weights.totals(moved, situation), millimetres)
+  }
+
+  if suggest(boat) is some(moved) {
+    weights.lower_objects_weigh_lower(boat, boat.objects, moved.objects)
+    prove weights.totals(moved, situation).weight == weights.totals(boat, situation).weight
+    prove weights.totals(moved, situation).up <= weights.totals(boat, situation).up
+  }
 }

@@ -1,5 +1,5 @@
 // Adds up what the boat weighs in one situation, and where that weight is.
-import ./plan { Hull, Plan, Situation, Spot }
+import ./plan { Hull, Object, Plan, Situation, Spot }
 
 // `weight` is in kilograms. The others are moments in kilogram-millimetres, about the middle of the
 // bottom.
@@ -55,3 +55,18 @@ pub fn totals(boat: Plan, situation: Situation) -> Totals {
 spec fn forward_of_middle(boat: Plan, at: Spot) -> Int { 10 * at.along - 5 * boat.hull.length }
 spec fn to_starboard(at: Spot) -> Int { 10 * at.across }
 spec fn above_bottom(boat: Plan, height: Int) -> Int { 10 * (boat.hull.depth + height) }
+
+pub proof fn lower_objects_weigh_lower(boat: Plan, before: [Object], after: [Object]) {
+  require after.size == before.size
+  require every index, was in before {
+    after[index].weight == was.weight and after[index].height <= was.height
+  }
+
+  claim after.sum(object => object.weight) == before.sum(object => object.weight)
+  claim after.sum(object => object.weight * above_bottom(boat, object.height))
+    <= before.sum(object => object.weight * above_bottom(boat, object.height))
+
+  if before.size > 0 {
+    lower_objects_weigh_lower(boat, before[..before.size - 1], after[..after.size - 1])
+  }
+}

@@ -1,5 +1,5 @@
 import ./plan { Hull }
-import ./samples { barge, loaded, pupil, spot }
+import ./samples { barge, loaded, object, pupil, spot }
 
 expect spot_text(spot(1205, -40)) == "12.05 m from stern, 0.40 m to port"
 expect spot_text(spot(0, 0)) == "0.00 m from stern, centre"
@@ -33,4 +33,15 @@ test "a boat that's barely stable gets a caution beside its clearance" {
   unstable = Plan.new(Hull { ..barge, centre_height: 385 })
   expect caution(unstable) is none
   expect verdict_text(verdict.judge(unstable)) == "WARNING: unstable, and may capsize"
+}
+
+test "a suggestion lists each battery that moves, and says if it comes down" {
+  (still, level) = (object(:battery, 50, spot(0, 0)), object(:battery, 50, spot(100, 0)))
+  boat = loaded(barge, [still, level, object(:battery, 50, spot(200, 0), 220)])
+  moved =
+    loaded(barge, [still, object(:battery, 50, spot(300, -40)), object(:battery, 50, spot(200, 0))])
+  expect moves_text(boat, moved) == [
+    "battery (no. 2) to 3.00 m from stern, 0.40 m to port",
+    "battery (no. 3) to 2.00 m from stern, centre, down to 0.15 m",
+  ]
 }
