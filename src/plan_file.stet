@@ -26,9 +26,9 @@ pub fn open(path: Path) -> (PlanFile, Plan?) {
 // It's strict, since skipping a misspelled list would leave its weights uncounted.
 fn decode(contents: [u8]) -> Plan { json.decode_strict<Plan>(contents) }
 
-// Does nothing if the file is up to date, and never replaces what another program put there.
+// Only reads the file if it's up to date, and never replaces what another program put there.
 pub fn PlanFile.save(edit self, boat: Plan) {
-  if @ours == [boat] and not @is_in_doubt { return }
+  if @ours == [boat] and not @is_in_doubt and @is_untouched() { return }
   io.update(@path, wait: 2s, found => {
     if found is some(contents) and not @is_ours(contents) { fail ChangedElsewhere {} }
     concat([json.pretty(json.encode(boat)), "\n"])
@@ -39,6 +39,11 @@ pub fn PlanFile.save(edit self, boat: Plan) {
   }
 
   (@ours, @is_in_doubt) = ([boat], false)
+}
+
+// If the file can't be read, the attempt to save will either put it back or say what's wrong.
+fn PlanFile.is_untouched(self) -> Bool {
+  @is_ours(io.read(@path) catch _ { return false })
 }
 
 fn PlanFile.is_ours(self, contents: [u8]) -> Bool {

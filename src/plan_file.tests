@@ -34,6 +34,23 @@ test "a file that appears or changes meanwhile is left alone" {
   if each(true, false) { file.save(class_of(1)) }
   other = each(Text("shopping list"), json.encode(example.classroom()))
   io.save("boat.json", other)
-  expect file.save(class_of(2)) fails ChangedElsewhere {}
+  expect file.save(class_of(each(1, 2))) fails ChangedElsewhere {}
   expect io.read_text("boat.json") == other
+}
+
+test "a file that's removed is written again, even if the plan hasn't changed" {
+  var file = open("boat.json").0
+  file.save(class_of(1))
+  io.remove("boat.json")
+  file.save(class_of(1))
+  expect open("boat.json").1 == class_of(1)
+}
+
+test "a file that's up to date isn't written, so it can be looked at on a full disk" {
+  compact = json.encode(class_of(1))
+  io.save("boat.json", compact)
+  Fs.free_bytes = 0
+  var file = open("boat.json").0
+  file.save(class_of(1))
+  expect io.read_text("boat.json") == compact
 }

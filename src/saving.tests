@@ -60,6 +60,20 @@ test "a second copy doesn't overwrite the first one's work, and prints its own" 
   })
 }
 
+test "the builder is told if saved work is overwritten, even with no change since" with scenarios {
+  scenarios.run(main.main, autostart: false, () => {
+    process = start()
+    process.type_text("k")
+    expect becomes_true(2s, () => saved_plan()?.objects.size == 1)
+    older = json.encode(example.bare_boat())
+    write_file("boat.json", older)
+    press(process, "", "NOT SAVED: something else has changed the file")
+    process.type_text("q")
+    expect process.wait_for_exit(5s) == 1 and process.terminal_output().contains(`"kind":"books"`)
+    expect read_file("boat.json") == older
+  })
+}
+
 test "a file that isn't a sound plan is refused, and left alone" with scenarios {
   scenarios.run(main.main, autostart: false, () => {
     sound = json.encode(example.classroom())
