@@ -32,6 +32,9 @@ const save_interval = 500ms
 type Failure { message: LogLine }
 type State { app: App, file: PlanFile }
 
+// Files are written in only these two ways.
+claim never uses files except [files.read, PlanFile.save, write_paper]
+
 // A save that fails is tried again, and the screen says so until one works.
 fn save(edit state: State) {
   state.app.save_problem = none
@@ -44,6 +47,15 @@ fn paper_text(options: Options, boat: Plan) -> Text {
 
 // Returns what to tell the builder.
 fn write_paper(options: Options, boat: Plan) -> Text {
+  // It writes only to a path that it has just found not to be the boat's own file.
+  claim before io.save(target, _, _) {
+    last io.is_same_file(first, second) returned false
+      and first == target
+      and second == options.file.path()
+  }
+
+  claim never uses files except [files.read, io.save]
+
   path: Path = options.plan?.path() else "survey-plan.txt"
   {
     if io.is_same_file(path, options.file.path()) {
@@ -79,6 +91,9 @@ fn run_on_screen(options: Options, edit state: State) -> ui.Ending {
 }
 
 fn run(options: Options) -> u8 {
+  // Printing changes no file.
+  claim if options.print { PlanFile.save never called and write_paper never called }
+
   (file, saved) = plan_file.open(options.file.path()) catch e {
     fail Failure { message: "can't read the plan: {e}" }
   }

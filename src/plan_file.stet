@@ -28,6 +28,9 @@ fn decode(contents: [u8]) -> Plan { json.decode_strict<Plan>(contents) }
 
 // Only reads the file if it's up to date, and never replaces what another program put there.
 pub fn PlanFile.save(edit self, boat: Plan) {
+  // Only `update` looks at the file and replaces it in one turn, so that two copies can't race.
+  claim never uses files except [files.read, io.update]
+
   if @ours == [boat] and not @is_in_doubt and @is_untouched() { return }
   io.update(@path, wait: 2s, found => {
     if found is some(contents) and not @is_ours(contents) { fail ChangedElsewhere {} }

@@ -60,6 +60,30 @@ test "a second copy doesn't overwrite the first one's work, and prints its own" 
   })
 }
 
+test "of two copies that save at once, one's work is kept and the other's is printed"
+    with scenarios {
+  scenarios.run(main.main, autostart: false, () => {
+    write_file("boat.json", json.encode(example.bare_boat()))
+    (first, second) = (start(), start())
+    simulate(only: [], () => {
+      first.type_text("bq")
+      second.type_text("kq")
+      _ = (first.wait_for_exit(10s), second.wait_for_exit(10s))
+    })
+
+    names = saved_plan()?.objects.map(object => object.name)
+    expect names == ["Bench"] or names == ["Books"]
+    (kept, refused, kind) = if names == ["Bench"] {
+      (first, second, "books")
+    } else {
+      (second, first, "bench")
+    }
+
+    expect kept.wait_for_exit(5s) == 0 and refused.wait_for_exit(5s) == 1
+    expect refused.terminal_output().contains("\"kind\":\"{kind}\"")
+  })
+}
+
 test "the builder is told if saved work is overwritten, even with no change since" with scenarios {
   scenarios.run(main.main, autostart: false, () => {
     process = start()
