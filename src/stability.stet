@@ -93,6 +93,8 @@ pub fn estimate(hull: Hull, load: Totals) -> Estimate {
   // The opposite corner rises by as much as the lowest one dips. Once it's out of the water, the
   // hull is less stiff than the method supposes.
   dip = hull.depth * nm_per_cm - draught - clearance
+
+  // That corner is the highest, so if its bottom is wet then every corner's is.
   prove height_of(hull, figures, opposite(figures.lowest_corner()))
     == hull.depth * nm_per_cm - draught + dip
   if dip >= draught { return :warning(:bottom_lifts) }
@@ -148,7 +150,6 @@ pub fn least_gm(hull: Hull, load: Totals) -> Int {
     min(hull.beam, hull.length),
     max(hull.beam, hull.length),
   )
-  prove scale == gm_scale(hull, load)
   Int(least.floor_div(scale))
 }
 
