@@ -1,4 +1,4 @@
-import ./plan { Roof }
+import ./plan { Object, Roof }
 import ./samples { barge, loaded, object, pupil, spot }
 
 test "things are drawn where they are, and pupils who share a cell are counted" {
@@ -20,4 +20,12 @@ test "things are drawn where they are, and pupils who share a cell are counted" 
     "      │                                 B│",
     "      └──────────── starboard ───────────┘",
   ]
+}
+
+test "an object's length is drawn along the boat, and a large crowd takes one cell" {
+  bench = Object { ..object(:bench, 20, spot(200, 0)), length: 210, width: 30 }
+  crowds = List.filled(9, pupil(spot(600, 0))) + List.filled(10, pupil(spot(800, 0)))
+  var frame = Frame.new((46, 7))
+  draw(edit frame, loaded(barge, [bench], crowds), :lessons)
+  expect frame.text().lines()[3] == "stern │    =======         9     +       │ bow"
 }

@@ -1,4 +1,5 @@
-import ./samples { barge, loaded, pupil, spot }
+import ./plan { Roof }
+import ./samples { barge, loaded, object, pupil, spot }
 
 test "the picture dips on the side where the pupils are, and keeps its deck dry and its bottom wet" {
   (along, across) = (each(200, 800), each(-120, 120))
@@ -17,4 +18,14 @@ test "the picture dips on the side where the pupils are, and keeps its deck dry 
 test "a slight lean is magnified, and a large one isn't" {
   expect magnification(loaded(barge, [], [pupil(spot(500, 100), 100)])) == 4
   expect magnification(loaded(barge, [], [pupil(spot(500, 150), 1200)])) == 1
+}
+
+test "an object at the starboard bow is drawn on the right, and a roof at the port stern on the left" {
+  var boat = loaded(barge, [object(:battery, 1, spot(900, 120), 100)])
+  boat.set_roof(Roof { at: spot(200, -90), length: 200, width: 60, height: 200, weight: 1 })
+  var frame = Frame.new((40, 12))
+  draw(edit frame, boat, :lessons, each(Aspect.all))
+  rows = frame.text().lines().map(line => line.trim_end().char_list()).filter(row => row.size > 0)
+  expect rows.filter_map(row => row.find('B')) is [column] and column > 30
+  expect rows[0].size < 20
 }

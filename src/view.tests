@@ -235,6 +235,16 @@ test "looking around, or opening something and leaving it as it is, changes noth
   expect state.boat == mixed_boat() and state.past.is_empty()
 }
 
+test "the status line has the selected pupil's own figures, for the situation that's shown" {
+  expect after(mixed_boat(), selecting(:dismissal, 4)).1
+    .contains("Pupil 2: 21 kg, 0.71 m up, 6.00 m from stern, 0.40 m to starboard")
+}
+
+test "a change that's half made isn't part of the plan that's saved" {
+  state = after(mixed_boat(), each("\t {right}", "d{right}", "d{right}\r", "r", "r{left}\r")).0
+  expect state.boat != mixed_boat() and state.settled_plan() == mixed_boat()
+}
+
 test "m calls each pupil in turn, and starts again in another situation" {
   (state, screen) = after(Plan.new(barge), "ppp2{up}m{up}m3{right}m")
   expect state.boat.pupils.map(each => each.boarding)
@@ -297,6 +307,13 @@ test "a suggestion changes nothing until it's accepted, and then gives what it p
   expect verdict.judge(moved).is_better_than(verdict.judge(start))
   expect offer.contains("After these moves:\n{wording.verdict_text(verdict.judge(moved))}")
   expect offer.contains("Battery (no. 11) to {wording.spot_text(moved.objects[10].at)}")
+}
+
+test "a suggestion draws the batteries where they would go" {
+  // The example's batteries are to starboard, and go to port.
+  cells = deck_cells(after(example.classroom(), "s").1.lines().map(line => Text(line)))
+  (port, starboard) = (cells[..cells.size / 2], cells[cells.size / 2..])
+  expect port.any(row => row.has('B')) and not starboard.any(row => row.has('B'))
 }
 
 test "s says why it has no suggestion" {
