@@ -13,6 +13,7 @@
 5. Nothing is ever placed off the boat, or dropped when I redraw the deck.
 6. The surveyor's plan says what the screen says.
 7. My saved work is never lost or overwritten without my knowing.
+8. Changing one thing leaves everything else as it was, and moving a pupil in one situation leaves their other two spots alone.
 
 ## Other rules
 - A boat whose GM is positive but under 150 mm gets a caution beside its clearance.
