@@ -140,3 +140,13 @@ test "the surveyor's plan never replaces the boat's own file" with scenarios {
     expect run_command("missing.json --print").exit_code == 1
   })
 }
+
+test "the surveyor's plan never replaces another boat's file" with scenarios {
+  scenarios.run(main.main, autostart: false, () => {
+    other = json.encode(example.classroom())
+    write_file("other.json", other)
+    process = start("boat.json --plan other.json")
+    process.type_text("wq")
+    expect process.wait_for_exit(5s) == 0 and read_file("other.json") == other
+  })
+}
