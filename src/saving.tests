@@ -2,10 +2,11 @@
 import json
 import extra/tui
 import server/scenarios {
-  HostProcess, becomes_true, read_file, run_command, start_command, write_file,
+  HostProcess, becomes_true, read_file, read_file_bytes, run_command, start_command, write_file,
 }
 import ./example
 import ./main
+import ./paper
 import ./plan { Plan }
 
 fn screen(process: HostProcess) -> Text {
@@ -148,5 +149,27 @@ test "the surveyor's plan never replaces another boat's file" with scenarios {
     process = start("boat.json --plan other.json")
     process.type_text("wq")
     expect process.wait_for_exit(5s) == 0 and read_file("other.json") == other
+  })
+}
+
+test "w replaces only a surveyor's plan or an empty file, and says which it did" (noise: List<u8>)
+    with scenarios {
+  scenarios.run(main.main, autostart: false, () => {
+    (option, name) = each(("", "survey-plan.txt"), ("--plan sheet", "sheet"))
+    beginning = each(
+      Text(""),
+      json.encode(example.bare_boat()),
+      paper.text(example.classroom(), "From yesterday"),
+    )
+    found = concat([beginning, noise])
+    write_file(name, found)
+    process = start("boat.json {option}")
+    if found.is_empty() or found.starts_with("SCHOOL BOAT DECK PLAN") {
+      press(process, "w", "Wrote {name}")
+      expect read_file(name) == run_command("boat.json --print").stdout
+    } else {
+      press(process, "w", "Not written")
+      expect read_file_bytes(name) == found
+    }
   })
 }
