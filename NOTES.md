@@ -30,4 +30,4 @@
 - The side and end views stretch the hull's depth, and magnify the lean up to four times, as their title says.
 - A change that's half made, such as a deck that's still being drawn, isn't saved.
 - If saving fails, or something else has changed the file, the screen says so, even if nothing has been edited since. A file that's deleted meanwhile is written again. If saving still fails on quitting, the plan is printed as JSON and the exit code is 1.
-- `w` replaces the last surveyor's plan of that name, but never the boat's own file.
+- `w` replaces an earlier surveyor's plan of that name, which it knows by its first line, or an empty file. It leaves any other file alone, and says so.

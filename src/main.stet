@@ -45,6 +45,13 @@ fn paper_text(options: Options, boat: Plan) -> Text {
   paper.text(boat, "From {options.file.path().display()}, on {time.date(Clock.now())} (UTC)")
 }
 
+// Whether the path has nothing to lose but an earlier surveyor's plan. A printer has nothing.
+fn is_free_for_paper(path: Path) -> Bool {
+  found = io.stat(path) else return true
+  if found.kind is not :file or found.size == 0 { return true }
+  io.open(path).read_exact(0, paper.heading.size) is some(start) and start == paper.heading.bytes
+}
+
 // Returns what to tell the builder.
 fn write_paper(options: Options, boat: Plan) -> Text {
   // It writes only to a path that it has just found not to be the boat's own file.
@@ -54,12 +61,21 @@ fn write_paper(options: Options, boat: Plan) -> Text {
       and second == options.file.path()
   }
 
+  // And only to one that it has just found to hold nobody's work.
+  claim before io.save(target, _, _) {
+    last is_free_for_paper(checked) returned true and checked == target
+  }
+
   claim never uses files except [files.read, io.save]
 
   path: Path = options.plan?.path() else "survey-plan.txt"
   {
     if io.is_same_file(path, options.file.path()) {
       return "Not written: --plan has to name another file."
+    }
+
+    if not is_free_for_paper(path) {
+      return "Not written: {path.display()} isn't a surveyor's plan, so it was left alone."
     }
 
     io.save(path, paper_text(options, boat))

@@ -10,6 +10,9 @@ import ./verdict
 import ./weights
 import ./wording { metres, size_text, spot_text }
 
+// The page starts with this, and is known by it.
+pub const heading = "SCHOOL BOAT DECK PLAN"
+
 const page_columns = 78
 const side_columns = 50
 const deck_rows = 13
@@ -42,7 +45,7 @@ const sign_off = """
 // `source` says which file this is from, and when.
 pub fn text(boat: Plan, source: Str) -> Text {
   var sections: List<Text> = [
-    "SCHOOL BOAT DECK PLAN\n{source}\n\nAn estimate for a qualified surveyor to review. It isn't a certificate.",
+    "{heading}\n{source}\n\nAn estimate for a qualified surveyor to review. It isn't a certificate.",
     section("Result", result(boat)),
     section("Hull and roof", hull_and_roof(boat)),
   ]
