@@ -255,6 +255,14 @@ test "m calls each pupil in turn, and starts again in another situation" {
   expect after(Plan.new(barge), each("m", "g")).1.contains("no pupils yet")
 }
 
+test "m calls a pupil again after their mark is undone" {
+  expect after(example.classroom(), "2mum").1.contains("Marked pupil 1 of 24")
+}
+
+test "m doesn't skip a pupil after one who's been called is removed" {
+  expect after(example.classroom(), "2mxm").1.contains("Marked pupil 1 of 23")
+}
+
 test "g crowds the class at the cursor, in one situation" {
   pupils = after(Plan.new(barge), "pppp2{far_down}{far_down}g").0.boat.pupils
   expect pupils.map(each => each.boarding)
