@@ -23,6 +23,7 @@
 - A height is from the deck up to the centre of the weight, and is negative in the hold. The hull's own weight acts at its middle.
 - Pupils stand on the deck, at the same height in every situation. An adult is entered as a heavier pupil.
 - A new pupil is on the same spot in all three situations until marked elsewhere. Removing one removes them from all three.
+- `m` calls the pupils in order, and skips nobody after an undo or a removal. It starts again from the first when another situation is shown.
 - A new bench, battery, pupil or set of books copies the last of its kind. Anything else starts with typical figures, and the builder should replace them.
 - Things may overlap, and their edges may overhang the deck. Gathering the class ignores the furniture.
 - The deck grows and shrinks at the bow, and evenly on both sides.

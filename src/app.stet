@@ -32,6 +32,9 @@ pub type Mode =
   | advising(Plan)
   | helping
 
+// What undo goes back to: a plan, and how far the register had got in the situation that was shown.
+pub data Checkpoint { boat: Frozen<Plan>, situation: Situation, next_pupil: Size }
+
 pub data App {
   boat: Plan,
   cursor: Spot,
@@ -40,8 +43,8 @@ pub data App {
   mode: Mode = :browsing,
   // The pupil whom `mark_next_pupil` calls next.
   next_pupil: Size = 0,
-  // The plans that undo goes back to, the latest last.
-  past: List<Frozen<Plan>> = [],
+  // The latest is last.
+  past: List<Checkpoint> = [],
   // Shown until the next key.
   notice: Text = "",
   // Set by a key, and cleared by main once it has written the surveyor's plan.
@@ -164,6 +167,9 @@ pub fn App.remove_selected(edit self) {
   thing = @selection() else return
   @notice = "Removed {wording.thing_name(@boat, thing)} from every situation. Press u to undo."
   _ = @change((edit boat) => boat.remove(thing))
+
+  // The later pupils move up the register.
+  if thing is :pupil(index) and index < @next_pupil { @next_pupil -= 1 }
   @select_at_cursor()
 }
 
@@ -276,15 +282,19 @@ pub fn App.ask_for_advice(edit self) {
 
 pub fn App.accept_advice(edit self) {
   :advising(moved) = @mode else return
-  @past.push(Frozen.of(replace(edit @boat, moved)))
+  @remember(replace(edit @boat, moved))
   @mode = :browsing
   @select_at_cursor()
 }
 
 // Starts a change that takes several keys. It ends in `finish` or `undo`, and is undone as one.
 fn App.begin(edit self, take mode: Mode) {
-  @past.push(Frozen.of(@boat))
+  @remember(@boat)
   @mode = mode
+}
+
+fn App.remember(edit self, take boat: Plan) {
+  @past.push(Checkpoint { boat: Frozen.of(boat), situation: @situation, next_pupil: @next_pupil })
 }
 
 // The plan without a change that's been begun and not finished.
@@ -292,18 +302,19 @@ pub fn App.settled_plan(self) -> Plan {
   match @mode {
     :browsing | :comparing | :advising(_) | :helping => @boat
     :carrying(_) | :editing(_) | :drawing_deck | :drawing_roof(_) =>
-      (@past.last() else panic("`begin` kept the plan")).value
+      (@past.last() else panic("`begin` kept the plan")).boat.value
   }
 }
 
 pub fn App.finish(edit self) {
-  if @past.last() is some(before) and before.value == @boat { _ = @past.pop() }
+  if @past.last() is some(before) and before.boat.value == @boat { _ = @past.pop() }
   @mode = :browsing
 }
 
 pub fn App.undo(edit self) {
   before = @past.pop() else return @notice.add("There's nothing to undo.")
-  @boat = before.value
+  @boat = before.boat.value
+  @next_pupil = if before.situation == @situation { before.next_pupil } else { 0 }
   @mode = :browsing
   @move_cursor(0, 0)
 }
@@ -316,7 +327,7 @@ fn App.change(edit self, apply: fn(edit Plan) fails Misfit) -> Bool {
     return false
   }
 
-  if changed != @boat { @past.push(Frozen.of(replace(edit @boat, changed))) }
+  if changed != @boat { @remember(replace(edit @boat, changed)) }
   true
 }
 

@@ -257,6 +257,7 @@ test "m calls each pupil in turn, and starts again in another situation" {
 
 test "m calls a pupil again after their mark is undone" {
   expect after(example.classroom(), "2mum").1.contains("Marked pupil 1 of 24")
+  expect after(example.classroom(), "2mmm3um").1.contains("Marked pupil 1 of 24 for dismissal")
 }
 
 test "m doesn't skip a pupil after one who's been called is removed" {
