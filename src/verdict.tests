@@ -28,6 +28,13 @@ test "the most serious warning is the one that's given" {
   expect judge(boat) == :warning(:too_steep, :dismissal)
 }
 
+test "the largest hull has a clearance when it's nearly full" {
+  hull = Hull { length: 10_000, beam: 10_000, depth: 10_000, weight: 1_000_000, centre_height: 1 }
+  boat = loaded(hull, List.filled(949, object(:other, 1_000_000, spot(5000, 0), -10_000)))
+  expect judge(boat)
+    == :clear(Clearance { millimetres: 5000, corner: :port_bow, situation: :lessons })
+}
+
 type Along = Int where 0 <= it <= 1000
 type Across = Int where -150 <= it <= 150
 type Heavy = Int where 1 <= it <= 400
