@@ -39,6 +39,9 @@ pub data Tilt { heel: i128, trim: i128 }
 pub fn estimate(hull: Hull, load: Totals) -> Estimate {
   require load.weight > 0
 
+  // No hull and no load is too large for the arithmetic.
+  claim never panics
+
   // There are figures only if the boat floats and is stable both ways.
   claim (result is :warning(:sinks)) == (1000 * load.weight >= area_of(hull) * hull.depth)
   claim if result is not :warning(:sinks) {
