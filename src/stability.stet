@@ -6,7 +6,7 @@
 //
 // The span is the beam for heel, and the length for trim. It's all done in whole numbers, and each
 // division rounds toward the worse answer.
-import ./plan { Hull }
+import ./plan { Hull, Length }
 import ./weights { Totals }
 
 pub const nm_per_mm = 1_000_000
@@ -82,9 +82,11 @@ pub fn estimate(hull: Hull, load: Totals) -> Estimate {
 
   proof steep_one_way_is_steep(heel, trim)
   if heel.abs() > max_slope or trim.abs() > max_slope { return :warning(:too_steep) }
+  prove -max_slope <= heel <= max_slope and -max_slope <= trim <= max_slope
   if heel * heel + trim * trim > max_slope * max_slope { return :warning(:too_steep) }
 
-  draught = (load.weight * 1000 * nm_per_cm).ceil_div(hull.length * hull.beam)
+  displaced = i128(load.weight) * 1000 * nm_per_cm
+  draught = Int(ceil_div(displaced, hull.length * hull.beam))
   figures = Figures { draught, heel: Int(heel), trim: Int(trim) }
   prove every other: Figures {
     if is_by_method(hull, load, other) { other == figures }
@@ -106,11 +108,15 @@ pub fn estimate(hull: Hull, load: Totals) -> Estimate {
 
 // A kilogram of fresh water takes 1,000 cm³.
 fn sinks(hull: Hull, load: Totals) -> Bool {
-  load.weight * 1000 >= hull.length * hull.beam * hull.depth
+  claim result or load.weight < 1_000_000_000
+
+  i128(load.weight) * 1000 >= hull.length * hull.beam * hull.depth
 }
 
 // Returns none if the boat sinks or is unstable.
 pub fn tilt(hull: Hull, load: Totals) -> Tilt? {
+  require load.weight > 0
+
   if sinks(hull, load) { return none }
   across = stiffness(hull, load, hull.beam)
   along = stiffness(hull, load, hull.length)
@@ -119,7 +125,9 @@ pub fn tilt(hull: Hull, load: Totals) -> Tilt? {
 }
 
 // GM in millimetres, times 1,200 × area × weight, which clears its fractions.
-fn stiffness(hull: Hull, load: Totals, span: Int) -> i128 {
+fn stiffness(hull: Hull, load: Totals, span: Length) -> i128 {
+  require 0 < load.weight <= 1_000_000_000  // Any more would sink the largest hull.
+
   area = i128(hull.length * hull.beam)
   weight = i128(load.weight)
   6_000_000 * weight * weight + area * area * span * span - 1200 * area * load.up
@@ -131,11 +139,17 @@ fn slope(hull: Hull, moment: Int, scaled_gm: i128) -> i128 {
   claim is_slope(result, hull, moment, scaled_gm)
 
   turning = i128(moment).abs() * 1200 * slope_scale * (hull.length * hull.beam)
-  steepness = (turning + scaled_gm - 1) / scaled_gm
+  steepness = ceil_div(turning, scaled_gm)
   if moment < 0 { -steepness } else { steepness }
 }
 
-// The lesser of the two metacentric heights, in millimetres.
+fn ceil_div(dividend: i128, divisor: i128) -> i128 {
+  require divisor > 0
+
+  dividend.div_round(divisor, :ceiling) else never
+}
+
+// The lesser of the two metacentric heights, in millimetres, for a boat that floats.
 pub fn least_gm(hull: Hull, load: Totals) -> Int {
   require load.weight > 0
 
