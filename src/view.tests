@@ -325,6 +325,21 @@ test "a suggestion draws the batteries where they would go" {
   expect port.any(row => row.has('B')) and not starboard.any(row => row.has('B'))
 }
 
+// Wrapping only moves the spaces about.
+fn shows_whole(screen: Str, sentence: Str) -> Bool {
+  screen.words().list().join("").contains(sentence.words().list().join(""))
+}
+
+// Its one battery is 2.2 m up, at the starboard edge.
+fn boat_with_battery(name: Str) -> Plan {
+  loaded(barge, [Object { ..object(:battery, 300, spot(900, 150), 220), name }])
+}
+
+test "a suggestion says that a battery has to come down, even if it has a long name" {
+  screen = after(boat_with_battery("Solar battery for the lights, 200 Ah"), "s").1
+  expect shows_whole(screen, "down to 0.15 m")
+}
+
 test "s says why it has no suggestion" {
   expect after(Plan.new(barge), "s").1.contains("no batteries")
   expect after(Plan.new(barge), "ts").1.contains("No better places")
