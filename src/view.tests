@@ -340,6 +340,24 @@ test "a suggestion says that a battery has to come down, even if it has a long n
   expect shows_whole(screen, "down to 0.15 m")
 }
 
+test "what the screen says about a thing is never cut short by its name" {
+  name = "battery ".repeat(20).first_bytes(each(1..=150)).trim()
+  boat = boat_with_battery(name)
+  sentences: List<(Text, Text)> = [
+    ("s", wording.moves_text(boat, after(boat, "s\r").0.boat)[0]),
+    ("\t", "{name} (no. 1): 300 kg, 2.20 m up, 9.00 m from stern, 1.50 m to starboard"),
+    ("\tx", "Removed {name} (no. 1) from every situation. Press u to undo."),
+    ("d{up}", "{name} (no. 1) would be off the deck."),
+    ("\t ", "Moving {name} (no. 1), for every situation."),
+  ]
+  for (keys, sentence) in sentences { expect shows_whole(after(boat, keys).1, sentence) }
+}
+
+test "a name that would fill the screen doesn't push the clearance off it" {
+  screen = after(boat_with_battery("battery ".repeat(400)), each("s", "\t", "\tx", "\t ")).1
+  expect screen.lines().any(line => line.starts_with("Clearance"))
+}
+
 test "s says why it has no suggestion" {
   expect after(Plan.new(barge), "s").1.contains("no batteries")
   expect after(Plan.new(barge), "ts").1.contains("No better places")
