@@ -72,9 +72,9 @@ fn deck_screen(state: App) {
   lean_views(state.boat, state.situation, :percent(34))
   verdict_lines(state.boat)
   if state.notice.is_empty() {
-    ui.label(status(state))
+    ui.text(status(state))
   } else {
-    ui.label(state.notice, style: attention)
+    ui.text(state.notice, style: attention)
   }
 }
 
@@ -157,7 +157,7 @@ fn status(state: App) -> Text {
 }
 
 fn hints(first: Str, second: Str) {
-  for line in [first, second] { ui.label(line, style: faint) }
+  for line in [first, second] { ui.text(line, style: faint) }
 }
 
 fn browsing(edit state: App) {
@@ -272,12 +272,12 @@ fn advising(edit state: App, moved: Plan) {
 
   ui.canvas((edit frame) => deck_drawing.draw(edit frame, moved, state.situation))
   moves = wording.moves_text(state.boat, moved)
-  ui.scroll_list("moves", moves.size, height: :percent(25), index => ui.label(moves[index]))
+  ui.scroll_list("moves", moves.size, height: :percent(25), index => ui.text(moves[index]))
   ui.text("Now: {wording.verdict_text(verdict.judge(state.boat))}")
   show_caution(state.boat)
   ui.label("After these moves:")
   verdict_lines(moved)
-  ui.label("Enter move them  Esc leave them", style: faint)
+  ui.label("Enter move them  Esc leave them  Up, Down scroll the list", style: faint)
   if ui.is_pressed(:enter) { state.accept_advice() }
   if ui.is_pressed(:escape) { state.mode = :browsing }
 }
