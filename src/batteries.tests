@@ -1,4 +1,5 @@
 import ./example
+import ./plan { Roof }
 import ./samples { barge, loaded, object, pupil, spot }
 
 fn clearance(boat: Plan) -> Int? {
@@ -31,6 +32,18 @@ test "a battery keeps clear of objects, and of pupils in every situation" {
 
   at = suggested(boat).objects[1].at
   expect (at.along - 300).abs() >= 40 or (at.across + 100).abs() >= 30
+}
+
+test "a battery keeps clear of a mast that's taller than the roof, and stands beyond it" {
+  mast = Object { ..object(:other, 1, spot(300, -100), 250), length: 100, width: 100 }
+  var boat = loaded(barge, [
+    object(:books, 300, spot(700, 100)),
+    object(:battery, 300, spot(800, 100)),
+    mast,
+  ])
+  boat.set_roof(Roof { at: spot(700, 0), length: 400, width: 300, height: 210, weight: 1 })
+  at = suggested(boat).objects[1].at
+  expect (at.along - 300).abs() >= 75 or (at.across + 100).abs() >= 65
 }
 
 test "a battery in the hold stays at its height, and can go under a bench" {
