@@ -96,3 +96,63 @@ test "no free spot beats the one that's suggested for one battery" (crowd: Place
     }
   }
 }
+
+table Tier | height: Int {
+  in_hold  | -40
+  on_deck  | 15
+  tall     | 150
+  aloft    | 250
+}
+
+// A hatch cover, and a roof over the bow, the stern or all of the deck.
+table Cover | along: Int | length: Int | height: Int {
+  hatch     | 100        | 100         | 10
+  bow       | 300        | 200         | 210
+  stern     | 100        | 200         | 210
+  whole     | 200        | 400         | 210
+}
+
+fn is_clear_of(battery: Object, at: Spot, length: Int, width: Int) -> Bool {
+  2 * (battery.at.along - at.along).abs() >= battery.length + length
+    or 2 * (battery.at.across - at.across).abs() >= battery.width + width
+}
+
+test "a battery is only ever sent where there's room for all of it" (
+  obstacle: Place,
+  child: Place,
+  second: Tier,
+) {
+  (first, tier, cover) = (each(Tier.in_hold, :aloft), each(Tier.all), each(Cover.all))
+  var boat = loaded(
+    Hull { ..barge, length: 400, beam: 200, weight: 2000 },
+    [
+      object(:battery, 60, spot(380, 80), first.height),
+      object(:battery, 60, spot(380, 40), second.height),
+      object(:books, 100, spot(380, 0)),
+      Object {
+        ..object(:other, 1, spot(obstacle.0, obstacle.1), tier.height),
+        length: 150,
+        width: 150,
+      },
+    ],
+    [pupil(spot(child.0, child.1), 1)],
+  )
+  (at, length, height) = (spot(cover.along, 0), cover.length, cover.height)
+  boat.set_roof(Roof { at, length, width: 200, height, weight: 1 })
+
+  moved = suggested(boat)
+  for index, battery in moved.objects {
+    if battery == boat.objects[index] { continue }
+    expect 25 <= battery.at.along <= 375 and battery.at.across.abs() <= 85
+    expect battery.height < 0 or is_clear_of(battery, spot(child.0, child.1), 30, 30)
+    for other_index, other in moved.objects {
+      is_deck_between = (battery.height < 0) != (other.height < 0)
+      is_roof_between =
+        battery.height < height <= other.height and (other.at.along - at.along).abs() <= length / 2
+      expect other_index == index
+        or is_deck_between
+        or is_roof_between
+        or is_clear_of(battery, other.at, other.length, other.width)
+    }
+  }
+}
