@@ -28,6 +28,7 @@
 - Things may overlap, and their edges may overhang the deck. Gathering the class ignores the furniture.
 - The deck grows and shrinks at the bow, and evenly on both sides.
 - A suggestion brings high batteries down to the deck, and leaves those in the hold at their height. There's none if a warning would remain.
+- A suggestion may put a battery under something that's on the roof, which means one whose centre is over the roof and at least as high. Anything else above the deck is in the way.
 - The side and end views stretch the hull's depth, and magnify the lean up to four times, as their title says.
 - A change that's half made, such as a deck that's still being drawn, isn't saved.
 - If saving fails, or something else has changed the file, the screen says so, even if nothing has been edited since. A file that's deleted meanwhile is written again. If saving still fails on quitting, the plan is printed as JSON and the exit code is 1.

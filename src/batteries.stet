@@ -103,18 +103,23 @@ fn steps(low: Int, high: Int) -> List<Int> {
 
 // A spot is taken by an object on the same level, or by a pupil in any situation.
 fn is_free(boat: Plan, index: Size, battery: Object) -> Bool {
-  level = boat.level_of(battery)
   for other_index, other in boat.objects {
-    if other_index == index or boat.level_of(other) != level { continue }
+    if other_index == index or is_parted_from(boat, battery, other) { continue }
     if overlaps(battery, other.at, other.length, other.width) { return false }
   }
 
-  level is not :deck
+  battery.height < 0
     or not boat.pupils.any(
       pupil => Situation.all.any(
         situation => overlaps(battery, pupil.spot(situation), pupil_size, pupil_size)
       )
     )
+}
+
+// Whether the deck or the roof is between them.
+fn is_parted_from(boat: Plan, battery: Object, other: Object) -> Bool {
+  (battery.height < 0) != (other.height < 0)
+    or (boat.roof is some(roof) and battery.height < roof.height and roof.carries(other))
 }
 
 fn overlaps(battery: Object, at: Spot, length: Int, width: Int) -> Bool {

@@ -46,6 +46,17 @@ test "a battery keeps clear of a mast that's taller than the roof, and stands be
   expect (at.along - 300).abs() >= 75 or (at.across + 100).abs() >= 65
 }
 
+test "a battery can go under what's on the roof" {
+  var boat = loaded(barge, [
+    object(:books, 300, spot(700, 100)),
+    object(:battery, 300, spot(800, 100)),
+    Object { ..object(:other, 1, spot(300, -100), 220), length: 200, width: 100 },
+  ])
+  boat.set_roof(Roof { at: spot(500, 0), length: 800, width: 300, height: 210, weight: 1 })
+  at = suggested(boat).objects[1].at
+  expect (at.along - 300).abs() <= 20 and at.across == -100
+}
+
 test "a battery in the hold stays at its height, and can go under a bench" {
   boat = loaded(barge, [
     object(:books, 300, spot(700, 100)),

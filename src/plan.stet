@@ -93,6 +93,13 @@ pub fn Hull.nearest_spot(self, along: Int, across: Int) -> Spot {
   Spot { along: along.clamp(0, @length), across: across.clamp(-(@beam / 2), @beam / 2) }
 }
 
+// Something that's as high as the roof but beyond it, such as a mast, stands on the deck.
+pub fn Roof.carries(self, object: Object) -> Bool {
+  object.height >= @height
+    and 2 * (object.at.along - @at.along).abs() <= @length
+    and 2 * (object.at.across - @at.across).abs() <= @width
+}
+
 pub fn Pupil.spot(self, situation: Situation) -> Spot {
   claim result == spot_in(self, situation)
 
@@ -199,7 +206,7 @@ pub fn Plan.remove(edit self, thing: Thing) {
 
 pub fn Plan.level_of(self, object: Object) -> Level {
   if object.height < 0 { return :hold }
-  if @roof is some(roof) and object.height >= roof.height { :roof } else { :deck }
+  if @roof is some(roof) and roof.carries(object) { :roof } else { :deck }
 }
 
 pub fn Plan.spot_of(self, thing: Thing, situation: Situation) -> Spot {
