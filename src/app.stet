@@ -212,6 +212,7 @@ pub fn App.draw_deck(edit self) { @begin(:drawing_deck) }
 // The stern and the centreline stay where they are, and so does everything aboard.
 pub fn App.stretch_deck(edit self, longer: Int, wider: Int) {
   claim plan.keeps_things(old @boat, @boat) and @boat.roof == old @boat.roof
+  claim @boat.hull == Hull { ..old @boat.hull, length: @boat.hull.length, beam: @boat.hull.beam }
 
   (some(length), some(beam)) =
     (Length.of(@boat.hull.length + longer), Length.of(@boat.hull.beam + wider)) else return
@@ -224,6 +225,7 @@ pub fn App.stretch_deck(edit self, longer: Int, wider: Int) {
 
 pub fn App.draw_roof(edit self) {
   claim plan.keeps_things(old @boat, @boat) and @boat.hull == old @boat.hull
+  claim old @boat.roof is none or @boat.roof == old @boat.roof
 
   @begin(:drawing_roof(:starboard_bow))
   if @boat.roof is none {
@@ -236,6 +238,10 @@ pub fn App.draw_roof(edit self) {
 // The opposite corner stays where it is.
 pub fn App.pull_roof(edit self, corner: RoofCorner, forward: Int, starboard: Int) {
   claim plan.keeps_things(old @boat, @boat) and @boat.hull == old @boat.hull
+  claim old @boat.roof is some(was)
+    and @boat.roof is some(now)
+    and now.weight == was.weight
+    and now.height == was.height
 
   roof = @roof()
   length = Length.of(roof.length + corner.outward * forward) else return
@@ -249,6 +255,7 @@ pub fn App.pull_roof(edit self, corner: RoofCorner, forward: Int, starboard: Int
 
 pub fn App.remove_roof(edit self) {
   claim plan.keeps_things(old @boat, @boat) and @boat.hull == old @boat.hull
+  claim @boat.roof is none
 
   @boat.remove_roof()
   @finish()
