@@ -33,6 +33,14 @@ test "the terminal is put back after SIGTERM" {
   expect Terminal.mode is :normal and Signals.exit_signal == :term
 }
 
+test "a change that's made just before a signal is saved" {
+  run_as_written()
+  Stdin.after(1100ms, "p")
+  Signals.after(1200ms, each(:term, :hup))
+  _ = main()
+  expect plan_file.open("boat.json").1?.pupils.size == 1
+}
+
 test "it says so if there's no terminal" {
   Terminal.attached = false
   expect main() == 1 and Log.lines.any(line => line.contains("can't use the terminal"))

@@ -48,6 +48,36 @@ test "work is saved as it goes, apart from a change that's half made" with scena
   })
 }
 
+test "however it's stopped, finished changes are saved and a half-made one isn't" with scenarios {
+  scenarios.run(main.main, autostart: false, () => {
+    process = start()
+    press(process, "pd\x1b[C", "Deck: 12.20")
+    if each(true, false) { process.type_text("\x03") } else { process.signal(each(:term, :hup)) }
+    expect process.wait_for_exit(5s) is not none
+    expect saved_plan()?.pupils.size == 1 and saved_plan()?.hull.length == 1200
+  })
+}
+
+test "work is saved whichever screen is left open" with scenarios {
+  scenarios.run(main.main, autostart: false, () => {
+    start().type_text("t\x1b[B\x1b[Bt{each("\r", " ", "d", "r", "v", "s", "?")}")
+    expect becomes_true(1s, () => saved_plan()?.objects.size == 2)
+  })
+}
+
+test "NOT SAVED goes away once a save works" with scenarios {
+  scenarios.run(main.main, autostart: false, () => {
+    ours = json.encode(example.bare_boat())
+    write_file("boat.json", ours)
+    process = start()
+    write_file("boat.json", "shopping list")
+    press(process, "p", "NOT SAVED")
+    write_file("boat.json", ours)
+    expect becomes_true(2s, () => not screen(process).contains("NOT SAVED"))
+    expect saved_plan()?.pupils.size == 1
+  })
+}
+
 test "a second copy doesn't overwrite the first one's work, and prints its own" with scenarios {
   scenarios.run(main.main, autostart: false, () => {
     write_file("boat.json", json.encode(example.bare_boat()))

@@ -156,6 +156,12 @@ test "a new object or pupil copies the last of its kind" {
   expect boat.objects[2] == object(:battery, 77, spot(500, 0), -50) and boat.pupils[1].weight == 22
 }
 
+test "of several of a kind, it's the last that's copied" {
+  boat = after(mixed_boat(), "tp").0.boat
+  expect boat.objects[3] == object(:battery, 42, spot(500, 0), 12)
+  expect boat.pupils[3] == pupil(spot(500, 0), 22, 72)
+}
+
 test "another object doesn't copy the solar panels" {
   added = after(example.classroom(), "o").0.boat.objects[15]
   expect added == example.usual_object(:other, spot(600, 0))
@@ -269,6 +275,13 @@ test "g crowds the class at the cursor, in one situation" {
   expect pupils.map(each => each.boarding)
     == [spot(500, 150), spot(460, 150), spot(500, 110), spot(540, 150)]
   expect pupils.all(each => each.lessons == spot(500, 0) and each.dismissal == spot(500, 0))
+}
+
+test "g brings all of a large class, each to a spot of their own" {
+  class = loaded(barge, [], List.filled(60, pupil(spot(0, 0))))
+  spots = after(class, "2g").0.boat.pupils.map(each => each.boarding)
+  expect Set.of(spots.map(at => (at.along, at.across))).size == 60
+  expect spots.all(at => at.squared_distance(spot(500, 0)) <= 200 * 200)
 }
 
 test "a class that's too big for the deck shares its spots, and nobody is lost" {
