@@ -270,6 +270,10 @@ test "m doesn't skip a pupil after one who's been called is removed" {
   expect after(example.classroom(), "2mxm").1.contains("Marked pupil 1 of 23")
 }
 
+test "u after marking or gathering takes back only that, even if nobody had to move" {
+  expect after(Plan.new(barge), "p2{each("m", "g")}u").0.boat.pupils.size == 1
+}
+
 test "g crowds the class at the cursor, in one situation" {
   pupils = after(Plan.new(barge), "pppp2{far_down}{far_down}g").0.boat.pupils
   expect pupils.map(each => each.boarding)
