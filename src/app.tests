@@ -38,3 +38,34 @@ test "the register calls the first pupil who's waiting, whatever else is done" (
     }
   }
 }
+
+type Action = mark | gather | add_pupil | add_bench | remove | step_forward | show(Situation)
+
+test "one undo takes back exactly the action before it" (actions: List<Action>) {
+  var state = App.new(loaded(barge, [], [pupil(spot(500, 0))]))
+  for action in actions.first_items(20) {
+    before = state
+    match action {
+      :mark | :gather if state.boat.pupils.is_empty() => continue
+      :remove if state.selected is none => continue
+      :mark => state.mark_next_pupil()
+      :gather => state.gather_pupils()
+      :add_pupil => state.add_pupil()
+      :add_bench => state.add_object(:bench)
+      :remove => state.remove_selected()
+      :step_forward => {
+        state.move_cursor(20, 0)
+        continue
+      }
+      :show(situation) => {
+        state.show_situation(situation)
+        continue
+      }
+    }
+
+    var undone = copy state
+    undone.undo()
+    expect undone.boat == before.boat and undone.next_pupil == before.next_pupil
+    expect undone.past == before.past
+  }
+}
