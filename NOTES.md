@@ -30,6 +30,7 @@
 - A suggestion brings high batteries down to the deck, and leaves those in the hold at their height. There's none if a warning would remain.
 - A suggestion may put a battery under something that's on the roof, which means one whose centre is over the roof and at least as high. Anything else above the deck is in the way.
 - The side and end views stretch the hull's depth, and magnify the lean up to four times, as their title says.
+- `u` takes back one action, even a mark or a gathering that moved nobody. Opening or picking up something and leaving it as it was isn't an action. There's no redo.
 - A change that's half made, such as a deck that's still being drawn, isn't saved.
 - If saving fails, or something else has changed the file, the screen says so, even if nothing has been edited since. A file that's deleted meanwhile is written again. If saving still fails on quitting, the plan is printed as JSON and the exit code is 1.
 - `w` replaces an earlier surveyor's plan of that name, which it knows by its first line, or an empty file. It leaves any other file alone, and says so.

@@ -326,7 +326,8 @@ pub fn App.undo(edit self) {
   @move_cursor(0, 0)
 }
 
-// Makes a change that can be undone. If it's refused, this says why and returns false.
+// Makes a change that's one step of undo, even if it leaves the plan as it was. If it's refused,
+// this says why and returns false.
 fn App.change(edit self, apply: fn(edit Plan) fails Misfit) -> Bool {
   var changed = @boat
   apply(edit changed) catch misfit {
@@ -334,7 +335,7 @@ fn App.change(edit self, apply: fn(edit Plan) fails Misfit) -> Bool {
     return false
   }
 
-  if changed != @boat { @remember(replace(edit @boat, changed)) }
+  @remember(replace(edit @boat, changed))
   true
 }
 
