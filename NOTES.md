@@ -4,6 +4,8 @@
 - **How small is a small angle?** Taken as 7°, heel and trim together, which is the cautious end of the usual 7° to 10°. A flat hull can leave the estimate's range sooner, so there's also a warning once a corner of the deck reaches the water, or a corner of the bottom lifts out of it.
 - **May each situation show a clearance of its own?** Taken as no. There's one clearance, for the worst situation. Each situation shows its own lean.
 - **Are some pupils ashore during boarding and dismissal?** Taken as no, since every situation counts each pupil. Mark those who are waiting at the point where they step on.
+- **How low can a battery go?** Taken as 0.15 m to its centre, for every battery, since the plan doesn't know how tall one is. A suggestion therefore "lowers" a tall cabinet that already stands on the deck, and may clear a warning by a move that can't be made. The alternative is to bring down only those on the roof, or to ask for each battery's own height.
+- **Should the program say when pupils haven't been marked for a situation?** Taken as no. They're counted where they were first put, so a plan whose boarding was never marked shows a better clearance than the boat would have. The alternative is a caution on the screen and the surveyor's plan.
 
 ## Rules that must always hold
 1. Every situation counts the hull, the roof, each object and each pupil exactly once.
