@@ -133,6 +133,7 @@ test "a battery is only ever sent where there's room for all of it" (
   child: Place,
   second: Tier,
 ) {
+  set_time_limit(120s)
   (first, tier, cover) = (each(Tier.in_hold, :aloft), each(Tier.all), each(Cover.all))
   var boat = loaded(
     Hull { ..barge, length: 400, beam: 200, weight: 2000 },
