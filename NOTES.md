@@ -1,9 +1,6 @@
 # Notes
 
 ## Open questions about the spec
-- **How small is a small angle?** Taken as 7°, heel and trim together, which is the cautious end of the usual 7° to 10°. A flat hull can leave the estimate's range sooner, so there's also a warning once a corner of the deck reaches the water, or a corner of the bottom lifts out of it.
-- **May each situation show a clearance of its own?** Taken as no. There's one clearance, for the worst situation. Each situation shows its own lean.
-- **Are some pupils ashore during boarding and dismissal?** Taken as no, since every situation counts each pupil. Mark those who are waiting at the point where they step on.
 - **How low can a battery go?** Taken as 0.15 m to its centre, for every battery, since the plan doesn't know how tall one is. A suggestion therefore "lowers" a tall cabinet that already stands on the deck, and may clear a warning by a move that can't be made. The alternative is to bring down only those on the roof, or to ask for each battery's own height.
 - **Should the program say when pupils haven't been marked for a situation?** Taken as no. They're counted where they were first put, so a plan whose boarding was never marked shows a better clearance than the boat would have. The alternative is a caution on the screen and the surveyor's plan.
 
@@ -18,9 +15,13 @@
 8. Changing one thing leaves everything else as it was, and moving a pupil in one situation leaves their other two spots alone.
 
 ## Other rules
+- Settled by the owner: a small angle is up to 7°, heel and trim together. A flat hull can leave the estimate's range sooner, so there's also a warning once a corner of the deck reaches the water, or a corner of the bottom lifts out of it.
+- Settled by the owner: there's one clearance, for the worst situation. Each situation shows its own lean.
+- Settled by the owner: every pupil is aboard in all three situations. Mark those who are waiting at the point where they step on.
+- Settled by the owner: the clearance is measured up the hull's side to the deck.
 - A boat whose GM is positive but under 150 mm gets a caution beside its clearance.
 - If several situations have warnings, the most serious is given: sinking, instability, a lean over 7°, the deck under water, and then the bottom lifting.
-- The clearance is measured up the hull's side to the deck, and is rounded down to a millimetre. Angles are rounded up. On a tie, the earlier situation is named.
+- The clearance is rounded down to a millimetre. Angles are rounded up. On a tie, the earlier situation is named.
 - Lengths are whole centimetres up to 100 m, and weights are whole kilograms up to 1,000 t, so that the arithmetic is exact. There's no limit on the number of things.
 - A height is from the deck up to the centre of the weight, and is negative in the hold. The hull's own weight acts at its middle.
 - Pupils stand on the deck, at the same height in every situation. An adult is entered as a heavier pupil.
