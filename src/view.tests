@@ -3,7 +3,7 @@ import ./example
 import ./pictures {
   deck_cells, lean_cells, swapped_with_lessons, thirds_in, thirds_of_pupil, wanderer,
 }
-import ./plan { Hull, Object, Pupil, Roof }
+import ./plan { Hull, Object, Offset, Pupil, Roof, Weight }
 import ./samples { barge, caution_line, loaded, object, pupil, spot, tender_barge }
 
 const up = "\x1b[A"
@@ -340,6 +340,52 @@ test "a suggestion draws the batteries where they would go" {
   cells = deck_cells(after(example.classroom(), "s").1.lines().map(line => Text(line)))
   (port, starboard) = (cells[..cells.size / 2], cells[cells.size / 2..])
   expect port.any(row => row.has('B')) and not starboard.any(row => row.has('B'))
+}
+
+const narrow_hull = Hull { length: 600, beam: 120, depth: 50, weight: 600, centre_height: 25 }
+
+fn usual_battery(weight: Weight, at: Spot, height: Offset) -> Object {
+  Object { ..example.usual_object(:battery, at), weight, height }
+}
+
+test "s doesn't clear a warning by lowering a cabinet that stands on the deck" {
+  boat = loaded(narrow_hull, [usual_battery(600, spot(300, 0), 100)])
+  expect after(boat, "").1.contains("WARNING: unstable")
+  (state, screen) = after(boat, "s")
+  expect state.mode is :browsing and state.boat == boat
+  expect screen.contains("WARNING: unstable") and screen.contains("No places were found")
+}
+
+test "s moves a tall battery along the deck at its own height" {
+  boat = loaded(example.bare_boat().hull, [usual_battery(300, spot(600, 100), 60)])
+  expect after(boat, "").1.contains("Clearance 567 mm")
+  offer = after(boat, "s").1
+  expect offer.contains("to 6.00 m from stern, centre") and not offer.contains("down to")
+  (state, screen) = after(boat, "s\r")
+  expect state.boat.objects == [usual_battery(300, spot(600, 0), 60)]
+  expect screen.contains("Clearance 582 mm")
+}
+
+// The roof is 2 m up, and runs from 2 m to 10 m from the stern.
+fn roofed_boat(battery: Object) -> Plan {
+  var boat = loaded(example.bare_boat().hull, [battery])
+  boat.set_roof(Roof { at: spot(600, 0), length: 800, width: 320, height: 200, weight: 300 })
+  boat
+}
+
+test "s brings a battery as far above the deck as it was above the roof, or to 0.15 m" {
+  offer = after(roofed_boat(usual_battery(300, spot(600, 100), 260)), "s").1
+  expect offer.contains("to 6.00 m from stern, centre, down to 0.60 m")
+  expect offer.contains("After these moves:\nClearance 575 mm")
+  expect after(roofed_boat(usual_battery(300, spot(600, 100), 205)), "s").1
+    .contains("to 6.00 m from stern, centre, down to 0.15 m")
+}
+
+test "a battery that's beyond the roof isn't sent over it, to be lowered by the next s" {
+  boat = roofed_boat(usual_battery(300, spot(100, 100), 220))
+  battery = after(boat, each("s\r", "s\rs\r")).0.boat.objects[0]
+  expect battery.at != spot(100, 100)
+  expect battery.height == 220 and not (200 <= battery.at.along <= 1000)
 }
 
 // Wrapping only moves the spaces about.
