@@ -24,6 +24,13 @@ type Score = (Int, i128)
 pub fn suggest(boat: Plan) -> Plan? {
   claim if result is some(moved) { differs_only_in_batteries(boat, moved) }
 
+  // Only what's on the roof changes height, and nothing has to get shorter to go where it's sent.
+  claim if result is some(moved) {
+    every index, was in boat.objects {
+      was.height - floor_under(boat, was) <= moved.objects[index].height <= was.height
+    }
+  }
+
   // It ends with no warning, and with at least the clearance that there was.
   claim if result is some(moved) {
     judge(moved) is :clear(after)
@@ -150,8 +157,7 @@ fn score_of(hull: Hull, load: Totals) -> Score {
   (1, -dip / nm_per_mm)
 }
 
-// Batteries may be in new places, and a high one may have come down to stand on the deck.
-// Everything else is as it was.
+// Batteries may be in new places, none of which is on the roof. Everything else is as it was.
 spec fn differs_only_in_batteries(before: Plan, after: Plan) -> Bool {
   after.hull == before.hull
     and after.roof == before.roof
@@ -159,13 +165,21 @@ spec fn differs_only_in_batteries(before: Plan, after: Plan) -> Bool {
     and after.objects.size == before.objects.size
     and every index, was in before.objects {
       now = after.objects[index]
-      if was.kind is :battery {
-        now == Object { ..was, at: now.at, height: now.height }
-          and (now.height == was.height or now.height == 15 < was.height)
-      } else {
-        now == was
-      }
+      now == was
+        or (was.kind is :battery
+          and now == Object { ..was, at: now.at, height: now.height }
+          and floor_under(before, now) == 0
+          and now.height == min(was.height, max(was.height - floor_under(before, was), 15)))
     }
+}
+
+// The roof's height if the object is on the roof, which means over it and at least as high. For any
+// other object it's the deck's, which is 0.
+spec fn floor_under(boat: Plan, object: Object) -> Int {
+  roof = boat.roof else return 0
+  is_over = -roof.length <= 2 * (object.at.along - roof.at.along) <= roof.length
+    and -roof.width <= 2 * (object.at.across - roof.at.across) <= roof.width
+  if is_over and object.height >= roof.height { roof.height } else { 0 }
 }
 
 // A suggestion never buys its clearance with stability.

@@ -168,3 +168,28 @@ test "a battery is only ever sent where there's room for all of it" (
     }
   }
 }
+
+type Height = Int where -80 <= it <= 500
+
+test "a battery that's moved ends off the roof, and is lower only if it was on it" (
+  from: Place,
+  height: Height,
+) {
+  cover = each(Cover.hatch, :bow, :stern)
+  var boat = loaded(Hull { ..barge, length: 400, beam: 200, weight: 2000 }, [
+    object(:battery, 30, spot(from.0, from.1), height),
+    object(:books, 60, spot(380, 0)),
+  ])
+  (at, length) = (spot(cover.along, 0), cover.length)
+  boat.set_roof(Roof { at, length, width: 200, height: cover.height, weight: 1 })
+  was_on_roof = height >= cover.height and (from.0 - at.along).abs() <= length / 2
+
+  // Asking again doesn't bring it any lower.
+  once = suggest(boat) else return
+  for moved in [once, suggest(once) else once] {
+    battery = moved.objects[0]
+    expect battery.height < cover.height or (battery.at.along - at.along).abs() > length / 2
+    expect battery.height
+      == if was_on_roof and height > 15 { max(height - cover.height, 15) } else { height }
+  }
+}
