@@ -1,14 +1,13 @@
 # Notes
 
 ## Open questions about the spec
-- **How low can a battery go?** Taken as 0.15 m to its centre, for every battery, since the plan doesn't know how tall one is. A suggestion therefore "lowers" a tall cabinet that already stands on the deck, and may clear a warning by a move that can't be made. The alternative is to bring down only those on the roof, or to ask for each battery's own height.
 - **Should the program say when pupils haven't been marked for a situation?** Taken as no. They're counted where they were first put, so a plan whose boarding was never marked shows a better clearance than the boat would have. The alternative is a caution on the screen and the surveyor's plan.
 
 ## Rules that must always hold
 1. Every situation counts the hull, the roof, each object and each pupil exactly once.
 2. The clearance that I'm told is that of the lowest corner in the worst situation, and rounding never makes it look better.
 3. If the boat is unstable or leans beyond small angles, I get a warning and no figure.
-4. A suggestion moves only batteries, and never leaves the boat worse off.
+4. A suggestion moves only batteries, and never leaves the boat worse off. It never changes the height of a battery that isn't on the roof.
 5. Nothing is ever placed off the boat, or dropped when I redraw the deck.
 6. The surveyor's plan says what the screen says.
 7. My saved work is never lost or overwritten without my knowing.
@@ -30,8 +29,10 @@
 - A new bench, battery, pupil or set of books copies the last of its kind. Anything else starts with typical figures, and the builder should replace them.
 - Things may overlap, and their edges may overhang the deck. Gathering the class ignores the furniture.
 - The deck grows and shrinks at the bow, and evenly on both sides.
-- A suggestion brings high batteries down to the deck, and leaves those in the hold at their height. There's none if a warning would remain.
-- A suggestion may put a battery under something that's on the roof, which means one whose centre is over the roof and at least as high. Anything else above the deck is in the way.
+- A thing is on the roof if its centre is over the roof and at least as high. No battery is sent to where it would be, though a tall one's edge may end up within the roof's outline.
+- A battery that a suggestion takes off the roof ends as far above the deck as it was above the roof, but no lower than 0.15 m, and is never raised. With no free spot for it, it stays where it is.
+- There's no suggestion if a warning would remain.
+- A suggestion may put a battery under something that's on the roof. Anything else above the deck is in the way.
 - The side and end views stretch the hull's depth, and magnify the lean up to four times, as their title says.
 - `u` takes back one action, even a mark or a gathering that moved nobody. Opening or picking up something and leaving it as it was isn't an action. There's no redo.
 - A change that's half made, such as a deck that's still being drawn, isn't saved.

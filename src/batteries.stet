@@ -2,13 +2,12 @@
 //
 // It moves one battery at a time to its best free spot on a grid, until no move gains a millimetre
 // or brings a battery down. So it finds a good arrangement, which may not be the best one.
-import ./plan { Hull, Object, Plan, Situation, Spot, pupil_size }
+import ./plan { Hull, Object, Offset, Plan, Situation, Spot, pupil_size }
 import ./stability { nm_per_mm }
 import ./verdict { judge }
 import ./weights { Totals }
 
-// The centre of a battery that stands on the deck. A higher one is brought down to this, but none
-// is sent below the deck, where it could get wet.
+// The centre of a usual battery that stands on the deck. None is brought down lower than this.
 const standing_height = 15
 
 // The grid's spacing in centimetres, which grows on a deck that would need more steps than this.
@@ -53,7 +52,7 @@ fn improve_each(edit boat: Plan) -> Bool {
   for index in 0..boat.objects.size {
     battery = boat.objects[index]
     if battery.kind is not :battery { continue }
-    height = min(battery.height, standing_height)
+    height = height_after_move(boat, battery)
     at = better_spot(boat, index, height) else continue
     boat.set_object(index, Object { ..battery, at, height }) catch _ {
       panic("the search keeps to the deck")
@@ -65,21 +64,36 @@ fn improve_each(edit boat: Plan) -> Bool {
   has_moved
 }
 
+// One from the roof stands on the deck as it stood there. Any other may simply be that tall.
+fn height_after_move(boat: Plan, battery: Object) -> Offset {
+  if boat.roof is some(roof) and roof.carries(battery) {
+    min(battery.height, max(battery.height - roof.height, standing_height))
+  } else {
+    battery.height
+  }
+}
+
 // Of the free spots that would do the most good, returns the nearest.
-fn better_spot(boat: Plan, index: Size, height: Int) -> Spot? {
+fn better_spot(boat: Plan, index: Size, height: Offset) -> Spot? {
+  claim if result is some(at) {
+    floor_under(boat, Object { ..boat.objects[index], at, height }) == 0
+  }
+
   hull = boat.hull
   battery = boat.objects[index]
   loads = Situation.all.map(situation => weights.totals(boat, situation))
   var best: Spot? = none, best_distance = 0
   var best_score = score_after_move(hull, loads, battery, battery.at, battery.height)
 
-  // A high battery comes down even if it upsets the balance, which later moves can restore.
+  // A battery comes off the roof even if it upsets the balance, which later moves can restore.
   if height < battery.height { best_score = (-1, 0) }
   for at in spots_to_try(hull, battery) {
     score = score_after_move(hull, loads, battery, at, height)
     distance = at.squared_distance(battery.at)
     is_better = score > best_score or (score == best_score and distance < best_distance)
-    if is_better and is_free(boat, index, Object { ..battery, at, height }) {
+    if not is_better { continue }
+    placed = Object { ..battery, at, height }
+    if boat.level_of(placed) is not :roof and is_free(boat, index, placed) {
       (best, best_score, best_distance) = (at, score, distance)
     }
   }

@@ -68,11 +68,23 @@ test "a battery in the hold stays at its height, and can go under a bench" {
   expect suggested(boat).objects[1] == object(:battery, 300, spot(310, -100), -60)
 }
 
-test "batteries that make the boat unstable come down to the deck" {
+test "batteries that make the boat unstable come down to the deck, if they're on the roof" {
   narrow = Hull { ..barge, beam: 180, weight: 3000 }
-  boat = loaded(narrow, List.filled(4, object(:battery, 300, spot(500, 0), 300)))
+  var boat = loaded(narrow, List.filled(4, object(:battery, 300, spot(500, 0), 300)))
+  expect suggest(boat) is none
+  boat.set_roof(Roof { at: spot(500, 0), length: 800, width: 180, height: 285, weight: 1 })
   expect judge(boat) == :warning(:unstable, :lessons)
   expect suggested(boat).objects.all(each => each.height == 15)
+}
+
+test "a battery that would still be as high as the roof comes down beyond it, or not at all" {
+  var boat = loaded(barge, [object(:battery, 300, spot(500, 140), 250)])
+  roof = Roof { at: spot(500, 0), length: 200, width: 300, height: 100, weight: 1 }
+  boat.set_roof(roof)
+  battery = suggested(boat).objects[0]
+  expect battery.height == 150 and (battery.at.along - 500).abs() > 100
+  boat.set_roof(Roof { ..roof, length: 1000 })
+  expect suggest(boat) is none
 }
 
 test "a lean that takes several moves to cure is cured" {

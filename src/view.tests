@@ -136,7 +136,8 @@ test "a suggestion's two clearances each have their own caution" {
   // Bringing the battery down from 6 m raises GM by 95 mm.
   (centre_height, was_tender, stays_tender) =
     each((340, false, false), (360, true, false), (372, true, true))
-  boat = loaded(Hull { ..barge, centre_height }, [object(:battery, 100, spot(700, 0), 600)])
+  var boat = loaded(Hull { ..barge, centre_height }, [object(:battery, 100, spot(700, 0), 600)])
+  boat.set_roof(Roof { at: spot(500, 0), length: 800, width: 300, height: 585, weight: 1 })
   screen = after(boat, "s").1
   (now, under_now) = lines_from(screen, "Now:")
   expect now == "Now: {wording.verdict_text(verdict.judge(boat))}"
@@ -393,9 +394,11 @@ fn shows_whole(screen: Str, sentence: Str) -> Bool {
   screen.words().list().join("").contains(sentence.words().list().join(""))
 }
 
-// Its one battery is 2.2 m up, at the starboard edge.
+// Its one battery is on the roof, 2.2 m up, at the starboard edge.
 fn boat_with_battery(name: Str) -> Plan {
-  loaded(barge, [Object { ..object(:battery, 300, spot(900, 150), 220), name }])
+  var boat = loaded(barge, [Object { ..object(:battery, 300, spot(900, 150), 220), name }])
+  boat.set_roof(example.usual_roof(barge))
+  boat
 }
 
 test "a suggestion says that a battery has to come down, even if it has a long name" {
