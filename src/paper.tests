@@ -3,7 +3,7 @@ import ./page_reader
 import ./pictures {
   deck_cells, lean_cells, swapped_with_lessons, thirds_in, thirds_of_pupil, wanderer,
 }
-import ./samples { barge, caution_line, loaded, object, pupil, spot, tender_barge }
+import ./samples { barge, caution_line, loaded, object, pupil, spot, tender_barge, unmarked }
 import ./sketches { Sketch }
 
 fn body_of(page: Str, title: Str) -> Text {
@@ -53,6 +53,13 @@ test "a boat that's barely stable has a caution under its clearance, and a stiff
   expect text(Plan.new(tender_barge), "")
     .contains("Clearance 600 mm, at the port bow corner during lessons\n{caution_line}\n")
   expect not text(Plan.new(barge), "").contains("CAUTION")
+}
+
+test "a class that was never marked has a caution under its clearance, and the example has none" {
+  lines = page_reader.section(text(unmarked(example.classroom()), ""), "Result")
+  expect lines[0].starts_with("Clearance 531 mm")
+  expect lines[1] == "CAUTION: still on lesson spots: 24 pupils at boarding, 24 at dismissal"
+  expect not text(example.classroom(), "").contains("CAUTION")
 }
 
 test "each situation's three drawings have the pupil at that situation's spot" {

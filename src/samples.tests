@@ -25,3 +25,13 @@ pub fn loaded(hull: Hull, objects: [Object], pupils: [Pupil] = []) -> Plan {
   for each in pupils { boat.add_pupil(each) }
   boat
 }
+
+// The same boat, as if nobody had been marked for boarding or dismissal.
+pub fn unmarked(take boat: Plan) -> Plan {
+  for index in 0..boat.pupils.size {
+    at = boat.pupils[index].lessons
+    boat.set_pupil(index, Pupil { ..boat.pupils[index], boarding: at, dismissal: at })
+  }
+
+  boat
+}

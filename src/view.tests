@@ -4,7 +4,7 @@ import ./pictures {
   deck_cells, lean_cells, swapped_with_lessons, thirds_in, thirds_of_pupil, wanderer,
 }
 import ./plan { Hull, Object, Offset, Pupil, Roof, Weight }
-import ./samples { barge, caution_line, loaded, object, pupil, spot, tender_barge }
+import ./samples { barge, caution_line, loaded, object, pupil, spot, tender_barge, unmarked }
 
 const up = "\x1b[A"
 const down = "\x1b[B"
@@ -387,6 +387,35 @@ test "a battery that's beyond the roof isn't sent over it, to be lowered by the 
   battery = after(boat, each("s\r", "s\rs\r")).0.boat.objects[0]
   expect battery.at != spot(100, 100)
   expect battery.height == 220 and not (200 <= battery.at.along <= 1000)
+}
+
+test "a class that was never marked gets a caution under each clearance" {
+  boat = unmarked(example.classroom())
+  caution = "CAUTION: still on lesson spots: 24 pupils at boarding, 24 at dismissal"
+  (clearance, under) = lines_from(after(boat, each("", "v")).1, "Clearance")
+  expect clearance.starts_with("Clearance 531 mm") and under == caution
+  offer = after(boat, "s").1
+  expect lines_from(offer, "Now: Clearance 531 mm").1 == caution
+  expect lines_from(offer, "Clearance").1 == caution
+}
+
+test "the caution leaves out a situation in which everyone is marked" {
+  var boat = example.classroom()
+  expect not after(boat, "").1.contains("CAUTION")
+  boat.move(:pupil(0), :dismissal, boat.pupils[0].lessons)
+  (clearance, under) = lines_from(after(boat, "").1, "Clearance")
+  expect clearance.starts_with("Clearance 477 mm")
+  expect under == "CAUTION: still on lesson spots: 1 pupil at dismissal"
+}
+
+test "barely stable comes before unmarked pupils, and a warning has neither" {
+  (middle, class) = (spot(300, 0), [pupil(spot(300, 0))])
+  screen = after(loaded(narrow_hull, [object(:other, 500, middle, 80)], class), "").1
+  expect lines_from(screen, "Clearance 343 mm").1 == caution_line
+  expect lines_from(screen, caution_line).1
+    == "CAUTION: still on lesson spots: 1 pupil at boarding, 1 at dismissal"
+  warned = after(loaded(narrow_hull, [object(:other, 500, middle, 120)], class), "").1
+  expect warned.contains("WARNING: unstable") and not warned.contains("CAUTION")
 }
 
 // Wrapping only moves the spaces about.
