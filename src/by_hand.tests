@@ -1,6 +1,7 @@
 // The method that's printed on the plan, done in floating point and with none of the program's own
 // sums. Lengths are in millimetres.
 import ./plan { Plan, Situation, Spot }
+import ./samples { caution_line }
 
 pub data Working {
   weight: F64,
@@ -81,3 +82,28 @@ pub fn Working.is_at_a_limit(self) -> Bool {
 }
 
 pub fn Working.warning(self) -> Size? { @margins().find_where(((_, margin)) => margin < 0.0) }
+
+// The lines that belong under this boat's clearance.
+pub fn cautions_due(boat: Plan) -> List<Text> {
+  var lines = List<Text>(), boarding = 0, dismissal = 0
+  if Situation.all.any(situation => work_out(boat, situation).gm < 150.0) {
+    lines.push(caution_line)
+  }
+
+  for pupil in boat.pupils {
+    if pupil.boarding == pupil.lessons { boarding += 1 }
+    if pupil.dismissal == pupil.lessons { dismissal += 1 }
+  }
+
+  counts = match (boarding, dismissal) {
+    (0, 0) => return lines
+    (1, 0) => "1 pupil at boarding"
+    (_, 0) => "{boarding} pupils at boarding"
+    (0, 1) => "1 pupil at dismissal"
+    (0, _) => "{dismissal} pupils at dismissal"
+    (1, _) => "1 pupil at boarding, {dismissal} at dismissal"
+    (_, _) => "{boarding} pupils at boarding, {dismissal} at dismissal"
+  }
+
+  lines + ["CAUTION: still on lesson spots: {counts}"]
+}

@@ -60,3 +60,21 @@ pub fn Sketch.boat(self) -> Plan {
 fn spot_at(hull: Hull, place: Place) -> Spot {
   Spot { along: hull.length * place.0 / 100, across: hull.beam * (place.1 - 50) / 100 }
 }
+
+// Where a pupil has been marked, in centimetres from their lesson spot.
+pub table Mark | along: Int | across: Int {
+  unmoved      | 0          | 0
+  forward      | 1          | 0
+  aside        | 0          | 1
+}
+
+// A pupil of 1 kg for each pair of marks, which are for boarding and dismissal.
+pub fn class_of(marks: [(Mark, Mark)]) -> List<Pupil> {
+  marks.first_items(30).map(((boarding, dismissal)) => Pupil {
+    lessons: Spot { along: 500, across: 0 },
+    boarding: Spot { along: 500 + boarding.along, across: boarding.across },
+    dismissal: Spot { along: 500 + dismissal.along, across: dismissal.across },
+    height: 75,
+    weight: 1,
+  })
+}

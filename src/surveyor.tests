@@ -1,11 +1,11 @@
 // The surveyor's job: to get the boat back from the printed plan, and redo the estimate.
-import ./by_hand { Working, slack, work_out }
+import ./by_hand { Working, cautions_due, slack, work_out }
 import ./example
 import ./page_reader { numbers, read_plan, section }
 import ./paper
 import ./plan { Hull, Object, Plan, Situation }
-import ./samples { barge, caution_line, loaded, pupil, spot, tender_barge }
-import ./sketches { Sketch }
+import ./samples { barge, loaded, pupil, spot, tender_barge }
+import ./sketches { Mark, Sketch, class_of }
 
 fn check_inputs(boat: Plan) {
   printed = read_plan(paper.text(boat, ""))
@@ -69,7 +69,7 @@ fn check_situation(page: Str, boat: Plan, situation: Situation, working: Working
   check_leans(between(titles, "End: ", " ("), between(titles, "Side: ", " ("), working)
 }
 
-fn check_verdict(lines: [Text], workings: [Working]) {
+fn check_verdict(lines: [Text], boat: Plan, workings: [Working]) {
   if workings.filter_map(working => working.warning()).min() is some(rank) {
     first = workings.find_where(working => working.warning() == rank) else panic("one has it")
     during = if rank < 2 { "" } else { " during {Situation.all[first].name}" }
@@ -84,7 +84,7 @@ fn check_verdict(lines: [Text], workings: [Working]) {
   shown = numbers(lines[0], "Clearance # mm, at the {side} {end} corner during {during}")[0]
   expect workings.all(working => shown < working.clearance + fuzz)
   expect worst.clearance < shown + 1.0 + slack
-  expect lines[1] == if workings.any(working => working.gm < 150.0) { caution_line } else { "" }
+  expect lines[1..(lines.find("") else panic("a blank line follows"))] == cautions_due(boat)
 }
 
 // Returns false if the boat is too near a limit for floating point to judge it.
@@ -93,7 +93,7 @@ fn redo_estimate(page: Str) -> Bool {
   workings = Situation.all.map(situation => work_out(boat, situation))
   if workings.any(working => working.is_at_a_limit()) { return false }
   for index, situation in Situation.all { check_situation(page, boat, situation, workings[index]) }
-  check_verdict(section(page, "Result"), workings)
+  check_verdict(section(page, "Result"), boat, workings)
   true
 }
 
@@ -118,6 +118,12 @@ test "each warning, and the caution, can be redone from the page" {
   boat.move(:pupil(0), each(Situation.all), at)
   page = paper.text(boat, "")
   expect section(page, "Result")[..2].join(" ").contains(words) and redo_estimate(page)
+}
+
+test "the page has the cautions that are due, however the class is marked" (
+  marks: List<(Mark, Mark)>,
+) {
+  expect redo_estimate(paper.text(loaded(each(barge, tender_barge), [], class_of(marks)), ""))
 }
 
 fn method_of(page: Str) -> Text { section(page, "Method").join(" ").words().list().join(" ") }

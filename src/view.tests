@@ -1,10 +1,12 @@
 // A Session runs the view with no terminal.
+import ./by_hand { cautions_due }
 import ./example
 import ./pictures {
   deck_cells, lean_cells, swapped_with_lessons, thirds_in, thirds_of_pupil, wanderer,
 }
 import ./plan { Hull, Object, Offset, Pupil, Roof, Weight }
 import ./samples { barge, caution_line, loaded, object, pupil, spot, tender_barge, unmarked }
+import ./sketches { Mark, class_of }
 
 const up = "\x1b[A"
 const down = "\x1b[B"
@@ -418,10 +420,51 @@ test "barely stable comes before unmarked pupils, and a warning has neither" {
   expect warned.contains("WARNING: unstable") and not warned.contains("CAUTION")
 }
 
-// Wrapping only moves the spaces about.
-fn shows_whole(screen: Str, sentence: Str) -> Bool {
-  screen.words().list().join("").contains(sentence.words().list().join(""))
+// Its one battery is off the centreline, so there's a suggestion.
+fn class_boat(hull: Hull, marks: [(Mark, Mark)], name: Str = "battery") -> Plan {
+  loaded(hull, [Object { ..object(:battery, 5, spot(900, 150)), name }], class_of(marks))
 }
+
+test "each clearance has just the cautions that are due, however the class is marked" (
+  marks: List<(Mark, Mark)>,
+  is_tender: Bool,
+  screen_number: u8,
+) {
+  boat = class_boat(if is_tender { tender_barge } else { barge }, marks)
+  screens = verdict_screens + ["s"]
+  (state, screen) = after(boat, screens[screen_number % screens.size])
+  due = cautions_due(state.boat)
+  clearances = screen.count("Clearance")
+  expect clearances == if state.mode is :advising(_) { 2 } else { 1 }
+  expect screen.count("CAUTION") == clearances * due.size
+  lines = screen.lines().map(line => Text(line))
+  for row, line in lines {
+    if line.contains("Clearance") { expect lines[row + 1..].first_items(due.size) == due }
+  }
+}
+
+// Both cautions are due, and a clearance may be missing only if they are too.
+fn check_cautions_show(name: Str, keys: Str, size: (Int, Int)) {
+  boat = class_boat(tender_barge, [(:unmoved, :unmoved)], name)
+  screen = unspaced(after(boat, keys, size).1)
+  expect screen.count(unspaced(cautions_due(boat).join(""))) >= screen.count("Clearance")
+}
+
+test "no name is long enough to part a clearance from its cautions" {
+  keys = each("s", "\t", "\t ", "\t\r", "\t\rx\r", "\t\r\t\t99\r", "\td\r", "\tr\r")
+  for lines in 1..=24 {
+    check_cautions_show("battery ".repeat(10 * lines), keys, (80, 24))
+  }
+}
+
+test "no terminal is small enough to part a clearance from its cautions" {
+  (keys, columns) = (each("", "v", "s", "\t\r"), each(20, 40, 60, 80))
+  for rows in 1..24 { check_cautions_show("battery", keys, (columns, rows)) }
+}
+
+// Wrapping only moves the spaces about.
+fn unspaced(text: Str) -> Text { text.words().list().join("") }
+fn shows_whole(screen: Str, sentence: Str) -> Bool { unspaced(screen).contains(unspaced(sentence)) }
 
 // Its one battery is on the roof, 2.2 m up, at the starboard edge.
 fn boat_with_battery(name: Str) -> Plan {
