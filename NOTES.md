@@ -1,7 +1,7 @@
 # Notes
 
 ## Open questions about the spec
-- **Should the program say when pupils haven't been marked for a situation?** Taken as no. They're counted where they were first put, so a plan whose boarding was never marked shows a better clearance than the boat would have. The alternative is a caution on the screen and the surveyor's plan.
+None.
 
 ## Rules that must always hold
 1. Every situation counts the hull, the roof, each object and each pupil exactly once.
@@ -12,13 +12,15 @@
 6. The surveyor's plan says what the screen says.
 7. My saved work is never lost or overwritten without my knowing.
 8. Changing one thing leaves everything else as it was, and moving a pupil in one situation leaves their other two spots alone.
+9. I never see a clearance, on the screen or on paper, without each caution that applies to it.
 
 ## Other rules
 - Settled by the owner: a small angle is up to 7°, heel and trim together. A flat hull can leave the estimate's range sooner, so there's also a warning once a corner of the deck reaches the water, or a corner of the bottom lifts out of it.
 - Settled by the owner: there's one clearance, for the worst situation. Each situation shows its own lean.
 - Settled by the owner: every pupil is aboard in all three situations. Mark those who are waiting at the point where they step on.
 - Settled by the owner: the clearance is measured up the hull's side to the deck.
-- A boat whose GM is positive but under 150 mm gets a caution beside its clearance.
+- A boat whose GM is positive but under 150 mm gets a caution under its clearance. The caution about pupils who are still on their lesson spots comes after it, and leaves out a situation whose count is zero. A warning has no caution, and a caution changes no figure and refuses nothing.
+- A terminal that's too small for a clearance and all of its cautions says "Enlarge the terminal." in their place. While a form is open, the status line has three rows at most.
 - If several situations have warnings, the most serious is given: sinking, instability, a lean over 7°, the deck under water, and then the bottom lifting.
 - The clearance is rounded down to a millimetre. Angles are rounded up. On a tie, the earlier situation is named.
 - Lengths are whole centimetres up to 100 m, and weights are whole kilograms up to 1,000 t, so that the arithmetic is exact. There's no limit on the number of things.

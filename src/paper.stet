@@ -65,7 +65,7 @@ fn section(title: Str, body: Str) -> Text { "{title}\n{"-".repeat(page_columns)}
 
 fn result(boat: Plan) -> Text {
   var lines: List<Text> = [wording.verdict_text(verdict.judge(boat))]
-  if wording.caution(boat) is some(caution) { lines.push(caution) }
+  for caution in wording.cautions(boat) { lines.push(wording.caution_text(caution)) }
   lines.push("")
   for situation in Situation.all {
     lines.push(

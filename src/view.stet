@@ -70,12 +70,16 @@ fn deck_screen(state: App) {
   })
 
   lean_views(state.boat, state.situation, :percent(34))
-  verdict_lines(state.boat)
-  if state.notice.is_empty() {
+
+  // A form covers the middle of the screen. The lines under it are kept few, or they could push the
+  // clearance out above it and leave the cautions covered.
+  has_form = state.mode is :editing(_)
+  verdict_lines(state.boat, may_wrap: not has_form)
+  ui.column(height: if has_form { :at_most(3) } else { :auto }, () => if state.notice.is_empty() {
     ui.text(status(state))
   } else {
     ui.text(state.notice, style: attention)
-  }
+  })
 }
 
 // The point that the arrows move.
@@ -124,17 +128,27 @@ fn comparing(edit state: App) {
   if ui.is_pressed(:char('q')) { ui.quit() }
 }
 
-fn verdict_lines(boat: Plan) {
+fn verdict_lines(boat: Plan, may_wrap: Bool = true) {
   answer = verdict.judge(boat)
-  ui.text(
-    wording.verdict_text(answer),
-    style: if answer is :clear(_) { Style { bold: true } } else { alarm },
-  )
-  show_caution(boat)
+  style = if answer is :clear(_) { Style { bold: true } } else { alarm }
+  with_cautions(boat, Run { text: wording.verdict_text(answer), style }, may_wrap)
 }
 
-fn show_caution(boat: Plan) {
-  if wording.caution(boat) is some(caution) { ui.text(caution, style: attention) }
+// Shows the line that has the boat's verdict, and its cautions under it. If there isn't room for
+// them all, it shows none of them.
+fn with_cautions(boat: Plan, first: Run, may_wrap: Bool = true) {
+  cautions = wording.cautions(boat)
+  if cautions.is_empty() { return ui.styled_text([first]) }
+  runs = [first]
+    + cautions.map(caution => Run { text: "\n{wording.caution_text(caution)}", style: attention })
+
+  // Its height is fixed, so that long text elsewhere on the screen can't squeeze it.
+  var lines = List<List<Run>>()
+  ui.with_size(height: :fixed(0), (columns, _) => { lines = tui.wrap(runs, columns) })
+  ui.canvas(height: :fixed(if may_wrap { lines.size } else { runs.size }), (edit frame) => {
+    if frame.rows < lines.size { return frame.put(0, 0, "Enlarge the terminal.", attention) }
+    for row, line in lines { frame.put_row(0, row, line) }
+  })
 }
 
 fn status(state: App) -> Text {
@@ -273,8 +287,7 @@ fn advising(edit state: App, moved: Plan) {
   ui.canvas((edit frame) => deck_drawing.draw(edit frame, moved, state.situation))
   moves = wording.moves_text(state.boat, moved)
   ui.scroll_list("moves", moves.size, height: :percent(25), index => ui.text(moves[index]))
-  ui.text("Now: {wording.verdict_text(verdict.judge(state.boat))}")
-  show_caution(state.boat)
+  with_cautions(state.boat, Run { text: "Now: {wording.verdict_text(verdict.judge(state.boat))}" })
   ui.label("After these moves:")
   verdict_lines(moved)
   ui.label("Enter move them  Esc leave them  Up, Down scroll the list", style: faint)

@@ -420,9 +420,12 @@ test "barely stable comes before unmarked pupils, and a warning has neither" {
   expect warned.contains("WARNING: unstable") and not warned.contains("CAUTION")
 }
 
-// Its one battery is off the centreline, so there's a suggestion.
+// Its one battery is off the centreline, so there's a suggestion. It has a roof, since the one that
+// r would add is heavy enough to capsize the tender barge.
 fn class_boat(hull: Hull, marks: [(Mark, Mark)], name: Str = "battery") -> Plan {
-  loaded(hull, [Object { ..object(:battery, 5, spot(900, 150)), name }], class_of(marks))
+  var boat = loaded(hull, [Object { ..object(:battery, 5, spot(900, 150)), name }], class_of(marks))
+  boat.set_roof(Roof { ..example.usual_roof(hull), weight: 1 })
+  boat
 }
 
 test "each clearance has just the cautions that are due, however the class is marked" (
@@ -492,7 +495,9 @@ test "what the screen says about a thing is never cut short by its name" {
 }
 
 test "a name that would fill the screen doesn't push the clearance off it" {
-  screen = after(boat_with_battery("battery ".repeat(400)), each("s", "\t", "\tx", "\t ")).1
+  name = "battery ".repeat(400)
+  boat = each(boat_with_battery(name), class_boat(tender_barge, [(:unmoved, :unmoved)], name))
+  screen = after(boat, each("s", "\t", "\tx", "\t ", "\t\t", "\t\tx", "\t\t ")).1
   expect screen.lines().any(line => line.starts_with("Clearance"))
 }
 

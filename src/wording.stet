@@ -6,6 +6,13 @@ import ./weights
 
 pub type Metres = Decimal(2)
 
+// Why a clearance may be less safe than it looks.
+pub type Caution =
+  // A well-balanced boat can show a good clearance when one step by a pupil would tip it.
+  | barely_stable
+  // How many pupils are still on their lesson spots in each situation.
+  | unmarked(boarding: Int, dismissal: Int)
+
 // The least GM that's usually asked of a passenger boat.
 const usual_least_gm_mm = 150
 
@@ -77,24 +84,57 @@ pub fn verdict_text(answer: Verdict) -> Text {
   }
 }
 
-// A well-balanced boat can show a good clearance when one step by a pupil would tip it.
-pub fn caution(boat: Plan) -> Text? {
-  // There's a caution exactly when there's a clearance and some situation's GM is under 150 mm.
-  claim (result is none)
-    == (verdict.judge(boat) is :warning(_, _)
-      or (stability.has_gm_of(boat.hull, weights.totals(boat, :lessons), 150)
+// What has to be said with the boat's clearance, in order.
+pub fn cautions(boat: Plan) -> List<Caution> {
+  // Barely stable comes first, exactly when there's a clearance and some GM is under 150 mm.
+  claim (result.first() == :barely_stable)
+    == (verdict.judge(boat) is :clear(_)
+      and not (stability.has_gm_of(boat.hull, weights.totals(boat, :lessons), 150)
         and stability.has_gm_of(boat.hull, weights.totals(boat, :boarding), 150)
         and stability.has_gm_of(boat.hull, weights.totals(boat, :dismissal), 150)))
 
-  if verdict.judge(boat) is :warning(_, _) { return none }
+  // The counts come last, exactly when there's a clearance and a pupil is still on a lesson spot.
+  claim (result.last() is some(:unmarked(_, _)))
+    == (verdict.judge(boat) is :clear(_)
+      and (boat.pupils.any(pupil => pupil.boarding == pupil.lessons)
+        or boat.pupils.any(pupil => pupil.dismissal == pupil.lessons)))
+  claim if result.last() is some(:unmarked(boarding, dismissal)) {
+    boarding == boat.pupils.count(pupil => pupil.boarding == pupil.lessons)
+      and dismissal == boat.pupils.count(pupil => pupil.dismissal == pupil.lessons)
+  }
+
+  // There are no others.
+  claim result.size <= 1 or result is [:barely_stable, :unmarked(_, _)]
+
+  if verdict.judge(boat) is :warning(_, _) { return [] }
+  var found = List<Caution>()
   is_tender = Situation.all.any(
     situation => stability.least_gm(boat.hull, weights.totals(boat, situation)) < usual_least_gm_mm
   )
-  if is_tender {
-    "CAUTION: barely stable (GM under {usual_least_gm_mm} mm). Lower the weights."
-  } else {
-    none
+  if is_tender { found.push(:barely_stable) }
+  boarding = boat.pupils.count(pupil => pupil.boarding == pupil.lessons)
+  dismissal = boat.pupils.count(pupil => pupil.dismissal == pupil.lessons)
+  proof count_range(boat.pupils, pupil => pupil.boarding == pupil.lessons)
+  proof count_range(boat.pupils, pupil => pupil.dismissal == pupil.lessons)
+  if boarding > 0 or dismissal > 0 { found.push(:unmarked(boarding, dismissal)) }
+  found
+}
+
+pub fn caution_text(caution: Caution) -> Text {
+  match caution {
+    :barely_stable => "CAUTION: barely stable (GM under {usual_least_gm_mm} mm). Lower the weights."
+    :unmarked(boarding, dismissal) =>
+      "CAUTION: still on lesson spots: {unmarked_text(boarding, dismissal)}"
   }
+}
+
+fn unmarked_text(boarding: Int, dismissal: Int) -> Text {
+  if boarding == 0 {
+    return "{dismissal.with_noun("pupil", "pupils")} at dismissal"
+  }
+
+  first = "{boarding.with_noun("pupil", "pupils")} at boarding"
+  if dismissal == 0 { first } else { "{first}, {dismissal.with_commas()} at dismissal" }
 }
 
 pub fn no_advice_text(boat: Plan) -> Text {

@@ -4,6 +4,9 @@ import ./samples { barge, loaded, object, pupil, spot }
 expect spot_text(spot(1205, -40)) == "12.05 m from stern, 0.40 m to port"
 expect spot_text(spot(0, 0)) == "0.00 m from stern, centre"
 
+expect caution_text(:unmarked(2000, 1500))
+  == "CAUTION: still on lesson spots: 2,000 pupils at boarding, 1,500 at dismissal"
+
 test "a lean names its side, and is rounded up" {
   expect heel_text(40_000) == "2.30° to starboard" and heel_text(-1) == "0.01° to port"
   expect trim_text(-6000) == "0.35° stern down" and trim_text(6000) == "0.35° bow down"
@@ -28,10 +31,10 @@ test "a verdict is a clearance or a warning, and never both" {
 
 test "a boat that's barely stable gets a caution beside its clearance" {
   // The empty barge's metacentre is 3.85 m up.
-  expect caution(Plan.new(Hull { ..barge, centre_height: 370 })) is none
-  expect caution(Plan.new(Hull { ..barge, centre_height: 371 })) is not none
+  expect cautions(Plan.new(Hull { ..barge, centre_height: 370 })) == []
+  expect cautions(Plan.new(Hull { ..barge, centre_height: 371 })) == [:barely_stable]
   unstable = Plan.new(Hull { ..barge, centre_height: 385 })
-  expect caution(unstable) is none
+  expect cautions(unstable) == []
   expect verdict_text(verdict.judge(unstable)) == "WARNING: unstable, and may capsize"
 }
 
