@@ -23,6 +23,22 @@ test "the plan has the clearance once, and fits the page in ASCII" {
   expect page.is_ascii() and page.lines().all(line => line.size <= page_columns)
 }
 
+test "a centre of weight that's aft or to port says so, and zero is forward and to starboard" {
+  expect page_reader.section(text(example.classroom(), ""), "Lessons")[1]
+    == "Centre of weight 142 mm aft of the middle, 20 mm to starboard, KG 710 mm"
+  expect text(loaded(barge, [object(:other, 2000, spot(500, -120))]), "")
+    .contains("Centre of weight 0 mm forward of the middle, 300 mm to port, KG 538 mm\n")
+  expect text(loaded(barge, [object(:other, 1, spot(499, -1))]), "")
+    .contains("Centre of weight 0 mm forward of the middle, 0 mm to starboard, KG 400 mm\n")
+}
+
+test "a centre of weight that doesn't fit on one line is carried on to a second" {
+  page = text(loaded(example.bare_boat().hull, [object(:other, 1800, spot(1100, 100), 200)]), "")
+  expect page_reader.section(page, "Lessons")[1..3]
+    == ["Centre of weight 1500 mm forward of the middle, 300 mm to starboard,", "KG 1055 mm"]
+  expect page.lines().all(line => line.size <= 78)
+}
+
 test "each object and pupil has one row, with all of its numbers" {
   var boat = loaded(barge, [object(:battery, 55, spot(120, -130), -40)], [pupil(spot(1, 2), 28)])
   boat.move(:pupil(0), :boarding, spot(3, 4))
