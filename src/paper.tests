@@ -3,6 +3,7 @@ import ./page_reader
 import ./pictures {
   deck_cells, lean_cells, swapped_with_lessons, thirds_in, thirds_of_pupil, wanderer,
 }
+import ./plan { Hull, Length, Offset, Roof, Weight }
 import ./samples { barge, caution_line, loaded, object, pupil, spot, tender_barge, unmarked }
 import ./sketches { Sketch }
 
@@ -36,7 +37,7 @@ test "a centre of weight that doesn't fit on one line is carried on to a second"
   page = text(loaded(example.bare_boat().hull, [object(:other, 1800, spot(1100, 100), 200)]), "")
   expect page_reader.section(page, "Lessons")[1..3]
     == ["Centre of weight 1500 mm forward of the middle, 300 mm to starboard,", "KG 1055 mm"]
-  expect page.lines().all(line => line.size <= 78)
+  expect fits_the_page(page)
 }
 
 test "each object and pupil has one row, with all of its numbers" {
@@ -108,4 +109,37 @@ test "each deck plan shows every pupil once, whatever they stand on" (sketch: Sk
 
 test "any plan can be printed, and leads with its verdict" (boat: Plan) {
   expect text(boat, "").lines()[7] == wording.verdict_text(verdict.judge(boat)).replace("°", " deg")
+}
+
+fn fits_the_page(page: Str) -> Bool { page.lines().all(line => line.size <= 78) }
+
+test "no line of a school boat's plan passes 78 columns" (sketch: Sketch) {
+  expect fits_the_page(text(sketch.boat(), ""))
+}
+
+const largest_hull = Hull {
+  length: 10_000,
+  beam: 10_000,
+  depth: 10_000,
+  weight: 1_000_000,
+  centre_height: 1,
+}
+
+test "no line passes 78 columns when the figures are as long as they can be" (
+  along: Length,
+  across: Offset,
+  height: Length,
+  weight: Weight,
+) {
+  at = spot(along, across / 2)
+  var boat =
+    loaded(largest_hull, [object(:other, weight, at, -height)], [pupil(at, weight, height)])
+  boat.set_roof(Roof { at, length: height, width: height, height, weight })
+  expect fits_the_page(text(boat, ""))
+}
+
+test "the caution fits the page, however many pupils it counts" {
+  lines = result(loaded(largest_hull, [], List.filled(100_000, pupil(spot(5000, 0), 1))))
+  expect fits_the_page(lines)
+  expect lines.replace("\n", " ").contains("100,000 pupils at boarding, 100,000 at dismissal")
 }

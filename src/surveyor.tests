@@ -41,27 +41,35 @@ fn between(line: Str, start: Str, end: Str) -> Text {
   (line.cut_text(start).1 else panic("no {start} in {line}")).cut_text(end).0
 }
 
+// Each distance is to the nearest millimetre, and its direction is in words and not in a sign.
+fn check_centre(line: Str, working: Working) {
+  end = if working.forward < -0.5 { "aft" } else { "forward" }
+  side = if working.starboard < -0.5 { "port" } else { "starboard" }
+  centre = numbers(line, "Centre of weight # mm {end} of the middle, # mm to {side}, KG # mm")
+  for index, exact in [working.forward.abs(), working.starboard.abs(), working.kg] {
+    expect (centre[index] - exact).abs() < 0.5 + fuzz
+  }
+}
+
 fn check_situation(page: Str, boat: Plan, situation: Situation, working: Working) {
   lines = section(page, situation.title)
   objects = boat.objects.size.with_noun("object", "objects")
   pupils = boat.pupils.size.with_noun("pupil", "pupils")
   expect lines[0] == "Weight {working.weight} kg, with {objects} and {pupils}"
-  centre =
-    numbers(lines[1], "Centre of weight # mm forward of the middle, # mm to starboard, KG # mm")
-  for index, exact in [working.forward, working.starboard, working.kg] {
-    expect (centre[index] - exact).abs() < 0.5 + fuzz
-  }
+  centre_rows = if lines[1].contains("KG") { 1 } else { 2 }
+  check_centre(lines[1..=centre_rows].join(" "), working)
+  rest = lines[1 + centre_rows..]
 
   summary = section(page, "Result").first_where(line => line.starts_with(situation.title))
     else panic("the result lists each situation")
   if working.warning() is some(rank) {
     warning = "WARNING: {working.margins()[rank].0}"
-    expect lines[2] == warning and summary == situation.title.pad_end(11) + warning
-    expect not lines[3..].any(line => line.contains(" deg") or line.contains(" mm"))
+    expect rest[0] == warning and summary == situation.title.pad_end(11) + warning
+    expect not rest[1..].any(line => line.contains(" deg") or line.contains(" mm"))
     return
   }
 
-  figures = numbers(lines[2], "Mean draught # mm, GM # mm")
+  figures = numbers(rest[0], "Mean draught # mm, GM # mm")
   expect -fuzz < figures[0] - working.draught < 1.0 + fuzz
   expect -fuzz < working.gm - figures[1] < 1.0 + fuzz
   check_leans(between(summary, "heel ", ","), between(summary, "trim ", ","), working)
