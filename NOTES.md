@@ -36,6 +36,8 @@ None.
 - There's no suggestion if a warning would remain.
 - A suggestion may put a battery under something that's on the roof. Anything else above the deck is in the way.
 - The side and end views stretch the hull's depth, and magnify the lean up to four times, as their title says.
+- On paper, only the builder's own names and the file's path may make a line pass 78 columns. If the centre of weight or a caution is too wide, its last phrase goes on a second line.
+- The centre of weight is given as forward or aft, and to starboard or to port, with no minus sign. One that rounds to zero reads as forward, or to starboard.
 - `u` takes back one action, even a mark or a gathering that moved nobody. Opening or picking up something and leaving it as it was isn't an action. There's no redo.
 - A change that's half made, such as a deck that's still being drawn, isn't saved.
 - If saving fails, or something else has changed the file, the screen says so, even if nothing has been edited since. A file that's deleted meanwhile is written again. If saving still fails on quitting, the plan is printed as JSON and the exit code is 1.

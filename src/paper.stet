@@ -63,9 +63,17 @@ pub fn text(boat: Plan, source: Str) -> Text {
 
 fn section(title: Str, body: Str) -> Text { "{title}\n{"-".repeat(page_columns)}\n{body}" }
 
+// If the line is too wide for the page, its last phrase goes on a second line.
+fn fitted(line: Str) -> Text {
+  if line.size <= page_columns { return line }
+  var phrases = line.split_text(", ").list()
+  last = phrases.pop() else panic("a split has a part")
+  "{phrases.join(", ")},\n{last}"
+}
+
 fn result(boat: Plan) -> Text {
   var lines: List<Text> = [wording.verdict_text(verdict.judge(boat))]
-  for caution in wording.cautions(boat) { lines.push(wording.caution_text(caution)) }
+  for caution in wording.cautions(boat) { lines.push(fitted(wording.caution_text(caution))) }
   lines.push("")
   for situation in Situation.all {
     lines.push(
@@ -93,12 +101,9 @@ fn hull_and_roof(boat: Plan) -> Text {
 fn situation_page(boat: Plan, situation: Situation) -> Text {
   load = weights.totals(boat, situation)
   estimate = verdict.estimate_in(boat, situation)
-  centre = [load.forward, load.starboard, load.up].map(
-    moment => moment.mul_div(1, load.weight, :half_even) else panic("a boat has weight")
-  )
   var lines: List<Text> = [
     "Weight {load.weight} kg, with {boat.objects.size.with_noun("object", "objects")} and {boat.pupils.size.with_noun("pupil", "pupils")}",
-    "Centre of weight {centre[0]} mm forward of the middle, {centre[1]} mm to starboard, KG {centre[2]} mm",
+    fitted(centre_text(load)),
   ]
 
   if estimate is :floats(figures) {
@@ -113,6 +118,15 @@ fn situation_page(boat: Plan, situation: Situation) -> Text {
   lines.append(["", deck.text().trim_chars("\n"), deck_drawing.legend])
   if estimate is :floats(_) { lines.append(["", lean_views(boat, situation)]) }
   ascii(lines.join("\n"))
+}
+
+fn centre_text(load: weights.Totals) -> Text {
+  centre = [load.forward, load.starboard, load.up].map(
+    moment => moment.mul_div(1, load.weight, :half_even) else panic("a boat has weight")
+  )
+  along = "{centre[0].abs()} mm {if centre[0] < 0 { "aft" } else { "forward" }} of the middle"
+  across = "{centre[1].abs()} mm to {if centre[1] < 0 { "port" } else { "starboard" }}"
+  "Centre of weight {along}, {across}, KG {centre[2]} mm"
 }
 
 fn lean_views(boat: Plan, situation: Situation) -> Text {
