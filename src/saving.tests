@@ -203,3 +203,15 @@ test "w replaces only a surveyor's plan or an empty file, and says which it did"
     }
   })
 }
+
+test "--print with --plan is refused, and an older plan is left as it was" with scenarios {
+  scenarios.run(main.main, autostart: false, () => {
+    older = paper.text(example.bare_boat(), "From yesterday")
+    write_file("boat.json", json.encode(example.classroom()))
+    write_file("out.txt", older)
+    result = run_command("boat.json --print --plan out.txt")
+    expect result.exit_code == 2 and result.stdout == ""
+    expect result.stderr.contains("--print writes to standard output")
+    expect read_file("out.txt") == older
+  })
+}
