@@ -215,3 +215,19 @@ test "--print with --plan is refused, and an older plan is left as it was" with 
     expect read_file("out.txt") == older
   })
 }
+
+test "--print is refused just when there's a --plan, whatever else is given or is on the disk"
+    with scenarios {
+  scenarios.run(main.main, autostart: false, () => {
+    sound = json.encode(example.bare_boat())
+    boat: Text? = each(some(sound), some(Text("shopping list")), none)
+    if boat is some(contents) { write_file("boat.json", contents) }
+    (plan, other) = (each("", "--plan out.txt", "--plan=boat.json"), each("", "--example"))
+    result =
+      run_command(each("boat.json --print {other} {plan}", "{plan} {other} --print boat.json"))
+    expect result.exit_code == if plan != "" { 2 } else if boat == sound { 0 } else { 1 }
+    expect (result.stdout != "") == (result.exit_code == 0)
+    expect read_file("boat.json") == boat
+    expect read_file("out.txt") is none and read_file("survey-plan.txt") is none
+  })
+}
