@@ -139,5 +139,11 @@ fn run(options: Options) -> u8 {
 
 pub fn main() -> u8 {
   options = cli.read<Options>("boatdeck") catch e { return cli.report(e) }
+  if options.print and options.plan is not none {
+    return cli.report(
+      cli.invalid("boatdeck", "--print writes to standard output, so it can't be used with --plan")
+    )
+  }
+
   run(options) catch failure { io.report(1, "boatdeck: {failure.message}") }
 }
