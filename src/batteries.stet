@@ -173,8 +173,7 @@ fn score_of(hull: Hull, load: Totals) -> Score {
 
 // Batteries may be in new places, none of which is on the roof. Everything else is as it was.
 spec fn differs_only_in_batteries(before: Plan, after: Plan) -> Bool {
-  after.hull == before.hull
-    and after.roof == before.roof
+  plan.keeps_hull_and_roof(before, after)
     and after.pupils == before.pupils
     and after.objects.size == before.objects.size
     and every index, was in before.objects {

@@ -6,6 +6,7 @@ import json { Json }
 
 pub const max_length = 10_000
 pub const max_weight = 1_000_000
+pub const max_needed_mm = 10_000
 
 // The side of the square that a pupil stands in.
 pub const pupil_size = 30
@@ -13,6 +14,7 @@ pub const pupil_size = 30
 pub type Length = Int where 1 <= it <= max_length
 pub type Offset = Int where -max_length <= it <= max_length
 pub type Weight = Int where 1 <= it <= max_weight
+pub type NeededMm = Int where 0 <= it <= max_needed_mm
 pub type Name = Text where is_name(it), "must be one line of text"
 
 pub fn is_name(text: Str) -> Bool {
@@ -62,6 +64,8 @@ pub type Plan {
   pub readonly roof: Roof? = none,
   pub readonly objects: List<Object> = [],
   pub readonly pupils: List<Pupil> = [],
+  // The least clearance that the builder will accept. The rush test is on while there is one.
+  pub readonly needed_mm: NeededMm? = none,
 }
   // The centre of every weight is on the boat, though an edge may overhang, as eaves do.
   claim if @roof is some(roof) { @hull.has(roof.at) }
@@ -133,7 +137,7 @@ pub fn Plan.new(hull: Hull) -> Plan { Plan { hull } }
 
 // Refuses a hull that would leave anything behind.
 pub fn Plan.set_hull(edit self, hull: Hull) {
-  claim @roof == old @roof and @objects == old @objects and @pupils == old @pupils
+  claim keeps_things(old self, self) and @roof == old @roof
   claim @hull == if succeeds { hull } else { old @hull }
   claim succeeds == all_fits(hull, old self)
 
@@ -157,6 +161,12 @@ pub fn Plan.remove_roof(edit self) {
   claim keeps_things(old self, self) and @hull == old @hull
 
   @roof = none
+}
+
+pub fn Plan.set_needed(edit self, needed_mm: NeededMm?) {
+  claim sets_needed(old self, self, needed_mm)
+
+  @needed_mm = needed_mm
 }
 
 pub fn Plan.add_object(edit self, take object: Object) {
@@ -257,12 +267,23 @@ spec fn all_fits(hull: Hull, boat: Plan) -> Bool {
     and (every pupil in boat.pupils { pupil_fits(hull, pupil) })
 }
 
+// These two also leave the rush test as it was.
 pub spec fn keeps_hull_and_roof(before: Plan, after: Plan) -> Bool {
-  after.hull == before.hull and after.roof == before.roof
+  after.hull == before.hull and after.roof == before.roof and after.needed_mm == before.needed_mm
 }
 
 pub spec fn keeps_things(before: Plan, after: Plan) -> Bool {
-  after.objects == before.objects and after.pupils == before.pupils
+  after.objects == before.objects
+    and after.pupils == before.pupils
+    and after.needed_mm == before.needed_mm
+}
+
+pub spec fn sets_needed(before: Plan, after: Plan, needed_mm: NeededMm?) -> Bool {
+  after.needed_mm == needed_mm
+    and after.hull == before.hull
+    and after.roof == before.roof
+    and after.objects == before.objects
+    and after.pupils == before.pupils
 }
 
 pub spec fn adds_object(before: Plan, after: Plan, object: Object) -> Bool {

@@ -1,7 +1,7 @@
 import sim
 import system { FakeDisk }
 import ./example
-import ./samples { barge, loaded, pupil, spot }
+import ./samples { barge, loaded, needing, pupil, spot }
 
 with Fs, Disk, FileInfo, FileControl = FakeDisk.new()
 
@@ -12,6 +12,17 @@ test "any plan reads back as it was saved" (boat: Plan) {
   var file = open("boat.json").0
   file.save(boat)
   expect open("boat.json").1 == boat
+}
+
+test "the least clearance is saved, and a file from before the rush test has none" {
+  hull = `"hull":{"length":1000,"beam":300,"depth":80,"weight":6000,"centre_height":40}`
+  io.save("boat.json", "\{{hull},\"objects\":[],\"pupils\":[]}")
+  var (file, found) = open("boat.json")
+  expect found == Plan.new(barge) and Plan.new(barge).needed_mm is none
+
+  needed = each(0, 450, 10_000)
+  file.save(needing(Plan.new(barge), needed))
+  expect open("boat.json").1?.needed_mm == needed
 }
 
 test "after any disk failures the file has a whole plan, and the next save works" {

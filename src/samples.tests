@@ -1,5 +1,5 @@
 // Boats and loads that several files' tests use.
-import ./plan { Hull, Kind, Length, Object, Offset, Plan, Pupil, Spot, Weight }
+import ./plan { Hull, Kind, Length, NeededMm, Object, Offset, Plan, Pupil, Spot, Weight }
 
 // 10 m by 3 m, so every 300 kg sinks it by a centimetre.
 pub const barge = Hull { length: 1000, beam: 300, depth: 80, weight: 6000, centre_height: 40 }
@@ -23,6 +23,12 @@ pub fn loaded(hull: Hull, objects: [Object], pupils: [Pupil] = []) -> Plan {
   var boat = Plan.new(hull)
   for each in objects { boat.add_object(each) }
   for each in pupils { boat.add_pupil(each) }
+  boat
+}
+
+// The same boat, with the rush test on.
+pub fn needing(take boat: Plan, millimetres: NeededMm) -> Plan {
+  boat.set_needed(millimetres)
   boat
 }
 

@@ -138,6 +138,7 @@ test "a file that isn't a sound plan is refused, and left alone" with scenarios 
       sound.replace(`"pupils"`, `"pupil"`),
       sound.replace(`"beam":320`, `"beam":200`),
       sound.replace(`"weight":55`, `"weight":-55`),
+      sound.replace(`"pupils"`, `"needed_mm":10001,"pupils"`),
       sound.replace("Bench", `\u001b[2J`),
     )
     write_file("boat.json", damaged)
