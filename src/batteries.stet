@@ -3,6 +3,7 @@
 // It moves one battery at a time to its best free spot on a grid, until no move gains a millimetre
 // or brings a battery down. So it finds a good arrangement, which may not be the best one.
 import ./plan { Hull, Object, Offset, Plan, Situation, Spot, pupil_size }
+import ./scenes { Scene }
 import ./stability { nm_per_mm }
 import ./verdict { judge }
 import ./weights { Totals }
@@ -81,7 +82,7 @@ fn better_spot(boat: Plan, index: Size, height: Offset) -> Spot? {
 
   hull = boat.hull
   battery = boat.objects[index]
-  loads = Situation.all.map(situation => weights.totals(boat, situation))
+  loads = scenes.tested(boat).map(scene => weights.totals(boat, scene))
   var best: Spot? = none, best_distance = 0
   var best_score = score_after_move(hull, loads, battery, battery.at, battery.height)
 
@@ -122,7 +123,8 @@ fn steps(low: Int, high: Int) -> List<Int> {
   values + [high]
 }
 
-// A spot is taken by an object on the same level, or by a pupil in any situation.
+// A spot is taken by an object on the same level, or by a pupil in any marked situation. A rush
+// ignores what's in its way.
 fn is_free(boat: Plan, index: Size, battery: Object) -> Bool {
   for other_index, other in boat.objects {
     if other_index == index or is_parted_from(boat, battery, other) { continue }
@@ -148,7 +150,7 @@ fn overlaps(battery: Object, at: Spot, length: Int, width: Int) -> Bool {
     and 2 * (battery.at.across - at.across).abs() < battery.width + width
 }
 
-// The score of the worst situation.
+// The score of the worst scene.
 fn score_after_move(hull: Hull, loads: [Totals], battery: Object, to: Spot, height: Int) -> Score {
   loads
       .map(before => {
@@ -158,7 +160,7 @@ fn score_after_move(hull: Hull, loads: [Totals], battery: Object, to: Spot, heig
         score_of(hull, load)
       })
       .min()
-    else panic("there are three situations")
+    else panic("the marked situations always count")
 }
 
 fn score_of(hull: Hull, load: Totals) -> Score {
@@ -196,15 +198,15 @@ spec fn floor_under(boat: Plan, object: Object) -> Int {
 }
 
 // A suggestion never buys its clearance with stability.
-pub proof fn never_lowers_gm(boat: Plan, situation: Situation, millimetres: Int) {
+pub proof fn never_lowers_gm(boat: Plan, scene: Scene, millimetres: Int) {
   claim if suggest(boat) is some(moved)
-      and stability.has_gm_of(boat.hull, weights.totals(boat, situation), millimetres) {
-    stability.has_gm_of(moved.hull, weights.totals(moved, situation), millimetres)
+      and stability.has_gm_of(boat.hull, weights.totals(boat, scene), millimetres) {
+    stability.has_gm_of(moved.hull, weights.totals(moved, scene), millimetres)
   }
 
   if suggest(boat) is some(moved) {
     weights.lower_objects_weigh_lower(boat, boat.objects, moved.objects)
-    prove weights.totals(moved, situation).weight == weights.totals(boat, situation).weight
-    prove weights.totals(moved, situation).up <= weights.totals(boat, situation).up
+    prove weights.totals(moved, scene).weight == weights.totals(boat, scene).weight
+    prove weights.totals(moved, scene).up <= weights.totals(boat, scene).up
   }
 }

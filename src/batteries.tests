@@ -1,6 +1,6 @@
 import ./example
 import ./plan { Roof }
-import ./samples { barge, loaded, object, pupil, spot }
+import ./samples { barge, loaded, needing, object, pupil, spot }
 
 fn clearance(boat: Plan) -> Int? {
   if judge(boat) is :clear(found) { found.millimetres } else { none }
@@ -18,6 +18,18 @@ test "a battery balances a weight on the other side" {
 test "the example's batteries go to port, away from the boarding side" {
   moved = suggested(example.classroom())
   expect moved.objects.filter(each => each.kind is :battery).all(each => each.at.across < 0)
+}
+
+test "with the test on, the search aims at the clearance in a rush" {
+  for_the_marks = suggested(example.classroom())
+  expect clearance(for_the_marks) == 510 and clearance(needing(for_the_marks, 470)) == 445
+  moved = suggested(needing(example.classroom(), 470))
+  expect clearance(moved) is some(mm) and mm >= 470 and moved.needed_mm == 470
+}
+
+test "there's no suggestion if a rush would still have a warning" {
+  boat = loaded(barge, [object(:battery, 50, spot(900, 100))], [pupil(spot(500, 0), 1800)])
+  expect suggest(boat) is not none and suggest(needing(boat, 0)) is none
 }
 
 test "a battery keeps clear of objects, and of pupils in every situation" {
@@ -109,6 +121,7 @@ test "no free spot beats the one that's suggested for one battery" (crowd: Place
   small = Hull { ..barge, length: 400, beam: 200, weight: 2000 }
   var boat = loaded(small, [object(:battery, 90, spot(from.0, from.1))], [pupil(spot(200, 0), 100)])
   boat.move(:pupil(0), :boarding, spot(crowd.0, crowd.1))
+  if each(false, true) { boat.set_needed(0) }
   best = judge(suggest(boat) else boat)
   for along in 40..=360 by 40 {
     for across in -80..=80 by 20 {

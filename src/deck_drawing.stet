@@ -1,7 +1,8 @@
 // Draws the deck from above, to scale, with the bow to the right.
 import extra/tui { Frame, Style }
 import ./dots { nearest }
-import ./plan { Hull, Kind, Plan, Situation, Spot, Thing }
+import ./plan { Hull, Kind, Plan, Spot, Thing }
+import ./scenes { Scene }
 
 pub const legend = "= bench  # books  B battery  * other  o pupil (2-9, + several)  . roof"
 
@@ -50,7 +51,7 @@ fn Layout.fill(self, edit frame: Frame, at: Spot, size: (Int, Int), mark: Str, s
 pub fn draw(
   edit frame: Frame,
   boat: Plan,
-  situation: Situation,
+  scene: Scene,
   selected: Thing? = none,
   cursor: Spot? = none,
 ) {
@@ -76,7 +77,7 @@ pub fn draw(
 
   draw_outline(edit frame, layout, boat.hull)
   var crowds = Map<(Int, Int), Int>()
-  for pupil in boat.pupils { crowds.increment(layout.cell(pupil.spot(situation))) }
+  for pupil in boat.pupils { crowds.increment(layout.cell(scene.spot(boat.hull, pupil))) }
   for (column, row), count in crowds { frame.put(column, row, crowd_mark(count), pupil_style) }
 
   if cursor is some(at) { draw_cursor(edit frame, layout.cell(at)) }

@@ -5,7 +5,8 @@
 import extra/tui { Frame, Style }
 import ./deck_drawing { kind_mark, pupil_style }
 import ./dots { Dots, Point, nearest }
-import ./plan { Hull, Plan, Situation, Spot }
+import ./plan { Hull, Plan, Spot }
+import ./scenes { Scene }
 import ./stability { Figures, slope_scale }
 import ./verdict { estimate_in }
 import ./wording
@@ -33,8 +34,8 @@ type Projection {
 // compared.
 pub fn magnification(boat: Plan) -> Int {
   var times = max_magnification
-  for situation in Situation.all {
-    :floats(figures) = estimate_in(boat, situation) else continue
+  for scene in scenes.tested(boat) {
+    :floats(figures) = estimate_in(boat, scene) else continue
     draught = F64(figures.draught) / nm_per_cm
     room = [draught, F64(boat.hull.depth) - draught]
     for aspect in Aspect.all {
@@ -46,8 +47,8 @@ pub fn magnification(boat: Plan) -> Int {
   times
 }
 
-pub fn title(boat: Plan, situation: Situation, aspect: Aspect) -> Text {
-  :floats(figures) = estimate_in(boat, situation)
+pub fn title(boat: Plan, scene: Scene, aspect: Aspect) -> Text {
+  :floats(figures) = estimate_in(boat, scene)
     else return if aspect is :side { "Side" } else { "End" }
   match aspect {
     :side => "Side: {wording.trim_text(figures.trim)} (leans drawn ×{magnification(boat)})"
@@ -56,9 +57,9 @@ pub fn title(boat: Plan, situation: Situation, aspect: Aspect) -> Text {
 }
 
 // With a warning there's no lean to draw, so this says why in its place.
-pub fn draw(edit frame: Frame, boat: Plan, situation: Situation, aspect: Aspect) {
-  match estimate_in(boat, situation) {
-    :floats(figures) => draw_afloat(edit frame, boat, situation, aspect, figures)
+pub fn draw(edit frame: Frame, boat: Plan, scene: Scene, aspect: Aspect) {
+  match estimate_in(boat, scene) {
+    :floats(figures) => draw_afloat(edit frame, boat, scene, aspect, figures)
     :warning(warning) => {
       text = "No estimate: {wording.warning_text(warning)}"
       lines = tui.wrap([tui.Run { text, style: Style { color: :red, bold: true } }], frame.columns)
@@ -67,13 +68,7 @@ pub fn draw(edit frame: Frame, boat: Plan, situation: Situation, aspect: Aspect)
   }
 }
 
-fn draw_afloat(
-  edit frame: Frame,
-  boat: Plan,
-  situation: Situation,
-  aspect: Aspect,
-  figures: Figures,
-) {
+fn draw_afloat(edit frame: Frame, boat: Plan, scene: Scene, aspect: Aspect, figures: Figures) {
   hull = boat.hull
   view = Projection.new(frame, boat, aspect, figures)
   (half, bottom) = (aspect.span(hull) / 2.0, -hull.depth)
@@ -109,7 +104,7 @@ fn draw_afloat(
   }
 
   for pupil in boat.pupils {
-    (column, row) = view.point(aspect.offset(hull, pupil.spot(situation)), pupil.height).cell()
+    (column, row) = view.point(aspect.offset(hull, scene.spot(hull, pupil)), pupil.height).cell()
     frame.put(column, row, "o", pupil_style)
   }
 }

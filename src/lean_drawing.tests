@@ -1,5 +1,5 @@
 import ./plan { Roof }
-import ./samples { barge, loaded, object, pupil, spot }
+import ./samples { barge, loaded, needing, object, pupil, spot }
 
 test "the picture dips on the side where the pupils are, and keeps its deck dry and its bottom wet" {
   (along, across) = (each(200, 800), each(-120, 120))
@@ -18,6 +18,11 @@ test "the picture dips on the side where the pupils are, and keeps its deck dry 
 test "a slight lean is magnified, and a large one isn't" {
   expect magnification(loaded(barge, [], [pupil(spot(500, 100), 100)])) == 4
   expect magnification(loaded(barge, [], [pupil(spot(500, 150), 1200)])) == 1
+}
+
+test "a rush's lean isn't magnified until its bottom is out of the water" {
+  boat = loaded(barge, [], [pupil(spot(500, 0), 1200)])
+  expect magnification(boat) == 4 and magnification(needing(boat, 0)) == 1
 }
 
 test "an object at the starboard bow is drawn on the right, and a roof at the port stern on the left" {

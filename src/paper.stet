@@ -5,6 +5,7 @@ import ./deck_drawing
 import ./dots
 import ./lean_drawing { Aspect }
 import ./plan { Plan, Situation, Spot }
+import ./scenes { Scene, marked }
 import ./stability { max_degrees, nm_per_mm }
 import ./verdict
 import ./weights
@@ -51,7 +52,7 @@ pub fn text(boat: Plan, source: Str) -> Text {
   ]
 
   for situation in Situation.all {
-    sections.push(section(situation.title, situation_page(boat, situation)))
+    sections.push(section(situation.title, scene_page(boat, marked(situation))))
   }
 
   sections.push(section("Objects", object_table(boat)))
@@ -77,7 +78,7 @@ fn result(boat: Plan) -> Text {
   lines.push("")
   for situation in Situation.all {
     lines.push(
-      "{situation.title.pad_end(11)}{wording.estimate_text(verdict.estimate_in(boat, situation))}"
+      "{situation.title.pad_end(11)}{wording.estimate_text(verdict.estimate_in(boat, marked(situation)))}"
     )
   }
 
@@ -98,9 +99,9 @@ fn hull_and_roof(boat: Plan) -> Text {
     """
 }
 
-fn situation_page(boat: Plan, situation: Situation) -> Text {
-  load = weights.totals(boat, situation)
-  estimate = verdict.estimate_in(boat, situation)
+fn scene_page(boat: Plan, scene: Scene) -> Text {
+  load = weights.totals(boat, scene)
+  estimate = verdict.estimate_in(boat, scene)
   var lines: List<Text> = [
     "Weight {load.weight} kg, with {boat.objects.size.with_noun("object", "objects")} and {boat.pupils.size.with_noun("pupil", "pupils")}",
     fitted(centre_text(load)),
@@ -114,9 +115,9 @@ fn situation_page(boat: Plan, situation: Situation) -> Text {
   }
 
   var deck = Frame.new((page_columns, deck_rows))
-  deck_drawing.draw(edit deck, boat, situation)
+  deck_drawing.draw(edit deck, boat, scene)
   lines.append(["", deck.text().trim_chars("\n"), deck_drawing.legend])
-  if estimate is :floats(_) { lines.append(["", lean_views(boat, situation)]) }
+  if estimate is :floats(_) { lines.append(["", lean_views(boat, scene)]) }
   ascii(lines.join("\n"))
 }
 
@@ -129,19 +130,19 @@ fn centre_text(load: weights.Totals) -> Text {
   "Centre of weight {along}, {across}, KG {centre[2]} mm"
 }
 
-fn lean_views(boat: Plan, situation: Situation) -> Text {
+fn lean_views(boat: Plan, scene: Scene) -> Text {
   var both = Frame.new((page_columns, lean_rows))
   for (aspect, first, end) in [
     (Aspect.side, 0, side_columns - 2),
     (Aspect.end, side_columns, page_columns),
   ] {
     var view = Frame.new((end - first, lean_rows))
-    lean_drawing.draw(edit view, boat, situation, aspect)
+    lean_drawing.draw(edit view, boat, scene, aspect)
     both.put_frame(first, 0, view)
   }
 
-  side_title = ascii(lean_drawing.title(boat, situation, :side)).pad_end(side_columns)
-  "{side_title}{lean_drawing.title(boat, situation, :end)}\n{both.text().trim_end()}"
+  side_title = ascii(lean_drawing.title(boat, scene, :side)).pad_end(side_columns)
+  "{side_title}{lean_drawing.title(boat, scene, :end)}\n{both.text().trim_end()}"
 }
 
 const position_note = """

@@ -30,6 +30,11 @@ pub fn tested(boat: Plan) -> List<Scene> {
   Scene.all.filter(scene => scene.rush is none or boat.needed_mm is not none)
 }
 
+// What follows "during", as in "a rush from boarding".
+pub fn Scene.occasion(self) -> Text {
+  if @rush is none { @situation.name } else { "a rush from {@situation.name}" }
+}
+
 pub fn Scene.spot(self, hull: Hull, pupil: Pupil) -> Spot {
   claim stands_at(hull, pupil, self, result)
 
@@ -49,6 +54,10 @@ fn rail(hull: Hull) -> Offset { max(hull.beam.ceil_div(2) - rail_gap, 0) }
 
 // The rest is what the claims mean by each scene. They don't use the table's columns, so that a
 // slip there can't change them too.
+
+pub spec fn is_tested(boat: Plan, scene: Scene) -> Bool {
+  scene is :lessons | :boarding | :dismissal or boat.needed_mm is not none
+}
 
 spec fn stands_at(hull: Hull, pupil: Pupil, scene: Scene, at: Spot) -> Bool {
   match scene {

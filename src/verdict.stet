@@ -1,49 +1,70 @@
 // The one answer for the whole plan: a clearance, or a warning in its place.
-import ./plan { Plan, Situation }
+import ./plan { Plan }
+import ./scenes { Scene, is_tested }
 import ./stability { Corner, Estimate, Warning, nm_per_mm }
 import ./weights
 
-pub data Clearance { millimetres: Int, corner: Corner, situation: Situation }
-pub type Verdict = clear(Clearance) | warning(Warning, Situation)
+pub data Clearance { millimetres: Int, corner: Corner, scene: Scene }
+pub type Verdict = clear(Clearance) | warning(Warning, Scene)
 
-pub fn estimate_in(boat: Plan, situation: Situation) -> Estimate {
-  stability.estimate(boat.hull, weights.totals(boat, situation))
+pub fn estimate_in(boat: Plan, scene: Scene) -> Estimate {
+  stability.estimate(boat.hull, weights.totals(boat, scene))
 }
 
-// If two situations are as bad as each other, this names the earlier one.
+// If two scenes are as bad as each other, this names the earlier one.
 pub fn judge(boat: Plan) -> Verdict {
-  claim is_borne_out(boat, result)
+  claim is_borne_out(boat, result) and is_tested(boat, result.scene())
 
-  // A clearance means that no situation has a warning, and that no corner is ever lower.
+  // A clearance means that no scene has a warning, and that no corner is ever lower.
   claim if result is :clear(clearance) {
-    every situation: Situation { is_clear_by(boat, situation, clearance.millimetres) }
+    every scene: Scene {
+      if is_tested(boat, scene) { is_clear_by(boat, scene, clearance.millimetres) }
+    }
   }
 
   // Of several warnings, it gives the most serious.
   claim if result is :warning(warning, _) {
-    every situation: Situation { has_nothing_worse(boat, situation, warning) }
+    every scene: Scene {
+      if is_tested(boat, scene) { has_nothing_worse(boat, scene, warning) }
+    }
   }
 
-  worse(worse(judge_in(boat, :lessons), judge_in(boat, :boarding)), judge_in(boat, :dismissal))
+  marked =
+    worse(worse(judge_in(boat, :lessons), judge_in(boat, :boarding)), judge_in(boat, :dismissal))
+  if boat.needed_mm is none { marked } else { worse(marked, judge_rushes(boat)) }
 }
 
-fn judge_in(boat: Plan, situation: Situation) -> Verdict {
-  claim is_borne_out(boat, result)
-  claim if result is :clear(clearance) { is_clear_by(boat, situation, clearance.millimetres) }
-  claim if result is :warning(_, named) { named == situation }
+fn judge_rushes(boat: Plan) -> Verdict {
+  lessons = worse(judge_in(boat, :lessons_to_port), judge_in(boat, :lessons_to_starboard))
+  boarding = worse(judge_in(boat, :boarding_to_port), judge_in(boat, :boarding_to_starboard))
+  dismissal = worse(judge_in(boat, :dismissal_to_port), judge_in(boat, :dismissal_to_starboard))
+  worse(worse(lessons, boarding), dismissal)
+}
 
-  match estimate_in(boat, situation) {
-    :warning(warning) => :warning(warning, situation)
+fn judge_in(boat: Plan, scene: Scene) -> Verdict {
+  claim is_borne_out(boat, result)
+  claim if result is :clear(clearance) { is_clear_by(boat, scene, clearance.millimetres) }
+  claim result.scene() == scene
+
+  match estimate_in(boat, scene) {
+    :warning(warning) => :warning(warning, scene)
     :floats(figures) => {
       corner = figures.lowest_corner()
       millimetres = figures.freeboard(boat.hull, corner).floor_div(nm_per_mm)
-      :clear(Clearance { millimetres, corner, situation })
+      :clear(Clearance { millimetres, corner, scene })
     }
   }
 }
 
 fn worse(first: Verdict, second: Verdict) -> Verdict {
   if first.is_better_than(second) { second } else { first }
+}
+
+fn Verdict.scene(self) -> Scene {
+  match self {
+    :clear(clearance) => clearance.scene
+    :warning(_, scene) => scene
+  }
 }
 
 pub fn Verdict.is_better_than(self, other: Verdict) -> Bool {
@@ -56,29 +77,29 @@ pub fn Verdict.is_better_than(self, other: Verdict) -> Bool {
 }
 
 // The claims don't use `estimate_in`, so that a slip there can't change them too.
-spec fn estimate_for(boat: Plan, situation: Situation) -> Estimate {
-  stability.estimate(boat.hull, weights.totals(boat, situation))
+spec fn estimate_for(boat: Plan, scene: Scene) -> Estimate {
+  stability.estimate(boat.hull, weights.totals(boat, scene))
 }
 
-// A warning is one that its situation really has. The corner that a clearance names is less than a
+// A warning is one that its scene really has. The corner that a clearance names is less than a
 // millimetre higher than it says.
 spec fn is_borne_out(boat: Plan, answer: Verdict) -> Bool {
   match answer {
-    :warning(warning, situation) => estimate_for(boat, situation) == :warning(warning)
-    :clear(clearance) => estimate_for(boat, clearance.situation) is :floats(figures)
+    :warning(warning, scene) => estimate_for(boat, scene) == :warning(warning)
+    :clear(clearance) => estimate_for(boat, clearance.scene) is :floats(figures)
       and stability.height_of(boat.hull, figures, clearance.corner)
         < (clearance.millimetres + 1) * 1_000_000
   }
 }
 
-spec fn is_clear_by(boat: Plan, situation: Situation, millimetres: Int) -> Bool {
-  estimate_for(boat, situation) is :floats(figures) and every corner: Corner {
+spec fn is_clear_by(boat: Plan, scene: Scene, millimetres: Int) -> Bool {
+  estimate_for(boat, scene) is :floats(figures) and every corner: Corner {
     millimetres * 1_000_000 <= stability.height_of(boat.hull, figures, corner)
   }
 }
 
-spec fn has_nothing_worse(boat: Plan, situation: Situation, warning: Warning) -> Bool {
-  if estimate_for(boat, situation) is :warning(other) { gravity(other) <= gravity(warning) }
+spec fn has_nothing_worse(boat: Plan, scene: Scene, warning: Warning) -> Bool {
+  if estimate_for(boat, scene) is :warning(other) { gravity(other) <= gravity(warning) }
 }
 
 spec fn gravity(warning: Warning) -> Int {
@@ -88,5 +109,13 @@ spec fn gravity(warning: Warning) -> Int {
     :too_steep => 3
     :deck_awash => 2
     :bottom_lifts => 1
+  }
+}
+
+// Turning the test on never raises the clearance, or removes a warning.
+pub proof fn testing_never_flatters(off: Plan, on: Plan, needed_mm: plan.NeededMm) {
+  require off.needed_mm is none and plan.sets_needed(off, on, needed_mm)
+  claim if judge(on) is :clear(after) {
+    judge(off) is :clear(before) and after.millimetres <= before.millimetres
   }
 }

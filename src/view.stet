@@ -5,6 +5,7 @@ import ./app { App, RoofCorner }
 import ./deck_drawing
 import ./lean_drawing { Aspect }
 import ./plan { Kind, Plan, Situation, Spot, Thing }
+import ./scenes { Scene, marked }
 import ./verdict
 import ./wording { metres, size_text }
 
@@ -66,10 +67,16 @@ pub fn show(edit state: App) {
 fn deck_screen(state: App) {
   situation_tabs(state)
   ui.canvas((edit frame) => {
-    deck_drawing.draw(edit frame, state.boat, state.situation, state.selected, pointer(state))
+    deck_drawing.draw(
+      edit frame,
+      state.boat,
+      marked(state.situation),
+      state.selected,
+      pointer(state),
+    )
   })
 
-  lean_views(state.boat, state.situation, :percent(34))
+  lean_views(state.boat, marked(state.situation), :percent(34))
 
   // A form covers the middle of the screen. The lines under it are kept few, or they could push the
   // clearance out above it and leave the cautions covered.
@@ -106,22 +113,22 @@ fn situation_tabs(state: App) {
   ui.styled_text(runs, wraps: false)
 }
 
-fn lean_views(boat: Plan, situation: Situation, height: ui.Length) {
+fn lean_views(boat: Plan, scene: Scene, height: ui.Length) {
   ui.row(
     height: height,
     gap: 2,
     () => for aspect in Aspect.all {
       ui.column(width: if aspect is :side { :fill } else { :percent(33) }, () => {
-        title = lean_drawing.title(boat, situation, aspect)
-        ui.label(if aspect is :side { "{situation.title}. {title}" } else { title })
-        ui.canvas((edit frame) => lean_drawing.draw(edit frame, boat, situation, aspect))
+        title = lean_drawing.title(boat, scene, aspect)
+        ui.label(if aspect is :side { "{scene.situation.title}. {title}" } else { title })
+        ui.canvas((edit frame) => lean_drawing.draw(edit frame, boat, scene, aspect))
       })
     },
   )
 }
 
 fn comparing(edit state: App) {
-  for situation in Situation.all { lean_views(state.boat, situation, :fill) }
+  for situation in Situation.all { lean_views(state.boat, marked(situation), :fill) }
   verdict_lines(state.boat)
   ui.label("v or Esc back to the deck", style: faint)
   if ui.is_pressed(:char('v')) or ui.is_pressed(:escape) { state.mode = :browsing }
@@ -284,7 +291,7 @@ fn advising(edit state: App, moved: Plan) {
     bold: true,
   })
 
-  ui.canvas((edit frame) => deck_drawing.draw(edit frame, moved, state.situation))
+  ui.canvas((edit frame) => deck_drawing.draw(edit frame, moved, marked(state.situation)))
   moves = wording.moves_text(state.boat, moved)
   ui.scroll_list("moves", moves.size, height: :percent(25), index => ui.text(moves[index]))
   with_cautions(state.boat, Run { text: "Now: {wording.verdict_text(verdict.judge(state.boat))}" })

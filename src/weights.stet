@@ -1,5 +1,6 @@
-// Adds up what the boat weighs in one situation, and where that weight is.
-import ./plan { Hull, Object, Plan, Situation, Spot }
+// Adds up what the boat weighs in one scene, and where that weight is.
+import ./plan { Hull, Object, Plan, Spot }
+import ./scenes { Scene }
 
 // `weight` is in kilograms. The others are moments in kilogram-millimetres, about the middle of the
 // bottom.
@@ -13,7 +14,7 @@ pub fn Totals.add(edit self, hull: Hull, weight: Int, at: Spot, height: Int) {
   @up += weight * (10 * (hull.depth + height))
 }
 
-pub fn totals(boat: Plan, situation: Situation) -> Totals {
+pub fn totals(boat: Plan, scene: Scene) -> Totals {
   // The hull, the roof, each object and each pupil are counted exactly once, where they are.
   claim result.weight
     == boat.hull.weight
@@ -23,11 +24,13 @@ pub fn totals(boat: Plan, situation: Situation) -> Totals {
   claim result.forward
     == (if boat.roof is some(roof) { roof.weight * forward_of_middle(boat, roof.at) } else { 0 })
       + boat.objects.sum(object => object.weight * forward_of_middle(boat, object.at))
-      + boat.pupils.sum(pupil => pupil.weight * forward_of_middle(boat, pupil.spot(situation)))
+      + boat.pupils.sum(
+        pupil => pupil.weight * forward_of_middle(boat, scene.spot(boat.hull, pupil))
+      )
   claim result.starboard
     == (if boat.roof is some(roof) { roof.weight * to_starboard(roof.at) } else { 0 })
       + boat.objects.sum(object => object.weight * to_starboard(object.at))
-      + boat.pupils.sum(pupil => pupil.weight * to_starboard(pupil.spot(situation)))
+      + boat.pupils.sum(pupil => pupil.weight * to_starboard(scene.spot(boat.hull, pupil)))
   claim result.up
     == boat.hull.weight * 10 * boat.hull.centre_height
       + (if boat.roof is some(roof) { roof.weight * above_bottom(boat, roof.height) } else { 0 })
@@ -45,7 +48,7 @@ pub fn totals(boat: Plan, situation: Situation) -> Totals {
   if boat.roof is some(roof) { sum.add(hull, roof.weight, roof.at, roof.height) }
   for object in boat.objects { sum.add(hull, object.weight, object.at, object.height) }
   for pupil in boat.pupils {
-    sum.add(hull, pupil.weight, pupil.spot(situation), pupil.height)
+    sum.add(hull, pupil.weight, scene.spot(hull, pupil), pupil.height)
   }
 
   sum

@@ -13,5 +13,5 @@ test "the totals match a sum done by hand" {
 
 test "pupils on the same spot all count" {
   boat = loaded(barge, [], List.filled(40, pupil(spot(0, 0))))
-  expect totals(boat, each(Situation.all)).weight == 6000 + 40 * 30
+  expect totals(boat, each(Scene.all)).weight == 6000 + 40 * 30
 }

@@ -1,5 +1,6 @@
 // Numbers and sentences, shared by the screen and the surveyor's plan so that the two agree.
 import ./plan { Misfit, Plan, Situation, Spot, Thing }
+import ./scenes
 import ./stability { Estimate, Warning, max_degrees, slope_scale }
 import ./verdict { Verdict }
 import ./weights
@@ -76,11 +77,11 @@ pub fn estimate_text(estimate: Estimate) -> Text {
 
 pub fn verdict_text(answer: Verdict) -> Text {
   match answer {
-    :clear(clearance) => "Clearance {clearance.millimetres} mm, at the {clearance.corner.title} corner during {clearance.situation.name}"
+    :clear(clearance) => "Clearance {clearance.millimetres} mm, at the {clearance.corner.title} corner during {clearance.scene.occasion()}"
     // These don't depend on where the pupils stand.
     :warning(:sinks, _) => "WARNING: {warning_text(:sinks)}"
     :warning(:unstable, _) => "WARNING: {warning_text(:unstable)}"
-    :warning(warning, situation) => "WARNING during {situation.name}: {warning_text(warning)}"
+    :warning(warning, scene) => "WARNING during {scene.occasion()}: {warning_text(warning)}"
   }
 }
 
@@ -109,7 +110,8 @@ pub fn cautions(boat: Plan) -> List<Caution> {
   if verdict.judge(boat) is :warning(_, _) { return [] }
   var found = List<Caution>()
   is_tender = Situation.all.any(
-    situation => stability.least_gm(boat.hull, weights.totals(boat, situation)) < usual_least_gm_mm
+    situation => stability.least_gm(boat.hull, weights.totals(boat, scenes.marked(situation)))
+      < usual_least_gm_mm
   )
   if is_tender { found.push(:barely_stable) }
   boarding = boat.pupils.count(pupil => pupil.boarding == pupil.lessons)

@@ -1,5 +1,6 @@
+import ./example
 import ./plan { Hull }
-import ./samples { barge, loaded, object, pupil, spot }
+import ./samples { barge, loaded, needing, object, pupil, spot }
 
 expect spot_text(spot(1205, -40)) == "12.05 m from stern, 0.40 m to port"
 expect spot_text(spot(0, 0)) == "0.00 m from stern, centre"
@@ -27,6 +28,18 @@ test "a verdict is a clearance or a warning, and never both" {
   boat.move(:pupil(0), :boarding, spot(500, 150))
   expect verdict_text(verdict.judge(boat))
     == "WARNING during boarding: leans over 7°, beyond small angles"
+}
+
+test "a rush is named by the situation that it starts from" {
+  expect verdict_text(verdict.judge(needing(example.classroom(), 450)))
+    == "Clearance 461 mm, at the starboard bow corner during a rush from boarding"
+  expect verdict_text(:warning(:deck_awash, :dismissal_to_port))
+    == "WARNING during a rush from dismissal: a corner of the deck goes under"
+}
+
+test "a rush's warning has no caution" {
+  boat = loaded(barge, [], [pupil(spot(500, 0), 1800)])
+  expect cautions(boat) == [:unmarked(1, 1)] and cautions(needing(boat, 0)) == []
 }
 
 test "a boat that's barely stable gets a caution beside its clearance" {
