@@ -37,6 +37,15 @@ pub fn totals(boat: Plan, scene: Scene) -> Totals {
       + boat.objects.sum(object => object.weight * above_bottom(boat, object.height))
       + boat.pupils.sum(pupil => pupil.weight * above_bottom(boat, pupil.height))
 
+  var sum = without_pupils(boat)
+  for pupil in boat.pupils {
+    sum.add(boat.hull, pupil.weight, scene.spot(boat.hull, pupil), pupil.height)
+  }
+
+  sum
+}
+
+pub fn without_pupils(boat: Plan) -> Totals {
   hull = boat.hull
   var sum = Totals {
     weight: hull.weight,
@@ -47,10 +56,6 @@ pub fn totals(boat: Plan, scene: Scene) -> Totals {
 
   if boat.roof is some(roof) { sum.add(hull, roof.weight, roof.at, roof.height) }
   for object in boat.objects { sum.add(hull, object.weight, object.at, object.height) }
-  for pupil in boat.pupils {
-    sum.add(hull, pupil.weight, scene.spot(hull, pupil), pupil.height)
-  }
-
   sum
 }
 

@@ -1,5 +1,6 @@
 // Numbers and sentences, shared by the screen and the surveyor's plan so that the two agree.
 import ./plan { Misfit, Plan, Situation, Spot, Thing }
+import ./rush_test { Outcome, max_class }
 import ./scenes
 import ./stability { Estimate, Warning, max_degrees, slope_scale }
 import ./verdict { Verdict }
@@ -137,6 +138,17 @@ fn unmarked_text(boarding: Int, dismissal: Int) -> Text {
 
   first = "{boarding.with_noun("pupil", "pupils")} at boarding"
   if dismissal == 0 { first } else { "{first}, {dismissal.with_commas()} at dismissal" }
+}
+
+pub fn outcome_text(outcome: Outcome) -> Text {
+  count = match outcome.takes {
+    none => "Add a pupil to see how many she takes."
+    some(0) => "She takes no pupils."
+    some(size) if size == max_class => "She takes {size} pupils or more."
+    some(size) => "She takes up to {size.with_noun("pupil", "pupils")}."
+  }
+
+  "{if outcome.passes { "PASS" } else { "FAIL" }}: {outcome.needed_mm} mm needed. {count}"
 }
 
 pub fn no_advice_text(boat: Plan) -> Text {

@@ -61,3 +61,19 @@ test "a suggestion lists each battery that moves, and says if it comes down" {
     "battery (no. 3) to 2.00 m from stern, centre, down to 0.15 m",
   ]
 }
+
+test "the rush test's line has each of its endings" {
+  expect outcome_text(Outcome { needed_mm: 450, passes: true, takes: 26 })
+    == "PASS: 450 mm needed. She takes up to 26 pupils."
+  endings: List<(Size?, Text)> = [
+    (none, "Add a pupil to see how many she takes."),
+    (0, "She takes no pupils."),
+    (1, "She takes up to 1 pupil."),
+    (499, "She takes up to 499 pupils."),
+    (500, "She takes 500 pupils or more."),
+  ]
+  for (takes, ending) in endings {
+    expect outcome_text(Outcome { needed_mm: 10_000, passes: false, takes })
+      == "FAIL: 10000 mm needed. {ending}"
+  }
+}
