@@ -27,6 +27,8 @@ pub type Mode =
   | comparing
   | carrying(Thing)
   | editing(Form)
+  // What has been typed for the least clearance.
+  | asking(Text)
   | drawing_deck
   | drawing_roof(RoofCorner)
   | advising(Plan)
@@ -282,6 +284,18 @@ pub fn App.submit_form(edit self) {
   }
 }
 
+pub fn App.ask_for_needed(edit self) { @begin(:asking("")) }
+
+// The question stays open if the answer is refused.
+pub fn App.submit_needed(edit self) {
+  claim plan.sets_needed(old @boat, @boat, @boat.needed_mm)
+
+  :asking(typed) = @mode else return
+  needed_mm = form.read_needed(typed) catch entry { return @notice.add(entry.message) }
+  @boat.set_needed(needed_mm)
+  @finish()
+}
+
 pub fn App.ask_for_advice(edit self) {
   moved = batteries.suggest(@boat) else return @notice.add(wording.no_advice_text(@boat))
   @mode = :advising(moved)
@@ -308,7 +322,7 @@ fn App.remember(edit self, take boat: Plan) {
 pub fn App.settled_plan(self) -> Plan {
   match @mode {
     :browsing | :comparing | :advising(_) | :helping => @boat
-    :carrying(_) | :editing(_) | :drawing_deck | :drawing_roof(_) =>
+    :carrying(_) | :editing(_) | :asking(_) | :drawing_deck | :drawing_roof(_) =>
       (@past.last() else panic("`begin` kept the plan")).boat.value
   }
 }

@@ -1,5 +1,7 @@
 // Forms for typing exact weights and measurements.
-import ./plan { Hull, Length, Object, Offset, Plan, Pupil, Roof, Situation, Spot, Thing, Weight }
+import ./plan {
+  Hull, Length, NeededMm, Object, Offset, Plan, Pupil, Roof, Situation, Spot, Thing, Weight,
+}
 import ./wording { Metres, metres }
 
 pub table Label | title: Str         | unit: Str {
@@ -20,7 +22,7 @@ pub type Subject = hull | roof | thing(Thing, Situation)
 pub data Field { label: Label, current: Text, typed: Text = "" }
 pub data Form { subject: Subject, title: Text, fields: List<Field>, problem: Text = "" }
 
-type BadEntry { message: Text }
+pub data BadEntry { message: Text }
 
 pub fn of_hull(hull: Hull) -> Form {
   fields: List<Field> = [
@@ -159,6 +161,16 @@ fn Form.centimetres(self, label: Label, least: Int) -> Int {
   fail BadEntry {
     message: "{label.title} must be metres, from {range}, with two decimals at most.",
   }
+}
+
+// Reads the least clearance. Unlike a form's field, a blank one means that there's none.
+pub fn read_needed(typed: Str) -> NeededMm? {
+  if typed.is_blank() { return none }
+  if typed.trim().to_int() is some(millimetres) and 0 <= millimetres <= plan.max_needed_mm {
+    return millimetres
+  }
+
+  fail BadEntry { message: "It must be whole millimetres, from 0 to {plan.max_needed_mm}." }
 }
 
 // A form changes only its own subject. An object keeps its kind, and a pupil their other two spots.

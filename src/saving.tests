@@ -38,6 +38,15 @@ test "work is saved on quitting, and is there the next time" with scenarios {
   })
 }
 
+test "the rush test is still on the next time" with scenarios {
+  scenarios.run(main.main, autostart: false, () => {
+    first = start("boat.json --example")
+    first.type_text("c450\r{each("q", "c9\x03")}")
+    expect first.wait_for_exit(5s) is some(0 | 130)
+    press(start(), "", "PASS: 450 mm needed. She takes up to 26 pupils.")
+  })
+}
+
 test "work is saved as it goes, apart from a change that's half made" with scenarios {
   scenarios.run(main.main, autostart: false, () => {
     process = start()

@@ -5,6 +5,7 @@ import ./app { App, RoofCorner }
 import ./deck_drawing
 import ./lean_drawing { Aspect }
 import ./plan { Kind, Plan, Situation, Spot, Thing }
+import ./rush_test
 import ./scenes { Scene, marked }
 import ./verdict
 import ./wording { metres, size_text }
@@ -35,6 +36,7 @@ const help_text = """
   See the result   v  side and end views of all three situations
                    s  suggest where to move the batteries
                    w  write the plan for the surveyor, as a file to print
+  Rush to the rail c  set the least clearance, and test her against a rush
   Also             u  undo     q  quit
 
   Every pupil is aboard in all three situations. Enter a teacher or a boatman
@@ -56,6 +58,7 @@ pub fn show(edit state: App) {
     :browsing => browsing(edit state)
     :carrying(thing) => carrying(edit state, thing)
     :editing(_) => editing(edit state)
+    :asking(_) => asking(edit state)
     :drawing_deck => drawing_deck(edit state)
     :drawing_roof(corner) => drawing_roof(edit state, corner)
     :comparing => comparing(edit state)
@@ -141,19 +144,27 @@ fn verdict_lines(boat: Plan, may_wrap: Bool = true) {
   with_cautions(boat, Run { text: wording.verdict_text(answer), style }, may_wrap)
 }
 
-// Shows the line that has the boat's verdict, and its cautions under it. If there isn't room for
-// them all, it shows none of them.
+// Shows the line that has the boat's verdict, its cautions under it, and then the rush test's line.
+// If there are cautions and there isn't room for all of that, it shows none of it.
 fn with_cautions(boat: Plan, first: Run, may_wrap: Bool = true) {
   cautions = wording.cautions(boat)
-  if cautions.is_empty() { return ui.styled_text([first]) }
-  runs = [first]
+  var runs = [first]
     + cautions.map(caution => Run { text: "\n{wording.caution_text(caution)}", style: attention })
+  if rush_test.run(boat) is some(outcome) {
+    style = if outcome.passes { Style { bold: true } } else { alarm }
+    runs.push(Run { text: "\n{wording.outcome_text(outcome)}", style })
+  }
+
+  if runs.size == 1 { return ui.styled_text(runs) }
 
   // Its height is fixed, so that long text elsewhere on the screen can't squeeze it.
   var lines = List<List<Run>>()
   ui.with_size(height: :fixed(0), (columns, _) => { lines = tui.wrap(runs, columns) })
   ui.canvas(height: :fixed(if may_wrap { lines.size } else { runs.size }), (edit frame) => {
-    if frame.rows < lines.size { return frame.put(0, 0, "Enlarge the terminal.", attention) }
+    if frame.rows < lines.size and not cautions.is_empty() {
+      return frame.put(0, 0, "Enlarge the terminal.", attention)
+    }
+
     for row, line in lines { frame.put_row(0, row, line) }
   })
 }
@@ -185,7 +196,7 @@ fn browsing(edit state: App) {
   deck_screen(state)
   hints(
     "d deck  r roof  b bench  k books  t battery  o other  p pupil  m mark  g gather",
-    "Space carry  Enter edit  s suggest  v views  w write plan  ? help  q quit",
+    "Space carry  Enter edit  s suggest  v views  w plan  c rush test  ? help  q quit",
   )
   on_arrow((forward, starboard) => state.move_cursor(forward, starboard))
   for index, digit in "123".char_list() {
@@ -201,6 +212,7 @@ fn browsing(edit state: App) {
   if ui.is_pressed(:char('p')) { state.add_pupil() }
   if ui.is_pressed(:char('w')) { state.wants_paper = true }
   if ui.is_pressed(:char('s')) { state.ask_for_advice() }
+  if ui.is_pressed(:char('c')) { state.ask_for_needed() }
   if ui.is_pressed(:char('?')) { state.mode = :helping }
   if ui.is_pressed(:char('d')) { state.draw_deck() }
   if ui.is_pressed(:char('r')) { state.draw_roof() }
@@ -284,6 +296,24 @@ fn editing(edit state: App) {
 
   if is_done { state.submit_form() }
   if is_canceled { state.undo() }
+}
+
+fn asking(edit state: App) {
+  deck_screen(state)
+  var is_done = false
+  if edit state.mode is :asking(typed) {
+    ui.row(gap: 1, () => {
+      ui.label("Least clearance that you'll accept, in millimetres:")
+      is_done = ui.text_input("needed", edit typed, width: :fixed(9))
+    })
+  }
+
+  ui.text(
+    "A number turns the rush test on, and none turns it off.  Enter done  Esc cancel",
+    style: faint,
+  )
+  if is_done { state.submit_needed() }
+  if ui.is_pressed(:escape) { state.undo() }
 }
 
 fn advising(edit state: App, moved: Plan) {

@@ -5,7 +5,9 @@ import ./pictures {
   deck_cells, lean_cells, swapped_with_lessons, thirds_in, thirds_of_pupil, wanderer,
 }
 import ./plan { Hull, Object, Offset, Pupil, Roof, Weight }
-import ./samples { barge, caution_line, loaded, object, pupil, spot, tender_barge, unmarked }
+import ./samples {
+  barge, caution_line, loaded, needing, object, pupil, spot, tender_barge, unmarked,
+}
 import ./sketches { Mark, class_of }
 
 const up = "\x1b[A"
@@ -53,7 +55,7 @@ test "the cursor selects what's under it, and Tab reaches things that are stacke
 test "any size of terminal can be drawn" {
   expect after(
     example.classroom(),
-    each("", "v", "s", "?", "d", "r", "\t\r"),
+    each("", "v", "s", "?", "d", "r", "\t\r", "c", "c450\r"),
     (each(0, 1, 12, 40, 250), each(0, 1, 5, 14, 70)),
   ) succeeds
 }
@@ -106,7 +108,9 @@ test "an unstable boat gets warnings, and neither a figure nor a picture of its 
 }
 
 // Each of these leads to a different screen with the verdict on it, if there's an object to select.
-const verdict_screens: List<Text> = ["1", "2", "3", "v", "w", "d", "r", "\t ", "\t\r", "d\r", "r\r"]
+const verdict_screens: List<Text> = [
+  "1", "2", "3", "v", "w", "d", "r", "\t ", "\t\r", "d\r", "r\r", "c", "cx\r",
+]
 
 // The line that starts with this, and the one under it.
 fn lines_from(screen: Str, start: Str) -> (Text, Text) {
@@ -431,9 +435,11 @@ fn class_boat(hull: Hull, marks: [(Mark, Mark)], name: Str = "battery") -> Plan 
 test "each clearance has just the cautions that are due, however the class is marked" (
   marks: List<(Mark, Mark)>,
   is_tender: Bool,
+  is_tested: Bool,
   screen_number: u8,
 ) {
-  boat = class_boat(if is_tender { tender_barge } else { barge }, marks)
+  var boat = class_boat(if is_tender { tender_barge } else { barge }, marks)
+  if is_tested { boat.set_needed(0) }
   screens = verdict_screens + ["s"]
   (state, screen) = after(boat, screens[screen_number % screens.size])
   due = cautions_due(state.boat)
@@ -442,15 +448,19 @@ test "each clearance has just the cautions that are due, however the class is ma
   expect screen.count("CAUTION") == clearances * due.size
   lines = screen.lines().map(line => Text(line))
   for row, line in lines {
-    if line.contains("Clearance") { expect lines[row + 1..].first_items(due.size) == due }
+    if not line.contains("Clearance") { continue }
+    expect lines[row + 1..].first_items(due.size) == due
+    expect lines[row + 1 + due.size].starts_with("PASS: 0 mm needed.") == is_tested
   }
 }
 
 // Both cautions are due, and a clearance may be missing only if they are too.
 fn check_cautions_show(name: Str, keys: Str, size: (Int, Int)) {
   boat = class_boat(tender_barge, [(:unmoved, :unmoved)], name)
-  screen = unspaced(after(boat, keys, size).1)
-  expect screen.count(unspaced(cautions_due(boat).join(""))) >= screen.count("Clearance")
+  for shown in [boat, needing(boat, 0)] {
+    screen = unspaced(after(shown, keys, size).1)
+    expect screen.count(unspaced(cautions_due(boat).join(""))) >= screen.count("Clearance")
+  }
 }
 
 test "no name is long enough to part a clearance from its cautions" {
@@ -461,7 +471,7 @@ test "no name is long enough to part a clearance from its cautions" {
 }
 
 test "no terminal is small enough to part a clearance from its cautions" {
-  (keys, columns) = (each("", "v", "s", "\t\r"), each(20, 40, 60, 80))
+  (keys, columns) = (each("", "v", "s", "\t\r", "\t\t\r", "d\r", "c"), each(20, 40, 60, 80))
   for rows in 1..24 { check_cautions_show("battery", keys, (columns, rows)) }
 }
 
@@ -505,6 +515,113 @@ test "s says why it has no suggestion" {
   expect after(Plan.new(barge), "s").1.contains("no batteries")
   expect after(Plan.new(barge), "ts").1.contains("No better places")
   expect after(Plan.new(barge), "t\r30000\rs").1.contains("that would clear the warning")
+}
+
+// The first line that starts with this, and the rush test's line, which comes after any cautions.
+fn result_from(screen: Str, start: Str) -> (Text, Text) {
+  lines = screen.lines().filter(line => not line.starts_with("CAUTION"))
+  lines_from(lines.join("\n"), start)
+}
+
+const example_rush = "Clearance 461 mm, at the starboard bow corner during a rush from boarding"
+
+test "c turns the rush test on, and its line follows the clearance on every screen" {
+  before = after(example.classroom(), "").1
+  expect before.contains("Clearance 477 mm") and not before.contains("needed")
+  expect lines_from(after(example.classroom(), "c450\r{each(verdict_screens)}").1, "Clearance")
+    == (example_rush, "PASS: 450 mm needed. She takes up to 26 pupils.")
+}
+
+test "an empty entry turns the test off, and u takes back either change" {
+  (off, on) = (example.classroom(), needing(example.classroom(), 450))
+  expect after(on, each("c\r", "c \r")).0.boat == off and after(on, "c\ru").0.boat == on
+  expect after(off, "c450\ru").1 == after(off, "").1
+  expect after(on, "c 10000 \r").0.boat == needing(off, 10_000)
+}
+
+test "canceling c, or entering what's there already, isn't an action" {
+  on = needing(example.classroom(), 450)
+  state = after(on, each("c\x1b", "c9\x1b", "c450\r")).0
+  expect state.boat == on and state.past.is_empty() and state.mode is :browsing
+}
+
+test "any other entry is refused, and leaves the setting as it was" {
+  boat = each(example.classroom(), needing(example.classroom(), 470))
+  entry = each("-1", "4.5", "10001", "abc", "q", "4 5", "99999999999999999999")
+  (state, screen) = after(boat, "c{entry}\r{each("", "\r")}")
+  expect screen.contains("It must be whole millimetres, from 0 to 10000.")
+  expect state.boat == boat and state.mode == :asking(entry)
+}
+
+test "a suggestion has the rush test's line for before and after" {
+  offer = after(example.classroom(), "c470\rs").1
+  expect lines_from(offer, "Now:")
+    == ("Now: {example_rush}", "FAIL: 470 mm needed. She takes up to 22 pupils.")
+  promised = lines_from(offer, "Clearance")
+  expect promised.1.starts_with("PASS: 470 mm needed.")
+  expect lines_from(after(example.classroom(), "c470\rs\r").1, "Clearance") == promised
+}
+
+test "places that were suggested with the test off may fail it" {
+  expect after(example.classroom(), "s\r").1.contains("Clearance 510 mm")
+  expect lines_from(after(example.classroom(), "s\rc450\r").1, "Clearance")
+    == (
+      "Clearance 445 mm, at the port bow corner during a rush from boarding",
+      "FAIL: 450 mm needed. She takes up to 23 pupils.",
+    )
+}
+
+test "a warning in a rush replaces the clearance, and is followed by FAIL" {
+  boat = loaded(narrow_hull, [], List.filled(6, pupil(spot(300, 0))))
+  expect after(boat, "").1.contains("Clearance 391 mm")
+  screen = after(boat, "c300\r{each("", "v", "\t\r")}").1
+  expect not screen.contains("Clearance")
+    and lines_from(screen, "WARNING")
+      == (
+        "WARNING during a rush from lessons: leans over 7°, beyond small angles",
+        "FAIL: 300 mm needed. She takes up to 5 pupils.",
+      )
+}
+
+test "a pupil who's at the rail already makes a rush no worse than lessons" {
+  boat = loaded(example.bare_boat().hull, [], [pupil(spot(600, 160), 300)])
+  clearance = "Clearance 558 mm, at the starboard bow corner during lessons"
+  expect result_from(after(boat, "c558\r").1, "Clearance")
+    == (clearance, "PASS: 558 mm needed. She takes up to 1 pupil.")
+  expect result_from(after(boat, "c559\r").1, "Clearance")
+    == (clearance, "FAIL: 559 mm needed. She takes no pupils.")
+}
+
+test "she can pass and take no pupils, or take 500, or have none to count" {
+  ballast = object(:other, 2200, spot(1200, 0), 30)
+  balanced = loaded(example.bare_boat().hull, [ballast], List.filled(20, pupil(spot(0, 0))))
+  expect result_from(after(balanced, "c300\r").1, "Clearance")
+    == (
+      "Clearance 345 mm, at the port bow corner during a rush from lessons",
+      "PASS: 300 mm needed. She takes no pupils.",
+    )
+
+  ferry = Hull { length: 4000, beam: 1000, depth: 200, weight: 100_000, centre_height: 100 }
+  expect result_from(
+    after(loaded(ferry, [], [pupil(spot(2000, 0))]), "c300\r").1,
+    "Clearance 1749 mm",
+  ).1 == "PASS: 300 mm needed. She takes 500 pupils or more."
+
+  expect result_from(after(example.bare_boat(), "c300\r").1, "Clearance")
+    == (
+      "Clearance 590 mm, at the port bow corner during lessons",
+      "PASS: 300 mm needed. Add a pupil to see how many she takes.",
+    )
+}
+
+test "no name is long enough to push the rush test's line off the screen" {
+  name = "battery ".repeat(each(10, 100, 400))
+  boat = each(boat_with_battery(name), class_boat(tender_barge, [(:unmoved, :unmoved)], name))
+  screen = after(needing(boat, 0), each("s", "\t", "\tx", "\t ", "\tc")).1
+  expect result_from(screen, "Clearance").1.starts_with("PASS")
+
+  // A form may cover the clearance, when the name under it takes three rows.
+  expect after(needing(boat, 0), "\t\r").1.contains("\nPASS: 0 mm needed.")
 }
 
 test "? shows all of the help" {
