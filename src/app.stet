@@ -5,6 +5,8 @@ import ./form { Form }
 import ./plan {
   Hull, Kind, Length, Misfit, Object, Offset, Plan, Pupil, Roof, Situation, Spot, Thing, pupil_size,
 }
+import ./scenes { Scene }
+import ./verdict
 import ./wording
 
 // How far outside a thing the cursor can be and still select it, since a cell is a coarse target.
@@ -41,6 +43,8 @@ pub data App {
   boat: Plan,
   cursor: Spot,
   situation: Situation = :lessons,
+  // Whether the worst rush is shown in that situation's place. Pupils can't be changed while it is.
+  shows_rush: Bool = false,
   selected: Thing? = none,
   mode: Mode = :browsing,
   // The pupil whom `mark_next_pupil` calls next.
@@ -62,10 +66,26 @@ pub fn App.new(take boat: Plan) -> App {
 }
 
 pub fn App.show_situation(edit self, situation: Situation) {
-  if situation != @situation { @next_pupil = 0 }
-  @situation = situation
+  if situation != @situation or @shows_rush { @next_pupil = 0 }
+  (@situation, @shows_rush) = (situation, false)
   @select_at_cursor()
 }
+
+pub fn App.show_rush(edit self) {
+  if @boat.needed_mm is none {
+    return @notice.add("The rush test is off. Press c to turn it on.")
+  }
+
+  (@shows_rush, @next_pupil) = (true, 0)
+  @select_at_cursor()
+}
+
+// What's shown of this plan, which is the builder's own or a suggestion.
+pub fn App.scene_of(self, boat: Plan) -> Scene {
+  if @shows_rush { verdict.worst_rush(boat) } else { scenes.marked(@situation) }
+}
+
+pub fn App.scene(self) -> Scene { @scene_of(@boat) }
 
 // The cursor stops at the edge of the deck.
 pub fn App.move_cursor(edit self, forward: Int, starboard: Int) {
@@ -100,7 +120,7 @@ pub fn App.add_object(edit self, kind: Kind) {
 }
 
 pub fn App.add_pupil(edit self) {
-  claim if plan.is_on_deck(old @boat.hull, old @cursor) {
+  claim if not old @shows_rush and plan.is_on_deck(old @boat.hull, old @cursor) {
     @boat.pupils.last() is some(added)
       and plan.adds_pupil(old @boat, @boat, added)
       and every situation: Situation { plan.spot_in(added, situation) == old @cursor }
@@ -108,6 +128,7 @@ pub fn App.add_pupil(edit self) {
     @boat == old @boat
   }
 
+  if not @may_change_pupils() { return }
   at = @cursor
   model = @boat.pupils.last() else example.usual_pupil(at)
   pupil = Pupil { ..model, lessons: at, boarding: at, dismissal: at }
@@ -116,13 +137,16 @@ pub fn App.add_pupil(edit self) {
 
 // Calls the pupils to the cursor one by one, like a register.
 pub fn App.mark_next_pupil(edit self) {
-  claim if (old @boat.pupils).size > 0 and plan.is_on_deck(old @boat.hull, old @cursor) {
+  claim if not old @shows_rush
+      and (old @boat.pupils).size > 0
+      and plan.is_on_deck(old @boat.hull, old @cursor) {
     @selected is some(:pupil(called))
       and plan.moves(old @boat, @boat, :pupil(called), old @situation, old @cursor)
   } else {
     @boat == old @boat
   }
 
+  if not @may_change_pupils() { return }
   count = @boat.pupils.size
   if count == 0 { return @notice.add(no_pupils) }
   (index, situation, at) = (@next_pupil % count, @situation, @cursor)
@@ -135,7 +159,9 @@ pub fn App.mark_next_pupil(edit self) {
 // Crowds the whole class around the cursor. They share spots only if the deck has too few.
 pub fn App.gather_pupils(edit self) {
   claim moves_only_pupils(old @boat, @boat, old @situation)
+  claim if old @shows_rush { @boat == old @boat }
 
+  if not @may_change_pupils() { return }
   if @boat.pupils.is_empty() { return @notice.add(no_pupils) }
   (spots, situation) = (spots_around(@boat.hull, @cursor), @situation)
   _ = @change(
@@ -160,13 +186,13 @@ fn spots_around(hull: Hull, centre: Spot) -> List<Spot> {
 }
 
 pub fn App.remove_selected(edit self) {
-  claim if old @selected is some(thing) {
+  claim if old @selected is some(thing) and not (old @shows_rush and thing is :pupil(_)) {
     plan.removes(old @boat, @boat, thing)
   } else {
     @boat == old @boat
   }
 
-  thing = @selection() else return
+  thing = @selection_to_change() else return
   @notice = "Removed {wording.thing_name(@boat, thing)} from every situation. Press u to undo."
   _ = @change((edit boat) => boat.remove(thing))
 
@@ -191,7 +217,7 @@ pub fn App.turn_selected(edit self) {
 }
 
 pub fn App.pick_up(edit self) {
-  thing = @selection() else return
+  thing = @selection_to_change() else return
   @select(thing)
   @begin(:carrying(thing))
 }
@@ -205,7 +231,7 @@ pub fn App.carry(edit self, thing: Thing, forward: Int, starboard: Int) {
 }
 
 pub fn App.edit_selected(edit self) {
-  thing = @selection() else return
+  thing = @selection_to_change() else return
   @begin(:editing(form.of_thing(@boat, thing, @situation)))
 }
 
@@ -294,6 +320,7 @@ pub fn App.submit_needed(edit self) {
   needed_mm = form.read_needed(typed) catch entry { return @notice.add(entry.message) }
   @boat.set_needed(needed_mm)
   @finish()
+  @leave_untested_rush()
 }
 
 pub fn App.ask_for_advice(edit self) {
@@ -337,7 +364,12 @@ pub fn App.undo(edit self) {
   @boat = before.boat.value
   @next_pupil = if before.situation == @situation { before.next_pupil } else { 0 }
   @mode = :browsing
+  @leave_untested_rush()
   @move_cursor(0, 0)
+}
+
+fn App.leave_untested_rush(edit self) {
+  if @shows_rush and @boat.needed_mm is none { @show_situation(:lessons) }
 }
 
 // Makes a change that's one step of undo, even if it leaves the plan as it was. If it's refused,
@@ -361,18 +393,35 @@ fn App.selection(edit self) -> Thing? {
   @selected
 }
 
+// Like `selection`, but refuses a pupil in a rush.
+fn App.selection_to_change(edit self) -> Thing? {
+  thing = try @selection()
+  if thing is :pupil(_) and not @may_change_pupils() { return none }
+  thing
+}
+
+// If not, this says why.
+fn App.may_change_pupils(edit self) -> Bool {
+  if @shows_rush {
+    @notice = "Pupils can't be changed in a rush. Press 1, 2 or 3 first."
+  }
+
+  not @shows_rush
+}
+
 fn App.select(edit self, thing: Thing) {
   @selected = thing
-  @cursor = @boat.spot_of(thing, @situation)
+  @cursor = @scene().spot_of(@boat, thing)
 }
 
 fn App.select_at_cursor(edit self) {
-  nearby = things(@boat).filter(thing => @is_under_cursor(thing))
-  @selected = nearby.min_by(thing => @boat.spot_of(thing, @situation).squared_distance(@cursor))
+  scene = @scene()
+  nearby = things(@boat).filter(thing => @is_under_cursor(thing, scene))
+  @selected = nearby.min_by(thing => scene.spot_of(@boat, thing).squared_distance(@cursor))
 }
 
-fn App.is_under_cursor(self, thing: Thing) -> Bool {
-  at = @boat.spot_of(thing, @situation)
+fn App.is_under_cursor(self, thing: Thing, scene: Scene) -> Bool {
+  at = scene.spot_of(@boat, thing)
   (length, width) = match thing {
     :object(index) => (@boat.objects[index].length, @boat.objects[index].width)
     :pupil(_) => (pupil_size, pupil_size)

@@ -219,13 +219,6 @@ pub fn Plan.level_of(self, object: Object) -> Level {
   if @roof is some(roof) and roof.carries(object) { :roof } else { :deck }
 }
 
-pub fn Plan.spot_of(self, thing: Thing, situation: Situation) -> Spot {
-  match thing {
-    :object(index) => @objects[index].at
-    :pupil(index) => @pupils[index].spot(situation)
-  }
-}
-
 // An object moves in every situation, and a pupil only in this one.
 pub fn Plan.move(edit self, thing: Thing, situation: Situation, to: Spot) {
   claim succeeds == is_on_deck(old @hull, to)

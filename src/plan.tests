@@ -1,4 +1,5 @@
 import ./samples { barge, loaded, object, pupil, spot }
+import ./scenes
 
 test "things can go right up to the edge of the deck, and no further" {
   var boat = loaded(barge, [object(:bench, 20, spot(1000, 150), -80)], [pupil(spot(0, -150))])
@@ -25,8 +26,8 @@ test "a pupil moves in one situation, and an object in all of them" {
   (moved_in, seen_in) = (each(Situation.all), each(Situation.all))
   boat.move(:pupil(0), moved_in, spot(5, 5))
   boat.move(:object(0), moved_in, spot(7, 7))
-  expect boat.spot_of(:object(0), seen_in) == spot(7, 7)
-  expect boat.spot_of(:pupil(0), seen_in)
+  expect scenes.marked(seen_in).spot_of(boat, :object(0)) == spot(7, 7)
+  expect scenes.marked(seen_in).spot_of(boat, :pupil(0))
     == if seen_in == moved_in { spot(5, 5) } else { spot(0, 0) }
 }
 

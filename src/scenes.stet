@@ -1,5 +1,5 @@
 // Where the pupils stand when the boat is judged: as they were marked, or after a rush to the rail.
-import ./plan { Hull, Offset, Plan, Pupil, Situation, Spot }
+import ./plan { Hull, Offset, Plan, Pupil, Situation, Spot, Thing }
 
 // How far inside the deck's edge a rush ends, in centimetres.
 pub const rail_gap = 20
@@ -30,6 +30,11 @@ pub fn tested(boat: Plan) -> List<Scene> {
   Scene.all.filter(scene => scene.rush is none or boat.needed_mm is not none)
 }
 
+pub fn Scene.title(self) -> Text {
+  side = @rush else return @situation.title
+  "Rush to {side.name} from {@situation.name}"
+}
+
 // What follows "during", as in "a rush from boarding".
 pub fn Scene.occasion(self) -> Text {
   if @rush is none { @situation.name } else { "a rush from {@situation.name}" }
@@ -46,6 +51,13 @@ pub fn Scene.spot(self, hull: Hull, pupil: Pupil) -> Spot {
     none => from
     some(:port) => Spot { ..from, across: min(from.across, -rail(hull)) }
     some(:starboard) => Spot { ..from, across: max(from.across, rail(hull)) }
+  }
+}
+
+pub fn Scene.spot_of(self, boat: Plan, thing: Thing) -> Spot {
+  match thing {
+    :object(index) => boat.objects[index].at
+    :pupil(index) => @spot(boat.hull, boat.pupils[index])
   }
 }
 

@@ -34,6 +34,8 @@ pub fn judge(boat: Plan) -> Verdict {
   if boat.needed_mm is none { marked } else { worse(marked, judge_rushes(boat)) }
 }
 
+pub fn worst_rush(boat: Plan) -> Scene { judge_rushes(boat).scene() }
+
 fn judge_rushes(boat: Plan) -> Verdict {
   lessons = worse(judge_in(boat, :lessons_to_port), judge_in(boat, :lessons_to_starboard))
   boarding = worse(judge_in(boat, :boarding_to_port), judge_in(boat, :boarding_to_starboard))

@@ -37,6 +37,7 @@ const help_text = """
                    s  suggest where to move the batteries
                    w  write the plan for the surveyor, as a file to print
   Rush to the rail c  set the least clearance, and test her against a rush
+                   4  show the worst rush, with every pupil at one side
   Also             u  undo     q  quit
 
   Every pupil is aboard in all three situations. Enter a teacher or a boatman
@@ -68,18 +69,13 @@ pub fn show(edit state: App) {
 }
 
 fn deck_screen(state: App) {
+  scene = state.scene()
   situation_tabs(state)
   ui.canvas((edit frame) => {
-    deck_drawing.draw(
-      edit frame,
-      state.boat,
-      marked(state.situation),
-      state.selected,
-      pointer(state),
-    )
+    deck_drawing.draw(edit frame, state.boat, scene, state.selected, pointer(state))
   })
 
-  lean_views(state.boat, marked(state.situation), :percent(34))
+  lean_views(state.boat, scene, :percent(34))
 
   // A form covers the middle of the screen. The lines under it are kept few, or they could push the
   // clearance out above it and leave the cautions covered.
@@ -107,27 +103,37 @@ fn pointer(state: App) -> Spot {
 fn situation_tabs(state: App) {
   var runs = List<Run>()
   for index, situation in Situation.all {
-    style = Style { reverse: situation == state.situation, bold: situation == state.situation }
-    runs.push(Run { text: " {index + 1} {situation.title} ", style })
+    runs.push(
+      tab(" {index + 1} {situation.title} ", situation == state.situation and not state.shows_rush)
+    )
   }
 
+  runs.push(tab(" 4 Rush ", state.shows_rush))
   (hull, pupils) = (state.boat.hull, state.boat.pupils.size.with_noun("pupil", "pupils"))
   runs.push(Run { text: "  {size_text(hull.length, hull.beam)}, {pupils}", style: faint })
   ui.styled_text(runs, wraps: false)
 }
 
+fn tab(text: Str, is_shown: Bool) -> Run {
+  Run { text, style: Style { reverse: is_shown, bold: is_shown } }
+}
+
 fn lean_views(boat: Plan, scene: Scene, height: ui.Length) {
-  ui.row(
-    height: height,
-    gap: 2,
-    () => for aspect in Aspect.all {
-      ui.column(width: if aspect is :side { :fill } else { :percent(33) }, () => {
-        title = lean_drawing.title(boat, scene, aspect)
-        ui.label(if aspect is :side { "{scene.situation.title}. {title}" } else { title })
-        ui.canvas((edit frame) => lean_drawing.draw(edit frame, boat, scene, aspect))
-      })
-    },
-  )
+  ui.column(height: height, () => {
+    // A rush's title is too long to share a line with the side view's.
+    if scene.rush is not none { ui.label(scene.title()) }
+    ui.row(height: :fill, gap: 2, () => for aspect in Aspect.all { lean_view(boat, scene, aspect) })
+  })
+}
+
+fn lean_view(boat: Plan, scene: Scene, aspect: Aspect) {
+  ui.column(width: if aspect is :side { :fill } else { :percent(33) }, () => {
+    title = lean_drawing.title(boat, scene, aspect)
+    ui.label(
+      if aspect is :side and scene.rush is none { "{scene.title()}. {title}" } else { title }
+    )
+    ui.canvas((edit frame) => lean_drawing.draw(edit frame, boat, scene, aspect))
+  })
 }
 
 fn comparing(edit state: App) {
@@ -184,7 +190,7 @@ fn status(state: App) -> Text {
     :pupil(index) => (state.boat.pupils[index].weight, state.boat.pupils[index].height)
   }
 
-  place = wording.spot_text(state.boat.spot_of(thing, state.situation))
+  place = wording.spot_text(state.scene().spot_of(state.boat, thing))
   "{wording.thing_name(state.boat, thing)}: {weight} kg, {metres(height)} m up, {place}"
 }
 
@@ -203,6 +209,7 @@ fn browsing(edit state: App) {
     if ui.is_pressed(:char(digit)) { state.show_situation(Situation.all[index]) }
   }
 
+  if ui.is_pressed(:char('4')) { state.show_rush() }
   if ui.is_pressed(:tab) { state.select_next(1) }
   if ui.is_pressed(:tab, mods: :shift) { state.select_next(-1) }
   for (letter, kind) in kind_keys {
@@ -317,11 +324,12 @@ fn asking(edit state: App) {
 }
 
 fn advising(edit state: App, moved: Plan) {
-  ui.label("Suggested places for the batteries, shown during {state.situation.name}", style: Style {
+  scene = state.scene_of(moved)
+  ui.label("Suggested places for the batteries, shown during {scene.occasion()}", style: Style {
     bold: true,
   })
 
-  ui.canvas((edit frame) => deck_drawing.draw(edit frame, moved, marked(state.situation)))
+  ui.canvas((edit frame) => deck_drawing.draw(edit frame, moved, scene))
   moves = wording.moves_text(state.boat, moved)
   ui.scroll_list("moves", moves.size, height: :percent(25), index => ui.text(moves[index]))
   with_cautions(state.boat, Run { text: "Now: {wording.verdict_text(verdict.judge(state.boat))}" })

@@ -55,7 +55,7 @@ test "the cursor selects what's under it, and Tab reaches things that are stacke
 test "any size of terminal can be drawn" {
   expect after(
     example.classroom(),
-    each("", "v", "s", "?", "d", "r", "\t\r", "c", "c450\r"),
+    each("", "v", "s", "?", "d", "r", "\t\r", "c", "c450\r4"),
     (each(0, 1, 12, 40, 250), each(0, 1, 5, 14, 70)),
   ) succeeds
 }
@@ -109,7 +109,7 @@ test "an unstable boat gets warnings, and neither a figure nor a picture of its 
 
 // Each of these leads to a different screen with the verdict on it, if there's an object to select.
 const verdict_screens: List<Text> = [
-  "1", "2", "3", "v", "w", "d", "r", "\t ", "\t\r", "d\r", "r\r", "c", "cx\r",
+  "1", "2", "3", "4", "v", "w", "d", "r", "\t ", "\t\r", "d\r", "r\r", "c", "cx\r",
 ]
 
 // The line that starts with this, and the one under it.
@@ -624,13 +624,91 @@ test "no name is long enough to push the rush test's line off the screen" {
   expect after(needing(boat, 0), "\t\r").1.contains("\nPASS: 0 mm needed.")
 }
 
+test "4 shows the worst rush, and v keeps its three situations" {
+  screen = after(example.classroom(), "c450\r4").1
+  (title, leans) = lines_from(screen, "Rush to")
+  expect title == "Rush to starboard from boarding"
+  expect leans.starts_with("Side: 0.24° bow down") and leans.ends_with("End: 2.22° to starboard")
+  expect after(example.classroom(), "c450\r4v").1 == after(example.classroom(), "c450\rv").1
+  expect after(example.classroom(), "c450\r4v").1.count("Side:") == 3
+}
+
+test "a rush is drawn with the pupil at the rail, even if a marked situation is as bad" {
+  // The books are to starboard, and the pupil boards at the port bow.
+  var boat = needing(wanderer(), 0)
+  boat.add_object(object(:books, 200, spot(700, 140)))
+  lines = after(boat, "4").1.lines().map(line => Text(line))
+  title = lines.find("Rush to starboard from boarding") else panic("it's titled")
+  (side, end) = lean_cells(lines, title + 1, 6, 80)
+  expect thirds_of_pupil(deck_cells(lines)) == (2, 2)
+  expect (thirds_of_pupil(side).0, thirds_of_pupil(end).0) == (2, 2)
+
+  screen = after(needing(Plan.new(barge), 0), "4").1
+  expect screen.contains("during lessons") and screen.contains("Rush to port from lessons")
+}
+
+test "the rush that's shown follows the plan, and a suggestion is drawn in its own" {
+  boat = needing(loaded(barge, [object(:books, 90, spot(500, 20))], [pupil(spot(100, 0))]), 0)
+  expect after(boat, "4").1.contains("Rush to starboard from lessons")
+  expect after(boat, "4 {up}{up}").1.contains("Rush to port from lessons")
+
+  (state, offer) = after(example.classroom(), "c470\r4s")
+  :advising(moved) = state.mode else panic("there's a suggestion")
+  expect offer.contains("shown during {verdict.worst_rush(moved).occasion()}")
+}
+
+test "in a rush, a pupil is selected where they've run to" {
+  (state, screen) = after(needing(loaded(barge, [], [pupil(spot(100, 0))]), 0), "4\t{up}")
+  expect state.selected == :pupil(0) and state.cursor == spot(100, -150)
+  expect screen.contains("Pupil 1: 30 kg, 0.75 m up, 1.00 m from stern, 1.30 m to port")
+}
+
+test "in a rush, the keys for pupils change nothing, and say what to press" {
+  boat = needing(mixed_boat(), 0)
+  (state, screen) = after(boat, "4{back_tab}{each("p", "m", "g", " ", "\r", "x", "\x1b[3~")}")
+  expect state.boat == boat and state.past.is_empty() and state.mode is :browsing
+  expect screen.contains("Press 1, 2 or 3")
+}
+
+test "in a rush, objects, the deck and the roof change as usual" {
+  boat = needing(mixed_boat(), 0)
+  keys = "\t" + each("b", " {right} ", "\r9\r", "/", "x", "d{right}\r\r", "r\r\r", "s\r")
+  state = after(boat, "4{keys}").0
+  expect state.boat != boat and state.boat == after(boat, keys).0.boat and state.shows_rush
+}
+
+test "with the test off, 4 says to press c" {
+  (state, screen) = after(example.classroom(), "24")
+  expect screen.contains("Press c") and screen.contains("Boarding. Side:") and not state.shows_rush
+}
+
+test "turning the test off returns from a rush to lessons, and leaves a situation alone" {
+  off = each("c\r", "u")
+  screen = after(example.classroom(), "3c450\r4g{off}").1
+  expect screen.contains("Lessons. Side:") and screen.contains("Clearance 477 mm")
+  expect after(example.classroom(), "3c450\r{off}").1.contains("Dismissal. Side:")
+  expect after(example.classroom(), "c450\r4c470\ru").0.shows_rush
+}
+
+test "m starts again from the first pupil after a rush is shown" {
+  expect after(example.classroom(), "c0\rmmm4{each("", "u")}1m").1.contains("Marked pupil 1 of 24")
+}
+
+test "the main screen and the help mention c and 4" {
+  screen = after(example.classroom(), "").1
+  expect screen.contains("4 Rush") and screen.lines()[23].contains("c rush test")
+  expect help_text.contains("c  set the least clearance")
+    and help_text.contains("4  show the worst rush")
+}
+
 test "? shows all of the help" {
   screen = after(Plan.new(barge), "?").1
   expect help_text.lines().all(line => screen.contains(line))
 }
 
 test "whatever is pressed, undo leads back to the start" (choices: List<u8>) {
-  start = loaded(barge, [object(:battery, 200, spot(500, 20))], [pupil(spot(500, 0))])
+  var start = loaded(barge, [object(:battery, 200, spot(500, 20))], [pupil(spot(500, 0))])
+  if each(false, true) { start.set_needed(500) }
   var state = App.new(start), session = ui.Session.new((80, 24))
   _ = render(edit session, edit state)
   for choice in choices.first_items(60) {
@@ -638,6 +716,7 @@ test "whatever is pressed, undo leads back to the start" (choices: List<u8>) {
     session.send_event(events[choice % events.size])
     _ = render(edit session, edit state)
     expect state.boat.hull.has(state.cursor)
+    expect state.boat.needed_mm is not none or not state.shows_rush
   }
 
   while not state.past.is_empty() { state.undo() }
