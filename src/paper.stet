@@ -5,7 +5,8 @@ import ./deck_drawing
 import ./dots
 import ./lean_drawing { Aspect }
 import ./plan { Plan, Situation, Spot }
-import ./scenes { Scene, marked }
+import ./rush_test { max_class }
+import ./scenes { Scene, marked, rail_gap }
 import ./stability { max_degrees, nm_per_mm }
 import ./verdict
 import ./weights
@@ -37,6 +38,20 @@ const method = """
   openings below the deck, and the strength of the hull and the roof.
   """
 
+const rush_method = """
+  Rush to the rail: from each situation, to port and then to starboard, every
+  pupil goes straight across, ignoring furniture, to {metres(rail_gap)} m inside that edge.
+  Half a centimetre is rounded outward, and a deck under {metres(2 * rail_gap)} m wide uses its
+  centreline. A pupil who's already nearer that edge stays put, and pupils may
+  share a spot. The clearance or warning is the worst of the three situations
+  and the six rushes. She passes with no warning and the clearance needed.
+
+  The count: a class is formed by taking the pupils above in order, with their
+  weights, heights and spots, starting again from the first after the last.
+  She takes the largest class that passes along with every smaller one, down
+  to the empty boat. The count stops at {max_class}.
+  """
+
 const sign_off = """
   Surveyor ______________________________   Licence no. ____________________
 
@@ -51,13 +66,16 @@ pub fn text(boat: Plan, source: Str) -> Text {
     section("Hull and roof", hull_and_roof(boat)),
   ]
 
-  for situation in Situation.all {
-    sections.push(section(situation.title, scene_page(boat, marked(situation))))
+  is_tested = boat.needed_mm is not none
+  var shown = Situation.all.map(marked)
+  if is_tested { shown.push(verdict.worst_rush(boat)) }
+  for scene in shown {
+    sections.push(section(scene.title(), scene_page(boat, scene)))
   }
 
   sections.push(section("Objects", object_table(boat)))
   sections.push(section("Pupils", pupil_table(boat)))
-  sections.push(section("Method", method))
+  sections.push(section("Method", if is_tested { "{method}\n\n{rush_method}" } else { method }))
   sections.push(section("Review", "\n{sign_off}"))
   sections.join("\n\n") + "\n"
 }
@@ -73,15 +91,22 @@ fn fitted(line: Str) -> Text {
 }
 
 fn result(boat: Plan) -> Text {
-  var lines: List<Text> = [wording.verdict_text(verdict.judge(boat))]
+  var lines: List<Text> = [fitted(ascii(wording.verdict_text(verdict.judge(boat))))]
   for caution in wording.cautions(boat) { lines.push(fitted(wording.caution_text(caution))) }
+  if rush_test.run(boat) is some(outcome) { lines.push(wording.outcome_text(outcome)) }
   lines.push("")
-  for situation in Situation.all {
-    lines.push(
-      "{situation.title.pad_end(11)}{wording.estimate_text(verdict.estimate_in(boat, marked(situation)))}"
-    )
+  for scene in scenes.tested(boat) {
+    // A rush's title is too long to share a line with its lean.
+    label = if scene.rush is none {
+      scene.title().pad_end(11)
+    } else {
+      "{scene.title()}\n{" ".repeat(11)}"
+    }
+
+    lines.push(label + wording.estimate_text(verdict.estimate_in(boat, scene)))
   }
 
+  if boat.needed_mm is none { lines.push("Rush to the rail: not tested") }
   ascii(lines.join("\n"))
 }
 

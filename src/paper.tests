@@ -3,8 +3,10 @@ import ./page_reader
 import ./pictures {
   deck_cells, lean_cells, swapped_with_lessons, thirds_in, thirds_of_pupil, wanderer,
 }
-import ./plan { Hull, Length, Offset, Roof, Weight }
-import ./samples { barge, caution_line, loaded, object, pupil, spot, tender_barge, unmarked }
+import ./plan { Hull, Length, Offset, Pupil, Roof, Weight }
+import ./samples {
+  barge, caution_line, loaded, needing, object, pupil, spot, tender_barge, unmarked,
+}
 import ./sketches { Sketch }
 
 fn body_of(page: Str, title: Str) -> Text {
@@ -108,13 +110,16 @@ test "each deck plan shows every pupil once, whatever they stand on" (sketch: Sk
 }
 
 test "any plan can be printed, and leads with its verdict" (boat: Plan) {
-  expect text(boat, "").lines()[7] == wording.verdict_text(verdict.judge(boat)).replace("°", " deg")
+  lines = text(boat, "").lines()
+  first = if lines[7].ends_with(",") { "{lines[7]} {lines[8]}" } else { Text(lines[7]) }
+  expect first == wording.verdict_text(verdict.judge(boat)).replace("°", " deg")
 }
 
 fn fits_the_page(page: Str) -> Bool { page.lines().all(line => line.size <= 78) }
 
 test "no line of a school boat's plan passes 78 columns" (sketch: Sketch) {
   expect fits_the_page(text(sketch.boat(), ""))
+    and fits_the_page(text(needing(sketch.boat(), 10_000), ""))
 }
 
 const largest_hull = Hull {
@@ -135,11 +140,45 @@ test "no line passes 78 columns when the figures are as long as they can be" (
   var boat =
     loaded(largest_hull, [object(:other, weight, at, -height)], [pupil(at, weight, height)])
   boat.set_roof(Roof { at, length: height, width: height, height, weight })
-  expect fits_the_page(text(boat, ""))
+  expect fits_the_page(text(boat, "")) and fits_the_page(text(needing(boat, 10_000), ""))
 }
 
 test "the caution fits the page, however many pupils it counts" {
   lines = result(loaded(largest_hull, [], List.filled(100_000, pupil(spot(5000, 0), 1))))
   expect fits_the_page(lines)
   expect lines.replace("\n", " ").contains("100,000 pupils at boarding, 100,000 at dismissal")
+}
+
+test "with the test off, the result says so, and nothing else speaks of a rush" {
+  page = text(example.classroom(), "")
+  expect page_reader.section(page, "Result").last() == "Rush to the rail: not tested"
+  expect page.lower_ascii().count("rush") == 1
+}
+
+test "with the test on, the page has its line, each rush's lean, and a section for the worst" {
+  page = text(needing(example.classroom(), 450), "")
+  expect page_reader.section(page, "Result")[..3] == [
+    "Clearance 461 mm, at the starboard bow corner during a rush from boarding",
+    "PASS: 450 mm needed. She takes up to 26 pupils.",
+    "",
+  ]
+  expect page.contains(
+    "Rush to starboard from boarding\n           heel 2.22 deg to starboard, trim 0.24 deg bow down\n"
+  )
+  expect page.count("\nRush to port from") == 3 and page.count("\nRush to starboard from") == 4
+  expect page.is_ascii() and fits_the_page(page) and not page.contains("not tested")
+}
+
+test "a rush's section is the one that lessons would have with the same spots" {
+  boat = loaded(barge, [], [Pupil { ..pupil(spot(500, 0), 300), dismissal: spot(900, 20) }])
+  expect page_reader.section(text(needing(boat, 0), ""), "Rush to port from dismissal")
+    == page_reader.section(text(loaded(barge, [], [pupil(spot(900, -130), 300)]), ""), "Lessons")
+}
+
+test "the longest warning is carried on to a second line" {
+  boat = loaded(barge, [], [Pupil { ..pupil(spot(500, 0), 1300), dismissal: spot(1000, 0) }])
+  page = text(needing(boat, 0), "")
+  expect fits_the_page(page)
+    and page_reader.section(page, "Result")[..2]
+      == ["WARNING during a rush from dismissal: the bottom lifts out,", "beyond small angles"]
 }
