@@ -83,6 +83,58 @@ pub fn Working.is_at_a_limit(self) -> Bool {
 
 pub fn Working.warning(self) -> Size? { @margins().find_where(((_, margin)) => margin < 0.0) }
 
+// The boat after its pupils have run to starboard (1) or to port (-1), from each of their spots.
+pub fn rushed(take boat: Plan, outward: Int) -> Plan {
+  rail = max(F64(boat.hull.beam) / 2.0 - 20.0, 0.0).round().to_int() else panic("it's finite")
+  for index in 0..boat.pupils.size {
+    for situation in Situation.all {
+      at = boat.pupils[index].spot(situation)
+      if outward * at.across < rail {
+        boat.move(:pupil(index), situation, Spot { ..at, across: outward * rail })
+      }
+    }
+  }
+
+  boat
+}
+
+// A situation or a rush: its title, what follows "during", and how the boat sits.
+pub data Trial { title: Text, occasion: Text, working: Working }
+
+// The three situations, and then the six rushes if the test is on.
+pub fn trials(boat: Plan) -> List<Trial> {
+  var found = Situation.all.map(situation => Trial {
+    title: situation.title,
+    occasion: situation.name,
+    working: work_out(boat, situation),
+  })
+
+  if boat.needed_mm is none { return found }
+  sides = [("port", rushed(boat, -1)), ("starboard", rushed(boat, 1))]
+  for situation in Situation.all {
+    for (side, after) in sides {
+      found.push(Trial {
+        title: "Rush to {side} from {situation.name}",
+        occasion: "a rush from {situation.name}",
+        working: work_out(after, situation),
+      })
+    }
+  }
+
+  found
+}
+
+// Whether the boat has no warning and the clearance that's needed, or none if rounding could
+// decide.
+pub fn passes(boat: Plan, needed_mm: Int) -> Bool? {
+  workings = trials(boat).map(trial => trial.working)
+  if workings.any(each => each.is_at_a_limit() or (each.clearance - F64(needed_mm)).abs() < slack) {
+    return none
+  }
+
+  workings.all(each => each.warning() is none and each.clearance >= F64(needed_mm))
+}
+
 // The lines that belong under this boat's clearance.
 pub fn cautions_due(boat: Plan) -> List<Text> {
   var lines = List<Text>(), boarding = 0, dismissal = 0

@@ -43,7 +43,13 @@ pub fn read_plan(page: Str) -> Plan {
   if lines[2..] != ["Roof  none"] { boat.set_roof(read_roof(lines[2], lines[3])) }
   for object in read_objects(section(page, "Objects")) { boat.add_object(object) }
   for pupil in read_pupils(section(page, "Pupils")) { boat.add_pupil(pupil) }
+  if outcome_line(page) is some(line) { boat.set_needed(whole(number(line.words().list()[1]))) }
   boat
+}
+
+pub fn outcome_line(page: Str) -> Text? {
+  section(page, "Result")
+    .first_where(line => line.starts_with("PASS:") or line.starts_with("FAIL:"))
 }
 
 fn read_roof(first: Str, second: Str) -> Roof {
