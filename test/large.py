@@ -31,6 +31,22 @@ def wait_for(terminal, text):
     print(f"{text}: {time.monotonic() - started:.2f} s")
 
 
+def use(steps):
+    """Opens the boat, types each step's keys and waits for its text, and quits."""
+    terminal, other_end = pty.openpty()
+    fcntl.ioctl(terminal, termios.TIOCSWINSZ, struct.pack("HHHH", 24, 80, 0, 0))
+    child = subprocess.Popen([PROGRAM, "boat.json"], stdin=other_end, stdout=other_end, stderr=other_end)
+    try:
+        wait_for(terminal, "Clearance")
+        for keys, expected in steps:
+            os.write(terminal, keys.encode())
+            wait_for(terminal, expected)
+        os.write(terminal, b"q")
+        assert child.wait(30) == 0
+    finally:
+        child.kill()
+
+
 def printed():
     return subprocess.run([PROGRAM, "boat.json", "--print"], check=True, capture_output=True, text=True).stdout
 
@@ -53,18 +69,13 @@ with open("boat.json", "w") as file:
 before = printed()
 assert before.count(f"Weight 7060000 kg, with {BENCHES + BATTERIES:,} objects and {PUPILS:,} pupils") == 3
 
-terminal, other_end = pty.openpty()
-fcntl.ioctl(terminal, termios.TIOCSWINSZ, struct.pack("HHHH", 24, 80, 0, 0))
-child = subprocess.Popen([PROGRAM, "boat.json"], stdin=other_end, stdout=other_end, stderr=other_end)
-try:
-    wait_for(terminal, "Clearance")
-    for keys, expected in [("g", "Gathered"), ("us", "After these moves"), ("\rw", "Wrote")]:
-        os.write(terminal, keys.encode())
-        wait_for(terminal, expected)
-    os.write(terminal, b"q")
-    assert child.wait(30) == 0
-finally:
-    child.kill()
-
+use([("g", "Gathered"), ("us", "After these moves"), ("\rw", "Wrote")])
 with open("survey-plan.txt") as file:
-    assert clearance(file.read()) == clearance(printed()) > clearance(before)
+    suggested = clearance(file.read())
+assert suggested == clearance(printed()) > clearance(before)
+
+use([("c1000\r", "PASS"), ("4", "Rush to"), ("s", "After these moves"), ("\rw", "Wrote")])
+with open("survey-plan.txt") as file:
+    page = file.read()
+assert "PASS: 1000 mm needed. She takes 500 pupils or more." in page
+assert clearance(page) == clearance(printed()) < suggested
