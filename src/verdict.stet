@@ -62,7 +62,7 @@ fn worse(first: Verdict, second: Verdict) -> Verdict {
   if first.is_better_than(second) { second } else { first }
 }
 
-fn Verdict.scene(self) -> Scene {
+pub fn Verdict.scene(self) -> Scene {
   match self {
     :clear(clearance) => clearance.scene
     :warning(_, scene) => scene
@@ -94,7 +94,7 @@ spec fn is_borne_out(boat: Plan, answer: Verdict) -> Bool {
   }
 }
 
-spec fn is_clear_by(boat: Plan, scene: Scene, millimetres: Int) -> Bool {
+pub spec fn is_clear_by(boat: Plan, scene: Scene, millimetres: Int) -> Bool {
   estimate_for(boat, scene) is :floats(figures) and every corner: Corner {
     millimetres * 1_000_000 <= stability.height_of(boat.hull, figures, corner)
   }

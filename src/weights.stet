@@ -1,5 +1,5 @@
 // Adds up what the boat weighs in one scene, and where that weight is.
-import ./plan { Hull, Object, Plan, Spot }
+import ./plan { Hull, Object, Plan, Pupil, Spot }
 import ./scenes { Scene }
 
 // `weight` is in kilograms. The others are moments in kilogram-millimetres, about the middle of the
@@ -16,26 +16,7 @@ pub fn Totals.add(edit self, hull: Hull, weight: Int, at: Spot, height: Int) {
 
 pub fn totals(boat: Plan, scene: Scene) -> Totals {
   // The hull, the roof, each object and each pupil are counted exactly once, where they are.
-  claim result.weight
-    == boat.hull.weight
-      + (if boat.roof is some(roof) { roof.weight } else { 0 })
-      + boat.objects.sum(object => object.weight)
-      + boat.pupils.sum(pupil => pupil.weight)
-  claim result.forward
-    == (if boat.roof is some(roof) { roof.weight * forward_of_middle(boat, roof.at) } else { 0 })
-      + boat.objects.sum(object => object.weight * forward_of_middle(boat, object.at))
-      + boat.pupils.sum(
-        pupil => pupil.weight * forward_of_middle(boat, scene.spot(boat.hull, pupil))
-      )
-  claim result.starboard
-    == (if boat.roof is some(roof) { roof.weight * to_starboard(roof.at) } else { 0 })
-      + boat.objects.sum(object => object.weight * to_starboard(object.at))
-      + boat.pupils.sum(pupil => pupil.weight * to_starboard(scene.spot(boat.hull, pupil)))
-  claim result.up
-    == boat.hull.weight * 10 * boat.hull.centre_height
-      + (if boat.roof is some(roof) { roof.weight * above_bottom(boat, roof.height) } else { 0 })
-      + boat.objects.sum(object => object.weight * above_bottom(boat, object.height))
-      + boat.pupils.sum(pupil => pupil.weight * above_bottom(boat, pupil.height))
+  claim adds_up(result, boat, boat.pupils, scene)
 
   var sum = without_pupils(boat)
   for pupil in boat.pupils {
@@ -57,6 +38,28 @@ pub fn without_pupils(boat: Plan) -> Totals {
   if boat.roof is some(roof) { sum.add(hull, roof.weight, roof.at, roof.height) }
   for object in boat.objects { sum.add(hull, object.weight, object.at, object.height) }
   sum
+}
+
+// The load is the boat's, with these pupils in place of its own.
+pub spec fn adds_up(load: Totals, boat: Plan, pupils: [Pupil], scene: Scene) -> Bool {
+  load.weight
+      == boat.hull.weight
+        + (if boat.roof is some(roof) { roof.weight } else { 0 })
+        + boat.objects.sum(object => object.weight)
+        + pupils.sum(pupil => pupil.weight)
+    and load.forward
+      == (if boat.roof is some(roof) { roof.weight * forward_of_middle(boat, roof.at) } else { 0 })
+        + boat.objects.sum(object => object.weight * forward_of_middle(boat, object.at))
+        + pupils.sum(pupil => pupil.weight * forward_of_middle(boat, scene.spot(boat.hull, pupil)))
+    and load.starboard
+      == (if boat.roof is some(roof) { roof.weight * to_starboard(roof.at) } else { 0 })
+        + boat.objects.sum(object => object.weight * to_starboard(object.at))
+        + pupils.sum(pupil => pupil.weight * to_starboard(scene.spot(boat.hull, pupil)))
+    and load.up
+      == boat.hull.weight * 10 * boat.hull.centre_height
+        + (if boat.roof is some(roof) { roof.weight * above_bottom(boat, roof.height) } else { 0 })
+        + boat.objects.sum(object => object.weight * above_bottom(boat, object.height))
+        + pupils.sum(pupil => pupil.weight * above_bottom(boat, pupil.height))
 }
 
 // These are in millimetres.
