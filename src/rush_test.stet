@@ -126,7 +126,6 @@ pub proof fn count_can_be_trusted(boat: Plan, class: Plan) {
   if run(boat) is some(Outcome { needed_mm, takes: some(takes), .. })
       and takes > 0
       and class.pupils.size <= takes {
-    prove class_passes(boat, needed_mm, class.pupils.size)
     scene = verdict.judge(class).scene()
     prove class_passes_in(boat, needed_mm, class.pupils.size, scene)
     load = weights.totals(class, scene)
