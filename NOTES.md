@@ -1,8 +1,7 @@
 # Notes
 
 ## Open questions about the spec
-- If the plan has no pupils and the empty boat fails, two of the count's endings apply. It says "FAIL" and "Add a pupil to see how many she takes." Should it say "She takes no pupils."?
-- Pupils ignore furniture in a rush, so a suggestion may put a battery where they'd run to. It still keeps clear of their marked spots. Should it keep the rail clear too?
+- Bringing a battery out of the rain can lower the clearance, as when it balances a crate in the bow. The ticket says to bring in each one, but rule 4 says that a suggestion never leaves the boat worse off. Rule 4 is kept: `s` brings in those that it can without ending below the clearance that she has now, and leaves the others out without mentioning them. Should it give up clearance to keep them dry, and if so how much?
 
 ## Rules that must always hold
 1. Every situation and every rush counts the hull, the roof, each object and each pupil exactly once.
@@ -16,12 +15,15 @@
 9. I never see a clearance, on the screen or on paper, without each caution that applies to it.
 10. I'm never told PASS, or that she takes a number of pupils, unless that class keeps the clearance that I asked for, with no warning, in every situation and every rush.
 11. Turning the rush test on never raises the clearance, removes a warning, or changes a spot that I marked.
+12. On a boat with a roof, every battery that a suggestion moves ends up sheltered.
 
 ## Other rules
 - Settled by the owner: a small angle is up to 7°, heel and trim together. A flat hull can leave the estimate's range sooner, so there's also a warning once a corner of the deck reaches the water, or a corner of the bottom lifts out of it.
 - Settled by the owner: there's one clearance, for the worst situation. Each situation shows its own lean.
 - Settled by the owner: every pupil is aboard in all three situations. Mark those who are waiting at the point where they step on.
 - Settled by the owner: the clearance is measured up the hull's side to the deck.
+- Settled by the owner: a plan with no pupils says "Add a pupil to see how many she takes.", even if it fails.
+- Settled by the owner: a battery may stand where pupils would run to in a rush.
 - A boat whose GM is positive but under 150 mm gets a caution under its clearance. The caution about pupils who are still on their lesson spots comes after it, and leaves out a situation whose count is zero. A warning has no caution, and a caution changes no figure and refuses nothing.
 - A terminal that's too small for a clearance and all of its cautions says "Enlarge the terminal." in their place. While a form is open, the status line has three rows at most.
 - If several situations have warnings, the most serious is given: sinking, instability, a lean over 7°, the deck under water, and then the bottom lifting.
@@ -38,9 +40,11 @@
 - A new bench, battery, pupil or set of books copies the last of its kind. Anything else starts with typical figures, and the builder should replace them.
 - Things may overlap, and their edges may overhang the deck. Gathering the class ignores the furniture.
 - The deck grows and shrinks at the bow, and evenly on both sides.
-- A thing is on the roof if its centre is over the roof and at least as high. No battery is sent to where it would be, though a tall one's edge may end up within the roof's outline.
-- A battery that a suggestion takes off the roof ends as far above the deck as it was above the roof, but no lower than 0.15 m, and is never raised. With no free spot for it, it stays where it is.
-- There's no suggestion if a warning would remain.
+- A thing is on the roof if its centre is over the roof and at least as high.
+- A battery is sheltered if it's in the hold, or if it's lower than the roof and its whole outline is within the roof's. Their edges may touch.
+- On a boat with a roof, a battery with no free sheltered place stays where it is. So does one that would still be as high as the roof. None is sent down into the hold, and batteries aren't packed together to make room for another.
+- A battery that a suggestion takes off the roof ends as far above the deck as it was above the roof, but no lower than 0.15 m, and is never raised.
+- There's no suggestion if a warning would remain, even with a battery out in the rain.
 - A suggestion may put a battery under something that's on the roof. Anything else above the deck is in the way.
 - The side and end views stretch the hull's depth, and magnify the lean up to four times, as their title says. It's by the same amount in every view, so turning the rush test on may lessen it.
 - On paper, only the builder's own names and the file's path may make a line pass 78 columns. If the centre of weight, a warning or a caution is too wide, its last phrase goes on a second line.
