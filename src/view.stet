@@ -316,7 +316,7 @@ fn asking(edit state: App) {
   }
 
   ui.text(
-    "A number turns the rush test on, and none turns it off.  Enter done  Esc cancel",
+    "A number turns the rush test on; a blank turns it off.  Enter done  Esc cancel",
     style: faint,
   )
   if is_done { state.submit_needed() }

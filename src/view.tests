@@ -539,6 +539,11 @@ test "an empty entry turns the test off, and u takes back either change" {
   expect after(on, "c 10000 \r").0.boat == needing(off, 10_000)
 }
 
+test "the hint under c says that a blank turns the test off, on one row" {
+  expect lines_from(after(example.classroom(), "c").1, "Least clearance").1
+    == "A number turns the rush test on; a blank turns it off.  Enter done  Esc cancel"
+}
+
 test "canceling c, or entering what's there already, isn't an action" {
   on = needing(example.classroom(), 450)
   state = after(on, each("c\x1b", "c9\x1b", "c450\r")).0
