@@ -1,4 +1,4 @@
-// Looks for better places for the batteries.
+// Looks for better places for the batteries, which are sheltered ones if the boat has a roof.
 //
 // It moves one battery at a time to its best free spot on a grid, until no move gains a millimetre
 // or brings a battery down. So it finds a good arrangement, which may not be the best one.
@@ -18,6 +18,9 @@ const max_steps = 150
 // Higher is better. The first part is 0 if the boat sinks or is unstable, 1 for another warning and
 // 2 for a clearance, and the second part measures progress within that.
 type Score = (Int, i128)
+
+// A rectangle of spots for a battery's centre, including its edges. It's empty if they cross.
+data Area { stern: Int, bow: Int, port: Int, starboard: Int }
 
 // Returns the plan with its batteries moved, or none if no move helps, or if a warning would
 // remain.
@@ -65,6 +68,11 @@ fn improve_each(edit boat: Plan) -> Bool {
   has_moved
 }
 
+// On a boat with no roof, the rain isn't considered.
+fn is_left_out(boat: Plan, battery: Object) -> Bool {
+  boat.roof is not none and not boat.shelters(battery)
+}
+
 // One from the roof stands on the deck as it stood there. Any other may simply be that tall.
 fn height_after_move(boat: Plan, battery: Object) -> Offset {
   if boat.roof is some(roof) and roof.carries(battery) {
@@ -88,13 +96,13 @@ fn better_spot(boat: Plan, index: Size, height: Offset) -> Spot? {
 
   // A battery comes off the roof even if it upsets the balance, which later moves can restore.
   if height < battery.height { best_score = (-1, 0) }
-  for at in spots_to_try(hull, battery) {
+  for at in grid(area_for(boat, battery)) {
     score = score_after_move(hull, loads, battery, at, height)
     distance = at.squared_distance(battery.at)
     is_better = score > best_score or (score == best_score and distance < best_distance)
     if not is_better { continue }
     placed = Object { ..battery, at, height }
-    if boat.level_of(placed) is not :roof and is_free(boat, index, placed) {
+    if not is_left_out(boat, placed) and is_free(boat, index, placed) {
       (best, best_score, best_distance) = (at, score, distance)
     }
   }
@@ -102,13 +110,34 @@ fn better_spot(boat: Plan, index: Size, height: Offset) -> Spot? {
   best
 }
 
-// The spots where all of the battery is on the deck.
-fn spots_to_try(hull: Hull, battery: Object) -> List<Spot> {
-  (half_length, half_width) = (battery.length.ceil_div(2), battery.width.ceil_div(2))
-  reach = hull.beam / 2 - half_width
+// Where all of the battery is within the deck's outline, and any roof's unless it's in the hold.
+fn area_for(boat: Plan, battery: Object) -> Area {
+  half_length = battery.length.ceil_div(2)
+  reach = boat.hull.beam / 2 - battery.width.ceil_div(2)
+  deck = Area {
+    stern: half_length,
+    bow: boat.hull.length - half_length,
+    port: -reach,
+    starboard: reach,
+  }
+
+  roof = boat.roof else return deck
+  if battery.height < 0 { return deck }
+
+  spare_along = (roof.length - battery.length).floor_div(2)
+  spare_across = (roof.width - battery.width).floor_div(2)
+  Area {
+    stern: max(deck.stern, roof.at.along - spare_along),
+    bow: min(deck.bow, roof.at.along + spare_along),
+    port: max(deck.port, roof.at.across - spare_across),
+    starboard: min(deck.starboard, roof.at.across + spare_across),
+  }
+}
+
+fn grid(area: Area) -> List<Spot> {
   var spots = List<Spot>()
-  for along in steps(half_length, hull.length - half_length) {
-    for across in steps(-reach, reach) { spots.push(Spot { along, across }) }
+  for along in steps(area.stern, area.bow) {
+    for across in steps(area.port, area.starboard) { spots.push(Spot { along, across }) }
   }
 
   spots

@@ -219,6 +219,15 @@ pub fn Plan.level_of(self, object: Object) -> Level {
   if @roof is some(roof) and roof.carries(object) { :roof } else { :deck }
 }
 
+// Whether the deck or the roof keeps the rain off all of it.
+pub fn Plan.shelters(self, object: Object) -> Bool {
+  if object.height < 0 { return true }
+  roof = @roof else return false
+  object.height < roof.height
+    and 2 * (object.at.along - roof.at.along).abs() + object.length <= roof.length
+    and 2 * (object.at.across - roof.at.across).abs() + object.width <= roof.width
+}
+
 // An object moves in every situation, and a pupil only in this one.
 pub fn Plan.move(edit self, thing: Thing, situation: Situation, to: Spot) {
   claim succeeds == is_on_deck(old @hull, to)

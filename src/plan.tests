@@ -44,3 +44,31 @@ expect is_name("পানির ট্যাংক")
   and not is_name(" ")
   and not is_name("a\nb")
   and not is_name("\x1b[2J")
+
+test "a thing is sheltered in the hold, or below the roof and wholly within its outline" {
+  var boat = Plan.new(barge)
+  expect boat.shelters(object(:battery, 1, spot(0, 0), -1))
+  expect not boat.shelters(object(:battery, 1, spot(500, 0), 0))
+
+  boat.set_roof(Roof {
+    at: spot(500, 20),
+    length: each(400, 401),
+    width: 200,
+    height: 210,
+    weight: 1,
+  })
+
+  for (along, across, height) in [(325, -65, 0), (675, 105, 209), (0, 150, -1)] {
+    expect boat.shelters(object(:battery, 1, spot(along, across), height))
+  }
+
+  for (along, across, height) in [
+    (324, 0, 0),
+    (676, 0, 15),
+    (500, -66, 15),
+    (500, 106, 15),
+    (500, 0, 210),
+  ] {
+    expect not boat.shelters(object(:battery, 1, spot(along, across), height))
+  }
+}

@@ -390,9 +390,65 @@ test "s brings a battery as far above the deck as it was above the roof, or to 0
 
 test "a battery that's beyond the roof isn't sent over it, to be lowered by the next s" {
   boat = roofed_boat(usual_battery(300, spot(100, 100), 220))
-  battery = after(boat, each("s\r", "s\rs\r")).0.boat.objects[0]
-  expect battery.at != spot(100, 100)
-  expect battery.height == 220 and not (200 <= battery.at.along <= 1000)
+  expect after(boat, "s").1.contains("No better places")
+  expect after(boat, each("s\r", "s\rs\r")).0.boat == boat
+}
+
+const short_roof = Roof { at: spot(600, 0), length: 400, width: 320, height: 210, weight: 350 }
+const no_better_places = "No better places were found for the batteries."
+
+fn crate() -> Object {
+  Object { ..example.usual_object(:other, spot(1100, 0)), weight: 200 }
+}
+
+fn battery_at(along: Offset, height: Offset = 15) -> Object {
+  usual_battery(55, spot(along, 0), height)
+}
+
+fn with_short_roof(objects: [Object]) -> Plan {
+  var boat = loaded(example.bare_boat().hull, objects)
+  boat.set_roof(short_roof)
+  boat
+}
+
+// Returns the lines in the list of moves, having checked the clearances before and after them.
+fn offered_moves(boat: Plan, now_mm: Int, after_mm: Int) -> List<Text> {
+  offer = after(boat, "s").1
+  expect offer.contains("Now: Clearance {now_mm} mm")
+  expect offer.contains("After these moves:\nClearance {after_mm} mm")
+  offer.lines().filter(line => line.starts_with("Battery")).map(line => Text(line.trim_end()))
+}
+
+fn check_offers_nothing(boat: Plan, now_mm: Int) {
+  (state, screen) = after(boat, "s")
+  expect state.mode is :browsing and state.boat == boat
+  expect screen.contains("Clearance {now_mm} mm") and screen.contains(no_better_places)
+}
+
+test "s doesn't send a battery out into the rain to balance a crate" {
+  check_offers_nothing(with_short_roof([crate(), battery_at(425)]), 563)
+}
+
+test "s sends a battery in the hold beyond the roof, and says nothing of the rain" {
+  boat = with_short_roof([crate(), battery_at(600, -30)])
+  expect offered_moves(boat, 561, 565) == ["Battery (no. 2) to 1.50 m from stern, centre"]
+  expect after(boat, "s\r").0.boat.objects[1] == battery_at(150, -30)
+}
+
+test "with no roof, s sends a battery anywhere, and says nothing of the rain" {
+  boat = loaded(example.bare_boat().hull, [battery_at(100)])
+  expect offered_moves(boat, 585, 589) == ["Battery (no. 1) to 5.80 m from stern, centre"]
+}
+
+test "s leaves a battery where it is if the roof is too short to shelter it" {
+  var boat = with_short_roof([battery_at(100)])
+  boat.set_roof(Roof { ..short_roof, length: 40 })
+  check_offers_nothing(boat, 576)
+}
+
+test "a battery can still be carried out into the rain by hand" {
+  boat = after(with_short_roof([battery_at(600)]), " {far_right.repeat(4)} ").0.boat
+  expect boat.objects == [battery_at(1000)]
 }
 
 test "a class that was never marked gets a caution under each clearance" {
@@ -559,20 +615,20 @@ test "any other entry is refused, and leaves the setting as it was" {
 }
 
 test "a suggestion has the rush test's line for before and after" {
-  offer = after(example.classroom(), "c470\rs").1
+  offer = after(example.classroom(), "c465\rs").1
   expect lines_from(offer, "Now:")
-    == ("Now: {example_rush}", "FAIL: 470 mm needed. She takes up to 22 pupils.")
+    == ("Now: {example_rush}", "FAIL: 465 mm needed. She takes up to 23 pupils.")
   promised = lines_from(offer, "Clearance")
-  expect promised.1.starts_with("PASS: 470 mm needed.")
-  expect lines_from(after(example.classroom(), "c470\rs\r").1, "Clearance") == promised
+  expect promised.1.starts_with("PASS: 465 mm needed.")
+  expect lines_from(after(example.classroom(), "c465\rs\r").1, "Clearance") == promised
 }
 
 test "places that were suggested with the test off may fail it" {
-  expect after(example.classroom(), "s\r").1.contains("Clearance 510 mm")
+  expect after(example.classroom(), "s\r").1.contains("Clearance 509 mm")
   expect lines_from(after(example.classroom(), "s\rc450\r").1, "Clearance")
     == (
-      "Clearance 445 mm, at the port bow corner during a rush from boarding",
-      "FAIL: 450 mm needed. She takes up to 23 pupils.",
+      "Clearance 441 mm, at the port bow corner during a rush from boarding",
+      "FAIL: 450 mm needed. She takes up to 22 pupils.",
     )
 }
 
