@@ -1,7 +1,7 @@
 // Looks for better places for the batteries, which are sheltered ones if the boat has a roof.
 //
 // It moves one battery at a time to its best free spot on a grid, until no move gains a millimetre
-// or brings a battery down. So it finds a good arrangement, which may not be the best one.
+// or brings a battery in. So it finds a good arrangement, which may not be the best one.
 import ./plan { Hull, Object, Offset, Plan, Situation, Spot, pupil_size }
 import ./scenes { Scene }
 import ./stability { nm_per_mm }
@@ -94,8 +94,8 @@ fn better_spot(boat: Plan, index: Size, height: Offset) -> Spot? {
   var best: Spot? = none, best_distance = 0
   var best_score = score_after_move(hull, loads, battery, battery.at, battery.height)
 
-  // A battery comes off the roof even if it upsets the balance, which later moves can restore.
-  if height < battery.height { best_score = (-1, 0) }
+  // A battery comes in even if it upsets the balance, which later moves can restore.
+  if is_left_out(boat, battery) { best_score = (-1, 0) }
   for at in grid(area_for(boat, battery)) {
     score = score_after_move(hull, loads, battery, at, height)
     distance = at.squared_distance(battery.at)

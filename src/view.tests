@@ -425,6 +425,64 @@ fn check_offers_nothing(boat: Plan, now_mm: Int) {
   expect screen.contains("Clearance {now_mm} mm") and screen.contains(no_better_places)
 }
 
+// The example's roof is as wide as the deck, and runs from 1.40 m to 10.20 m.
+fn count_under_example_roof(boat: Plan) -> Int {
+  boat.objects.count(
+    each => each.kind is :battery
+      and each.height == 15
+      and 165 <= each.at.along <= 995
+      and each.at.across.abs() <= 147
+  )
+}
+
+test "s shelters all of the example's batteries, and says which two it brings in" {
+  start = example.classroom()
+  brought_in = offered_moves(start, 477, 509).filter(line => line.ends_with(", out of the rain"))
+  expect brought_in.map(line => Text(line.cut_text(" to ").0))
+    == ["Battery (no. 11)", "Battery (no. 12)"]
+  expect count_under_example_roof(after(start, "s\r").0.boat) == 4
+  expect after(start, "s\ru").1.contains("Clearance 477 mm")
+}
+
+test "s shelters all of the example's batteries with the rush test on, and she passes" {
+  start = needing(example.classroom(), 450)
+  expect offered_moves(start, 461, 467).count(line => line.ends_with(", out of the rain")) == 2
+  (state, screen) = after(start, "s\r")
+  expect count_under_example_roof(state.boat) == 4 and screen.contains("PASS: 450 mm needed.")
+}
+
+test "s brings in two batteries that balance each other, though it gains nothing" {
+  boat = with_short_roof([battery_at(100), battery_at(1100)])
+  expect offered_moves(boat, 578, 578).count(line => line.ends_with(", out of the rain")) == 2
+  expect after(boat, "s\r").0.boat.objects.all(each => 425 <= each.at.along <= 775)
+}
+
+test "s brings in a battery that sticks out by a centimetre, and not one that touches the edge" {
+  expect offered_moves(with_short_roof([usual_battery(5, spot(776, 0), 15)]), 581, 581)
+    == ["Battery (no. 1) to 7.75 m from stern, centre, out of the rain"]
+  check_offers_nothing(with_short_roof([usual_battery(5, spot(775, 0), 15)]), 581)
+}
+
+test "s brings a battery in from on top of the roof" {
+  expect offered_moves(with_short_roof([battery_at(600, 225)]), 580, 580)
+    == ["Battery (no. 1) to 6.00 m from stern, centre, down to 0.15 m, out of the rain"]
+}
+
+test "all of each long line can be read, on the fullest screen and in a list that scrolls" {
+  var boat = needing(class_boat(tender_barge, [(:unmoved, :unmoved)]), 0)
+  name = "B".repeat(each(1..=12))
+  for number in 1..=5 {
+    boat.add_object(Object { ..usual_battery(1, spot(100 * number, 100), 225), name })
+  }
+
+  moves = wording.moves_text(boat, after(boat, "s\r").0.boat)
+  expect moves.count(line => line.size > 80 and line.ends_with(", out of the rain")) >= 4
+
+  // The scrollbar comes between the two rows of a line.
+  screens = [0, 3, 6].map(rows => after(boat, "s{down.repeat(rows)}").1.replace("┃", " "))
+  for line in moves { expect screens.any(screen => shows_whole(screen, line)) }
+}
+
 test "s doesn't send a battery out into the rain to balance a crate" {
   check_offers_nothing(with_short_roof([crate(), battery_at(425)]), 563)
 }

@@ -169,7 +169,9 @@ pub fn moves_text(boat: Plan, moved: Plan) -> List<Text> {
     before = boat.objects[index]
     if after == before { continue }
     lowering = if after.height < before.height { ", down to {metres(after.height)} m" } else { "" }
-    lines.push("{thing_name(boat, :object(index))} to {spot_text(after.at)}{lowering}")
+    is_brought_in = moved.shelters(after) and not boat.shelters(before)
+    reason = if is_brought_in { ", out of the rain" } else { "" }
+    lines.push("{thing_name(boat, :object(index))} to {spot_text(after.at)}{lowering}{reason}")
   }
 
   lines
