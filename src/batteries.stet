@@ -19,6 +19,9 @@ const max_steps = 150
 // 2 for a clearance, and the second part measures progress within that.
 type Score = (Int, i128)
 
+// Whether a battery that's out in the rain comes in whatever it costs, or only for a gain.
+type Priority = shelter | clearance
+
 // A rectangle of spots for a battery's centre, including its edges. It's empty if they cross.
 data Area { stern: Int, bow: Int, port: Int, starboard: Int }
 
@@ -41,31 +44,60 @@ pub fn suggest(boat: Plan) -> Plan? {
   }
 
   var moved = boat
-  while improve_each(edit moved) {}
+  while improve_each(edit moved, :shelter) {}
+  if not is_acceptable(boat, moved) { moved = shelter_some(boat) }
+  if moved == boat or not is_acceptable(boat, moved) { return none }
+  moved
+}
 
+fn is_acceptable(boat: Plan, moved: Plan) -> Bool {
   answer = judge(moved)
-  if moved == boat or answer is :warning(_, _) or judge(boat).is_better_than(answer) { return none }
+  answer is :clear(_) and not judge(boat).is_better_than(answer)
+}
+
+// For when bringing every battery in would leave the boat worse off. This gains what clearance it
+// can, and then spends it on bringing them in, one at a time.
+fn shelter_some(boat: Plan) -> Plan {
+  claim differs_only_in_batteries(boat, result)
+
+  var moved = boat
+  while improve_each(edit moved, :clearance) {}
+  for index in 0..boat.objects.size {
+    if not is_left_out(moved, moved.objects[index]) { continue }
+    var trial = copy moved
+    if not improve(edit trial, index, :shelter) { continue }
+    while improve_each(edit trial, :clearance) {}
+    if is_acceptable(boat, trial) { moved = trial }
+  }
+
   moved
 }
 
 // Returns whether any battery moved.
-fn improve_each(edit boat: Plan) -> Bool {
+fn improve_each(edit boat: Plan, priority: Priority) -> Bool {
   claim differs_only_in_batteries(old boat, boat)
 
   var has_moved = false
   for index in 0..boat.objects.size {
-    battery = boat.objects[index]
-    if battery.kind is not :battery { continue }
-    height = height_after_move(boat, battery)
-    at = better_spot(boat, index, height) else continue
-    boat.set_object(index, Object { ..battery, at, height }) catch _ {
-      panic("the search keeps to the deck")
-    }
-
-    has_moved = true
+    if improve(edit boat, index, priority) { has_moved = true }
   }
 
   has_moved
+}
+
+// Returns whether this object moved, which only a battery can.
+fn improve(edit boat: Plan, index: Size, priority: Priority) -> Bool {
+  claim differs_only_in_batteries(old boat, boat)
+
+  battery = boat.objects[index]
+  if battery.kind is not :battery { return false }
+  height = height_after_move(boat, battery)
+  at = better_spot(boat, index, height, priority) else return false
+  boat.set_object(index, Object { ..battery, at, height }) catch _ {
+    panic("the search keeps to the deck")
+  }
+
+  true
 }
 
 // On a boat with no roof, the rain isn't considered.
@@ -83,7 +115,7 @@ fn height_after_move(boat: Plan, battery: Object) -> Offset {
 }
 
 // Of the free spots that would do the most good, returns the nearest.
-fn better_spot(boat: Plan, index: Size, height: Offset) -> Spot? {
+fn better_spot(boat: Plan, index: Size, height: Offset, priority: Priority) -> Spot? {
   claim if result is some(at) {
     floor_under(boat, Object { ..boat.objects[index], at, height }) == 0
   }
@@ -95,7 +127,7 @@ fn better_spot(boat: Plan, index: Size, height: Offset) -> Spot? {
   var best_score = score_after_move(hull, loads, battery, battery.at, battery.height)
 
   // A battery comes in even if it upsets the balance, which later moves can restore.
-  if is_left_out(boat, battery) { best_score = (-1, 0) }
+  if priority is :shelter and is_left_out(boat, battery) { best_score = (-1, 0) }
   for at in grid(area_for(boat, battery)) {
     score = score_after_move(hull, loads, battery, at, height)
     distance = at.squared_distance(battery.at)

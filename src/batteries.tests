@@ -98,6 +98,38 @@ test "a battery that would still be as high as the roof stays on it" {
   expect suggest(boat) is none
 }
 
+// The first battery is out in the rain at the stern, and she needs it there to balance the books.
+fn with_counterweight(others: [Object]) -> Plan {
+  var boat = loaded(barge, [object(:battery, 600, spot(50, 0)), object(:books, 600, spot(950, 0))])
+  for other in others { boat.add_object(other) }
+  boat.set_roof(Roof { at: spot(500, 0), length: 300, width: 300, height: 210, weight: 1 })
+  boat
+}
+
+test "a battery that has to stay out doesn't keep others out, even two that only come in together" {
+  boat =
+    with_counterweight([object(:battery, 100, spot(150, 0)), object(:battery, 100, spot(850, 0))])
+  moved = suggested(boat)
+  expect moved.objects[0] == boat.objects[0] and clearance(moved) == clearance(boat)
+  expect moved.objects[2..].all(battery => 375 <= battery.at.along <= 625)
+}
+
+test "a battery that has to stay out doesn't stop a sheltered one from gaining clearance" {
+  boat = with_counterweight([object(:battery, 100, spot(500, 100))])
+  moved = suggested(boat)
+  expect moved.objects[0] == boat.objects[0] and judge(moved).is_better_than(judge(boat))
+}
+
+test "what one battery gains is spent on bringing in another" {
+  boat = with_counterweight([
+    object(:battery, 50, spot(150, 0)),
+    object(:books, 50, spot(850, 0)),
+    object(:battery, 50, spot(500, 130)),
+  ])
+  moved = suggested(boat)
+  expect moved.objects[0] == boat.objects[0] and 375 <= moved.objects[2].at.along <= 625
+}
+
 test "a lean that takes several moves to cure is cured" {
   boat = loaded(barge, List.filled(8, object(:battery, 400, spot(900, 130))))
   expect judge(boat) is :warning(_, _) and clearance(suggested(boat)) is some(mm) and mm >= 490

@@ -487,6 +487,10 @@ test "s doesn't send a battery out into the rain to balance a crate" {
   check_offers_nothing(with_short_roof([crate(), battery_at(425)]), 563)
 }
 
+test "s leaves a battery out in the rain if bringing it in would lower the clearance" {
+  check_offers_nothing(with_short_roof([crate(), battery_at(150)]), 565)
+}
+
 test "s sends a battery in the hold beyond the roof, and says nothing of the rain" {
   boat = with_short_roof([crate(), battery_at(600, -30)])
   expect offered_moves(boat, 561, 565) == ["Battery (no. 2) to 1.50 m from stern, centre"]
