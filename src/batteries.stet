@@ -2,6 +2,7 @@
 //
 // It moves one battery at a time to its best free spot on a grid, until no move gains a millimetre
 // or brings a battery in. So it finds a good arrangement, which may not be the best one.
+import ./area { Area }
 import ./plan { Hull, Object, Offset, Plan, Situation, Spot, pupil_size }
 import ./scenes { Scene }
 import ./stability { nm_per_mm }
@@ -11,19 +12,12 @@ import ./weights { Totals }
 // The centre of a usual battery that stands on the deck. None is brought down lower than this.
 const standing_height = 15
 
-// The grid's spacing in centimetres, which grows on a deck that would need more steps than this.
-const finest_step = 10
-const max_steps = 150
-
 // Higher is better. The first part is 0 if the boat sinks or is unstable, 1 for another warning and
 // 2 for a clearance, and the second part measures progress within that.
 type Score = (Int, i128)
 
 // Whether a battery that's out in the rain comes in whatever it costs, or only for a gain.
 type Priority = shelter | clearance
-
-// A rectangle of spots for a battery's centre, including its edges. It's empty if they cross.
-data Area { stern: Int, bow: Int, port: Int, starboard: Int }
 
 // Returns the plan with its batteries moved, or none if no move helps, or if a warning would
 // remain.
@@ -122,19 +116,28 @@ fn better_spot(boat: Plan, index: Size, height: Offset, priority: Priority) -> S
 
   hull = boat.hull
   battery = boat.objects[index]
+  lowered = Object { ..battery, height }
+  area = try area_for(boat, lowered)
+  taken = taken_areas(boat, index, lowered)
+  var spots = area.grid()
+
+  // The grid mustn't be what keeps a battery out in the rain.
+  if is_left_out(boat, battery) {
+    spots.push(try area.nearest_spot(battery.at))
+    if not spots.any(at => is_free(taken, at)) { spots = area.gaps(taken) }
+  }
+
   loads = scenes.tested(boat).map(scene => weights.totals(boat, scene))
   var best: Spot? = none, best_distance = 0
   var best_score = score_after_move(hull, loads, battery, battery.at, battery.height)
 
   // A battery comes in even if it upsets the balance, which later moves can restore.
   if priority is :shelter and is_left_out(boat, battery) { best_score = (-1, 0) }
-  for at in grid(area_for(boat, battery)) {
+  for at in spots {
     score = score_after_move(hull, loads, battery, at, height)
     distance = at.squared_distance(battery.at)
     is_better = score > best_score or (score == best_score and distance < best_distance)
-    if not is_better { continue }
-    placed = Object { ..battery, at, height }
-    if not is_left_out(boat, placed) and is_free(boat, index, placed) {
+    if is_better and is_free(taken, at) and not is_left_out(boat, Object { ..lowered, at }) {
       (best, best_score, best_distance) = (at, score, distance)
     }
   }
@@ -142,8 +145,11 @@ fn better_spot(boat: Plan, index: Size, height: Offset, priority: Priority) -> S
   best
 }
 
+fn is_free(taken: [Area], at: Spot) -> Bool { not taken.any(area => area.has(at)) }
+
 // Where all of the battery is within the deck's outline, and any roof's unless it's in the hold.
-fn area_for(boat: Plan, battery: Object) -> Area {
+// There's nowhere for one that's as high as the roof.
+fn area_for(boat: Plan, battery: Object) -> Area? {
   half_length = battery.length.ceil_div(2)
   reach = boat.hull.beam / 2 - battery.width.ceil_div(2)
   deck = Area {
@@ -155,6 +161,7 @@ fn area_for(boat: Plan, battery: Object) -> Area {
 
   roof = boat.roof else return deck
   if battery.height < 0 { return deck }
+  if battery.height >= roof.height { return none }
 
   spare_along = (roof.length - battery.length).floor_div(2)
   spare_across = (roof.width - battery.width).floor_div(2)
@@ -166,38 +173,23 @@ fn area_for(boat: Plan, battery: Object) -> Area {
   }
 }
 
-fn grid(area: Area) -> List<Spot> {
-  var spots = List<Spot>()
-  for along in steps(area.stern, area.bow) {
-    for across in steps(area.port, area.starboard) { spots.push(Spot { along, across }) }
-  }
-
-  spots
-}
-
-// Both ends, and round numbers between them.
-fn steps(low: Int, high: Int) -> List<Int> {
-  if low > high { return [] }
-  step = finest_step * ((high - low) / (finest_step * max_steps) + 1)
-  var values: List<Int> = [low]
-  for value in (low.floor_div(step) + 1) * step..high by step { values.push(value) }
-  values + [high]
-}
-
-// A spot is taken by an object on the same level, or by a pupil in any marked situation. A rush
-// ignores what's in its way.
-fn is_free(boat: Plan, index: Size, battery: Object) -> Bool {
+// Where the battery's centre can't go, because of an object on the same level, or a pupil in any
+// marked situation. A rush ignores what's in its way.
+fn taken_areas(boat: Plan, index: Size, battery: Object) -> List<Area> {
+  var taken = List<Area>()
   for other_index, other in boat.objects {
     if other_index == index or is_parted_from(boat, battery, other) { continue }
-    if overlaps(battery, other.at, other.length, other.width) { return false }
+    taken.push(overlap_area(battery, other.at, other.length, other.width))
   }
 
-  battery.height < 0
-    or not boat.pupils.any(
-      pupil => Situation.all.any(
-        situation => overlaps(battery, pupil.spot(situation), pupil_size, pupil_size)
-      )
-    )
+  if battery.height < 0 { return taken }
+  for pupil in boat.pupils {
+    for situation in Situation.all {
+      taken.push(overlap_area(battery, pupil.spot(situation), pupil_size, pupil_size))
+    }
+  }
+
+  taken
 }
 
 // Whether the deck or the roof is between them.
@@ -206,9 +198,14 @@ fn is_parted_from(boat: Plan, battery: Object, other: Object) -> Bool {
     or (boat.roof is some(roof) and battery.height < roof.height and roof.carries(other))
 }
 
-fn overlaps(battery: Object, at: Spot, length: Int, width: Int) -> Bool {
-  2 * (battery.at.along - at.along).abs() < battery.length + length
-    and 2 * (battery.at.across - at.across).abs() < battery.width + width
+fn overlap_area(battery: Object, at: Spot, length: Int, width: Int) -> Area {
+  (along, across) = ((battery.length + length - 1) / 2, (battery.width + width - 1) / 2)
+  Area {
+    stern: at.along - along,
+    bow: at.along + along,
+    port: at.across - across,
+    starboard: at.across + across,
+  }
 }
 
 // The score of the worst scene.

@@ -98,6 +98,34 @@ test "a battery that would still be as high as the roof stays on it" {
   expect suggest(boat) is none
 }
 
+test "a battery is brought into a gap that just fits it, wherever the grid falls" {
+  (along, across, is_tight) = (each(500, 503), each(0, 4), each(false, true))
+  var boat = loaded(barge, [object(:battery, 50, spot(900, 100))])
+  for (forward, starboard) in [(-50, 0), (50, 0), (0, -30), (0, if is_tight { 29 } else { 30 })] {
+    boat.add_object(object(:bench, 1, spot(along + forward, across + starboard)))
+  }
+
+  boat.set_roof(Roof { at: spot(500, 0), length: 100, width: 60, height: 210, weight: 1 })
+  if is_tight {
+    expect suggest(boat) is none
+  } else {
+    expect suggested(boat).objects[0].at == spot(along, across)
+  }
+}
+
+test "a battery goes straight in, if every spot on the grid would cost clearance" {
+  var boat =
+    loaded(barge, [object(:battery, 2000, spot(676, 45)), object(:books, 2000, spot(325, -45))])
+  boat.set_roof(Roof { at: spot(500, 0), length: 400, width: 300, height: 210, weight: 1 })
+  expect suggested(boat).objects[0].at == spot(675, 45)
+}
+
+test "a roof that just fits one battery gets one, and the other stays where it is" {
+  var boat = loaded(barge, [900, 800].map(along => object(:battery, 50, spot(along, 100))))
+  boat.set_roof(Roof { at: spot(503, -7), length: 50, width: 30, height: 210, weight: 1 })
+  expect suggested(boat).objects.map(battery => battery.at) == [spot(503, -7), spot(800, 100)]
+}
+
 // The first battery is out in the rain at the stern, and she needs it there to balance the books.
 fn with_counterweight(others: [Object]) -> Plan {
   var boat = loaded(barge, [object(:battery, 600, spot(50, 0)), object(:books, 600, spot(950, 0))])

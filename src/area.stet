@@ -1,0 +1,62 @@
+// The spots that are worth trying in a rectangle of the deck.
+import ./plan { Spot }
+
+// The grid's spacing in centimetres, which grows on a deck that would need more steps than this.
+const finest_step = 10
+const max_steps = 150
+
+// It includes its edges, and is empty if they cross.
+pub data Area { stern: Int, bow: Int, port: Int, starboard: Int }
+
+pub fn Area.has(self, spot: Spot) -> Bool {
+  @stern <= spot.along <= @bow and @port <= spot.across <= @starboard
+}
+
+pub fn Area.nearest_spot(self, to: Spot) -> Spot? {
+  if @stern > @bow or @port > @starboard { return none }
+  Spot { along: to.along.clamp(@stern, @bow), across: to.across.clamp(@port, @starboard) }
+}
+
+pub fn Area.grid(self) -> List<Spot> {
+  var spots = List<Spot>()
+  for along in steps(@stern, @bow) {
+    for across in steps(@port, @starboard) { spots.push(Spot { along, across }) }
+  }
+
+  spots
+}
+
+// Both ends, and round numbers between them.
+fn steps(low: Int, high: Int) -> List<Int> {
+  if low > high { return [] }
+  step = finest_step * ((high - low) / (finest_step * max_steps) + 1)
+  var values: List<Int> = [low]
+  for value in (low.floor_div(step) + 1) * step..high by step { values.push(value) }
+  values + [high]
+}
+
+// Spots that aren't taken, at the ends of each gap. There are some if any spot is free, however the
+// grid falls, since a free spot can slide aft and then sideways until it meets an edge.
+pub fn Area.gaps(self, taken: [Area]) -> List<Spot> {
+  edges = [@stern, @bow] + taken.flat_map(other => [other.stern - 1, other.bow + 1])
+  from_port = taken.sorted_by(other => other.port)
+  var spots = List<Spot>()
+  for along in Set.of(edges.filter(edge => @stern <= edge <= @bow)) {
+    var start = @port
+    for other in from_port {
+      if other.port > @starboard or start > @starboard { break }
+      if not (other.stern <= along <= other.bow) { continue }
+      if start < other.port {
+        for across in [start, other.port - 1] { spots.push(Spot { along, across }) }
+      }
+
+      start = max(start, other.starboard + 1)
+    }
+
+    if start <= @starboard {
+      for across in [start, @starboard] { spots.push(Spot { along, across }) }
+    }
+  }
+
+  spots
+}
