@@ -60,10 +60,11 @@ fn shelter_some(boat: Plan) -> Plan {
     if not is_left_out(moved, moved.objects[index]) { continue }
     var trial = copy moved
     if not improve(edit trial, index, :shelter) { continue }
-    while improve_each(edit trial, :clearance) {}
+    while not is_acceptable(boat, trial) and improve_each(edit trial, :clearance) {}
     if is_acceptable(boat, trial) { moved = trial }
   }
 
+  while improve_each(edit moved, :clearance) {}
   moved
 }
 
@@ -127,13 +128,21 @@ fn better_spot(boat: Plan, index: Size, height: Offset, priority: Priority) -> S
     if not spots.any(at => is_free(taken, at)) { spots = area.gaps(taken) }
   }
 
-  loads = scenes.tested(boat).map(scene => weights.totals(boat, scene))
+  var loads = scenes.tested(boat).map(scene => weights.totals(boat, scene))
   var best: Spot? = none, best_distance = 0
   var best_score = score_after_move(hull, loads, battery, battery.at, battery.height)
 
   // A battery comes in even if it upsets the balance, which later moves can restore.
   if priority is :shelter and is_left_out(boat, battery) { best_score = (-1, 0) }
   for at in spots {
+    // One scene is enough to rule a spot out. It's likely to rule out the next too, so it goes
+    // first.
+    if loads.find_where(load => score_after_move(hull, [load], battery, at, height) < best_score)
+        is some(worse) {
+      loads.swap(0, worse)
+      continue
+    }
+
     score = score_after_move(hull, loads, battery, at, height)
     distance = at.squared_distance(battery.at)
     is_better = score > best_score or (score == best_score and distance < best_distance)

@@ -55,17 +55,35 @@ def clearance(page):
     return int(page.split("Clearance ")[1].split()[0])
 
 
-with open("boat.json", "w") as file:
-    json.dump({
-        "hull": {"length": 10000, "beam": 10000, "depth": 300, "weight": 1000000, "centre_height": 100},
-        "objects": [thing("bench", spot(n, -600), 5000) for n in range(BENCHES)]
-        + [thing("battery", spot(n, 4000), 10000) for n in range(BATTERIES)],
-        "pupils": [
-            {"lessons": spot(n, -1000), "boarding": spot(n, 2000), "dismissal": spot(n, -4000), "height": 75, "weight": 30}
-            for n in range(PUPILS)
-        ],
-    }, file)
+def write_boat(benches_across, **more):
+    with open("boat.json", "w") as file:
+        json.dump({
+            "hull": {"length": 10000, "beam": 10000, "depth": 300, "weight": 1000000, "centre_height": 100},
+            "objects": [thing("bench", spot(n, benches_across), 5000) for n in range(BENCHES)]
+            + [thing("battery", spot(n, 4000), 10000) for n in range(BATTERIES)],
+            "pupils": [
+                {"lessons": spot(n, -1000), "boarding": spot(n, 2000), "dismissal": spot(n, -4000), "height": 75, "weight": 30}
+                for n in range(PUPILS)
+            ],
+            **more,
+        }, file)
 
+
+def count_brought_in(benches_across, roof_across):
+    """Accepts a suggestion under a roof that's 40 m wide, and that no battery starts under."""
+    roof = {"at": {"along": 5000, "across": roof_across}, "length": 10000, "width": 4000, "height": 210, "weight": 1}
+    write_boat(benches_across, roof=roof, needed_mm=100)
+    had = clearance(printed())
+    use([("s", "Suggested"), ("\rw", "Wrote")])
+    assert clearance(printed()) >= had
+    with open("boat.json") as file:
+        batteries = json.load(file)["objects"][BENCHES:]
+    moved = [battery["at"] for n, battery in enumerate(batteries) if battery["at"] != spot(n, 4000)]
+    assert all(abs(at["across"] - roof_across) + 15 <= 2000 for at in moved)
+    return len(moved)
+
+
+write_boat(benches_across=-600)
 before = printed()
 assert before.count(f"Weight 7060000 kg, with {BENCHES + BATTERIES:,} objects and {PUPILS:,} pupils") == 3
 
@@ -79,3 +97,8 @@ with open("survey-plan.txt") as file:
     page = file.read()
 assert "PASS: 1000 mm needed. She takes 500 pupils or more." in page
 assert clearance(page) == clearance(printed()) < suggested
+
+assert count_brought_in(benches_across=-600, roof_across=0) == BATTERIES
+
+# Here the batteries balance the benches, so she can't afford to have them all under the roof.
+assert 0 < count_brought_in(benches_across=-1400, roof_across=-2000) < BATTERIES
