@@ -24,6 +24,20 @@ type Priority = shelter | clearance
 pub fn suggest(boat: Plan) -> Plan? {
   claim if result is some(moved) { differs_only_in_batteries(boat, moved) }
 
+  // On a boat with a roof, every battery that's moved ends up sheltered.
+  claim if result is some(moved) and boat.roof is not none {
+    every index, was in boat.objects {
+      moved.objects[index] == was or plan.is_sheltered(moved, moved.objects[index])
+    }
+  }
+
+  // On any boat, nothing that was dry gets wet.
+  claim if result is some(moved) {
+    every index, was in boat.objects {
+      if plan.is_sheltered(boat, was) { plan.is_sheltered(moved, moved.objects[index]) }
+    }
+  }
+
   // Only what's on the roof changes height, and nothing has to get shorter to go where it's sent.
   claim if result is some(moved) {
     every index, was in boat.objects {
@@ -112,7 +126,7 @@ fn height_after_move(boat: Plan, battery: Object) -> Offset {
 // Of the free spots that would do the most good, returns the nearest.
 fn better_spot(boat: Plan, index: Size, height: Offset, priority: Priority) -> Spot? {
   claim if result is some(at) {
-    floor_under(boat, Object { ..boat.objects[index], at, height }) == 0
+    may_be_sent(boat, Object { ..boat.objects[index], at, height })
   }
 
   hull = boat.hull
@@ -240,7 +254,7 @@ fn score_of(hull: Hull, load: Totals) -> Score {
   (1, -dip / nm_per_mm)
 }
 
-// Batteries may be in new places, none of which is on the roof. Everything else is as it was.
+// Batteries may be in new places that they may be sent to. Everything else is as it was.
 spec fn differs_only_in_batteries(before: Plan, after: Plan) -> Bool {
   plan.keeps_hull_and_roof(before, after)
     and after.pupils == before.pupils
@@ -250,9 +264,14 @@ spec fn differs_only_in_batteries(before: Plan, after: Plan) -> Bool {
       now == was
         or (was.kind is :battery
           and now == Object { ..was, at: now.at, height: now.height }
-          and floor_under(before, now) == 0
+          and may_be_sent(before, now)
           and now.height == min(was.height, max(was.height - floor_under(before, was), 15)))
     }
+}
+
+// It isn't on the roof, and it's sheltered if there is one.
+spec fn may_be_sent(boat: Plan, battery: Object) -> Bool {
+  floor_under(boat, battery) == 0 and (boat.roof is none or plan.is_sheltered(boat, battery))
 }
 
 // The roof's height if the object is on the roof, which means over it and at least as high. For any

@@ -285,6 +285,41 @@ test "a battery is only ever sent where it's dry, and there's room for all of it
   }
 }
 
+test "a battery is left out only if it has no dry place, or each would lower the clearance" (
+  from: Place,
+  books: Place,
+  tier: Tier,
+) {
+  set_time_limit(120s)
+  cover = each(Cover.bow, :stern, :whole)
+  var boat = loaded(Hull { ..barge, length: 400, beam: 200, weight: 2000 }, [
+    object(:battery, 40, spot(from.0, from.1), tier.height),
+    object(:books, 40, spot(books.0, books.1)),
+  ])
+  boat.set_roof(Roof {
+    at: spot(cover.along, 0),
+    length: cover.length,
+    width: 200,
+    height: cover.height,
+    weight: 1,
+  })
+
+  var battery = (suggest(boat) else boat).objects[0]
+  if is_dry(cover, battery) { return }
+
+  expect battery == boat.objects[0]
+  now = judge(boat)
+  if is_on(cover, battery) { battery.height -= cover.height }
+  for along in 0..=400 by 10 {
+    for across in -100..=100 by 10 {
+      battery.at = spot(along, across)
+      if not is_dry(cover, battery) or not has_room(boat, cover, 0, battery) { continue }
+      boat.set_object(0, battery)
+      expect now.is_better_than(judge(boat))
+    }
+  }
+}
+
 type Height = Int where -80 <= it <= 500
 
 test "a battery that's moved ends off the roof, and is lower only if it was on it" (

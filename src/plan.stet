@@ -221,6 +221,8 @@ pub fn Plan.level_of(self, object: Object) -> Level {
 
 // Whether the deck or the roof keeps the rain off all of it.
 pub fn Plan.shelters(self, object: Object) -> Bool {
+  claim result == is_sheltered(self, object)
+
   if object.height < 0 { return true }
   roof = @roof else return false
   object.height < roof.height
@@ -243,6 +245,17 @@ pub fn Plan.move(edit self, thing: Thing, situation: Situation, to: Spot) {
 
 pub spec fn is_on_deck(hull: Hull, spot: Spot) -> Bool {
   0 <= spot.along <= hull.length and 2 * spot.across.abs() <= hull.beam
+}
+
+// It's in the hold, or it's lower than the roof and none of its edges is beyond the roof's.
+pub spec fn is_sheltered(boat: Plan, object: Object) -> Bool {
+  object.height < 0
+    or (boat.roof is some(roof)
+      and object.height < roof.height
+      and 2 * object.at.along - object.length >= 2 * roof.at.along - roof.length
+      and 2 * object.at.along + object.length <= 2 * roof.at.along + roof.length
+      and 2 * object.at.across - object.width >= 2 * roof.at.across - roof.width
+      and 2 * object.at.across + object.width <= 2 * roof.at.across + roof.width)
 }
 
 pub spec fn spot_in(pupil: Pupil, situation: Situation) -> Spot {
