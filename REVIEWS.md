@@ -34,3 +34,37 @@ README.md or NOTES.md names each of these, so I don't count them as bugs.
 - A Bengali name, which is kept, and Bengali digits, which are refused with a message.
 - A file that's cut short, empty, behind a link, piped in, in a missing folder, or replaced while in use. `--plan` as a link to the boat's file.
 - The largest boat of test/large.py. `s` took 14 s at worst, with 100 batteries that can't all come in.
+
+## 2027-01-07, second review, at 7e6dde7
+One more bug, also in `s`. The code hasn't changed since the review above, so its bug is still open. I found no wrong clearance, lost work or crash.
+
+### Bug: `s` moves a dry battery into the only free sheltered place, and leaves another in the rain
+**Input.** Open this file and press `s`. It's the bare boat with a small roof that has room for two usual batteries, end to end. One is under it, at its aft end. The other is outside.
+
+    {"hull": {"length": 1200, "beam": 320, "depth": 70, "weight": 4200, "centre_height": 35},
+     "roof": {"at": {"along": 600, "across": 0}, "length": 120, "width": 40, "height": 100, "weight": 20},
+     "objects": [
+      {"kind": "battery", "name": "Battery", "at": {"along": 565, "across": 0}, "length": 50, "width": 25, "height": 15, "weight": 55},
+      {"kind": "battery", "name": "Battery", "at": {"along": 100, "across": 100}, "length": 50, "width": 25, "height": 15, "weight": 55}],
+     "pupils": []}
+
+**Right answer.** `s` brings no. 2 in, with a line that ends ", out of the rain". She has 580 mm now. With no. 2 on the centreline, 6.35 m from the stern, it's sheltered and overlaps nothing, and the program gives 587 mm. The ticket says that `s` brings in each battery that has a free sheltered place. With the two batteries listed in the other order, `s` does bring it in, for 587 mm.
+
+**What it did.** It offered only "Battery (no. 1) to 6.00 m from stern, 0.07 m to port", for 581 mm. That's the middle of the roof, so there's no longer room for no. 2, which stays in the rain unmentioned. After Enter, `s` says "No better places were found for the batteries."
+
+README.md allows that "where room is short, the search may miss an arrangement that would shelter more". I count this all the same. Nothing had to be rearranged, coming in gains clearance, and it's the suggestion that takes the place away. It isn't the bug above, where the place stays free. It happened on 106 of 1,680 boats that I laid out like this one, and on 5 of 1,000 random boats with a small roof.
+
+### For the owner to decide
+README.md or NOTES.md allows each of these, so I don't count them as bugs.
+1. **Raising the roof leaves behind what's on it, and nothing says so.** In the example, put battery 14 on the roof, 2.25 m up and 6.00 m from the stern. Raise the roof from 2.10 to 2.50 m. The battery and the solar panels keep their heights, as rule 8 asks, so they're now counted 0.40 m too low. `s` takes the battery to be sheltered, and moves it along at 2.25 m without bringing it down. Should they go up with the roof, or should the screen say that they didn't?
+2. **`s` can miss a way to clear a warning.** Take a hull of 10.00 x 2.40 m, 0.60 m deep and 800 kg, its centre 0.30 m up, with no roof and 300 mm needed. Put eight usual batteries on the centreline, every 0.60 m from 2.90 m. Put 20 usual pupils in five rows, every 0.40 m from 7.80 m, at 0.20 and 0.60 m to each side. They board 0.20 m further forward, and leave 0.20 m further aft. The bottom lifts out in a rush, and `s` finds no places. Side by side, 0.25 m from the stern, the batteries give 448 mm and a PASS, though with "She takes no pupils." It errs on the safe side.
+3. **A suggestion can lower the number of pupils that she takes.** It did on 2 of 3,000 random boats, as from 15 to 14 while the clearance rose from 338 to 350 mm. The screen shows both counts. Does "worse off" in rule 4 cover the count?
+
+### What I tried
+- `s` in the built program on 3,000 random boats: with no roof or a small one, with batteries in the hold or on the roof, and with up to 40 pupils. 105 started with a warning. Each clearance after `s` agreed with sums of my own, and no battery was sent to a taken place. Where a warning stayed, no single move on a 10 cm grid would have cleared it.
+- Whether a suggestion that balances the class gives the empty boat a warning. It didn't, on some 30 light or lopsided boats.
+- 400 boats made of extreme sizes and weights, from 1 cm to 100 m and from 1 kg to 1,000 t, through `--print` and most keys.
+- Form entries such as "0,5", "1,200", ".5", "1e1" and "0.125". Names with joiners, as Bengali needs, and with quotes. Typing ahead, and pasting.
+- Files with a key twice, two plans in one, a byte order mark, CRLF, nulls and fractions. File names in Bengali, with a newline, and of 255 bytes. A boat that's saved as survey-plan.txt.
+- Closing the terminal just after a change, a kill while a form is open or a key is held, and deleting the file while it's in use.
+- `--plan` as a pipe, a folder, a link to nothing, and a hard link to the boat's file.
