@@ -120,6 +120,15 @@ test "a battery goes straight in, if every spot on the grid would cost clearance
   expect suggested(boat).objects[0].at == spot(675, 45)
 }
 
+test "a battery comes in at the very edge of a deck whose width is odd" {
+  var boat = loaded(Hull { ..barge, beam: 301 }, [
+    Object { ..object(:battery, 50, spot(900, 138)), width: 25 },
+    Object { ..object(:bench, 1, spot(500, 0)), width: 251 },
+  ])
+  boat.set_roof(Roof { at: spot(500, 0), length: 50, width: 301, height: 210, weight: 1 })
+  expect suggested(boat).objects[0].at == spot(500, 138)
+}
+
 test "a roof that just fits one battery gets one, and the other stays where it is" {
   var boat = loaded(barge, [900, 800].map(along => object(:battery, 50, spot(along, 100))))
   boat.set_roof(Roof { at: spot(503, -7), length: 50, width: 30, height: 210, weight: 1 })

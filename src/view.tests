@@ -405,11 +405,13 @@ fn battery_at(along: Offset, height: Offset = 15) -> Object {
   usual_battery(55, spot(along, 0), height)
 }
 
-fn with_short_roof(objects: [Object]) -> Plan {
+fn with_roof(roof: Roof, objects: [Object]) -> Plan {
   var boat = loaded(example.bare_boat().hull, objects)
-  boat.set_roof(short_roof)
+  boat.set_roof(roof)
   boat
 }
+
+fn with_short_roof(objects: [Object]) -> Plan { with_roof(short_roof, objects) }
 
 // Returns the lines in the list of moves, having checked the clearances before and after them.
 fn offered_moves(boat: Plan, now_mm: Int, after_mm: Int) -> List<Text> {
@@ -506,6 +508,30 @@ test "s leaves a battery where it is if the roof is too short to shelter it" {
   var boat = with_short_roof([battery_at(100)])
   boat.set_roof(Roof { ..short_roof, length: 40 })
   check_offers_nothing(boat, 576)
+}
+
+fn check_brings_one_in(boat: Plan, now_mm: Int) {
+  offer = after(boat, "s").1
+  expect offer.contains("Now: Clearance {now_mm} mm") and offer.count(", out of the rain") == 1
+  expect verdict.judge(after(boat, "s\r").0.boat) is :clear(found) and found.millimetres >= now_mm
+}
+
+test "s brings a battery into an aisle between two benches" {
+  benches = [-70, 60].map(across => Object {
+    ..object(:bench, 100, spot(600, across), 30),
+    length: 400,
+    width: 100,
+  })
+
+  check_brings_one_in(with_short_roof(benches + [battery_at(300)]), 572)
+}
+
+test "s brings a battery in, when only a few centimetres of the deck keep the clearance" {
+  boat = with_roof(Roof { ..short_roof, at: spot(680, 0), length: 120, width: 360 }, [
+    Object { ..object(:other, 20, spot(400, 40), 30), width: 50 },
+    usual_battery(55, spot(400, -60), 15),
+  ])
+  check_brings_one_in(boat, 576)
 }
 
 test "a battery can still be carried out into the rain by hand" {
