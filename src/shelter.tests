@@ -1,0 +1,133 @@
+// Checks which batteries a suggestion leaves in the rain, by trying every centimetre under the
+// roof. The boats are toys, so that it's quick.
+import random { Rng }
+import ./batteries
+import ./plan { Hull, Kind, Object, Plan, Pupil, Roof, Spot }
+import ./samples { pupil, spot }
+import ./verdict { judge }
+
+fn between(edit rng: Rng, low: Int, high: Int) -> Int { low + rng.below(high - low + 1) }
+
+fn spot_within(edit rng: Rng, reach: Int) -> Spot {
+  spot(100 + between(edit rng, -2 * reach, 2 * reach), between(edit rng, -reach, reach))
+}
+
+// It's on the deck, in the hold or as high as the roof, and is often near the middle.
+fn any_object(edit rng: Rng, kind: Kind) -> Object {
+  reach = [8, 40][rng.below(2)]
+  Object {
+    kind,
+    name: kind.name,
+    at: spot_within(edit rng, reach),
+    length: between(edit rng, 8, 20),
+    width: between(edit rng, 8, 16),
+    height: [15, 15, 15, 15, -5, 45][rng.below(6)],
+    weight: between(edit rng, 1, 12),
+  }
+}
+
+// Its roof is short of room, and she's often balanced as she stands, so that few places serve.
+fn crowded_boat(edit rng: Rng) -> Plan {
+  beam = between(edit rng, 80, 101)
+  var boat = Plan.new(Hull { length: 200, beam, depth: 25, weight: 120, centre_height: 5 })
+  reach = [4, 4, 40][rng.below(3)]
+  boat.set_roof(Roof {
+    at: spot_within(edit rng, reach),
+    length: between(edit rng, 20, 50),
+    width: between(edit rng, 14, 30),
+    height: 40,
+    weight: 1,
+  })
+
+  for _ in 0..between(edit rng, 1, 6) {
+    battery = any_object(edit rng, :battery)
+    boat.add_object(battery)
+    opposite = spot(200 - battery.at.along, -battery.at.across)
+    if rng.below(2) == 0 {
+      boat.add_object(Object { ..battery, kind: :books, at: opposite, height: -5 })
+    }
+  }
+
+  for _ in 0..rng.below(3) { boat.add_object(any_object(edit rng, :bench)) }
+  if rng.below(2) == 0 {
+    child = pupil(spot_within(edit rng, 40), 2, 10)
+    boat.add_pupil(Pupil { ..child, boarding: spot_within(edit rng, 40) })
+    if rng.below(2) == 0 { boat.set_needed(0) }
+  }
+
+  boat
+}
+
+fn roof_of(boat: Plan) -> Roof { boat.roof else panic("these boats have roofs") }
+
+fn is_on_roof(roof: Roof, thing: Object) -> Bool {
+  thing.height >= roof.height
+    and 2 * (thing.at.along - roof.at.along).abs() <= roof.length
+    and 2 * (thing.at.across - roof.at.across).abs() <= roof.width
+}
+
+fn is_within(battery: Object, middle: Spot, length: Int, width: Int) -> Bool {
+  2 * (battery.at.along - middle.along).abs() + battery.length <= length
+    and 2 * (battery.at.across - middle.across).abs() + battery.width <= width
+}
+
+fn is_dry(roof: Roof, battery: Object) -> Bool {
+  battery.height < 0
+    or (battery.height < roof.height and is_within(battery, roof.at, roof.length, roof.width))
+}
+
+fn overlaps(battery: Object, at: Spot, length: Int, width: Int) -> Bool {
+  2 * (battery.at.along - at.along).abs() < battery.length + length
+    and 2 * (battery.at.across - at.across).abs() < battery.width + width
+}
+
+// Whether the battery at this index could stand like this, on the deck and under the roof.
+fn is_free(boat: Plan, index: Size, battery: Object) -> Bool {
+  for other_index, other in boat.objects {
+    if other_index == index or other.height < 0 or is_on_roof(roof_of(boat), other) { continue }
+    if overlaps(battery, other.at, other.length, other.width) { return false }
+  }
+
+  is_within(battery, spot(100, 0), 200, boat.hull.beam) and not boat.pupils.any(child => {
+    [child.lessons, child.boarding, child.dismissal].any(at => overlaps(battery, at, 30, 30))
+  })
+}
+
+// Whether moving just this battery of `layout` can shelter it, and do as well as `boat` does.
+fn can_come_in(boat: Plan, layout: Plan, index: Size) -> Bool {
+  (roof, had) = (roof_of(boat), judge(boat))
+  var battery = layout.objects[index], trial = copy layout
+  if is_on_roof(roof, battery) { battery.height = max(battery.height - roof.height, 15) }
+  for along in -roof.length / 2..=roof.length / 2 {
+    for across in -roof.width / 2..=roof.width / 2 {
+      battery.at = spot(roof.at.along + along, roof.at.across + across)
+      if not is_dry(roof, battery) or not is_free(layout, index, battery) { continue }
+      trial.set_object(index, battery)
+      answer = judge(trial)
+      if answer is :clear(_) and not had.is_better_than(answer) { return true }
+    }
+  }
+
+  false
+}
+
+fn outside(boat: Plan) -> List<Size> {
+  List.filled_by(boat.objects.size, index => Size(index)).filter(index => {
+    boat.objects[index].kind is :battery and not is_dry(roof_of(boat), boat.objects[index])
+  })
+}
+
+test "no battery that s leaves outside can come in" (seed: u64) {
+  set_time_limit(120s)
+  var rng = random.new(seed)
+  for _ in 0..100 {
+    boat = crowded_boat(edit rng)
+    moved = batteries.suggest(boat) else boat
+    for index in outside(moved) { expect not can_come_in(boat, moved, index) }
+
+    // Nor is that managed by sending one where there's no room.
+    for index, battery in moved.objects {
+      expect battery == boat.objects[index] or battery.height < 0 or is_free(moved, index, battery)
+    }
+  }
+}
