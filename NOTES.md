@@ -1,7 +1,7 @@
 # Notes
 
 ## Open questions about the spec
-- Bringing a battery out of the rain can lower the clearance, as when it balances a crate in the bow. The ticket says to bring in each one, but rule 4 says that a suggestion never leaves the boat worse off. Rule 4 is kept: `s` brings in those that it can without ending below the clearance that she has now, and leaves the others out without mentioning them. Should it give up clearance to keep them dry, and if so how much?
+None.
 
 ## Rules that must always hold
 1. Every situation and every rush counts the hull, the roof, each object and each pupil exactly once.
@@ -16,6 +16,8 @@
 10. I'm never told PASS, or that she takes a number of pupils, unless that class keeps the clearance that I asked for, with no warning, in every situation and every rush.
 11. Turning the rush test on never raises the clearance, removes a warning, or changes a spot that I marked.
 12. On a boat with a roof, every battery that a suggestion moves ends up sheltered.
+13. `s` never leaves a battery outside that can come in, after its moves or when it offers none. One can come in if there's a free sheltered place, to the centimetre, where moving it alone leaves no warning and at least the clearance that she had before `s`.
+14. A suggestion never sends a battery to a place that's taken.
 
 ## Other rules
 - Settled by the owner: a small angle is up to 7°, heel and trim together. A flat hull can leave the estimate's range sooner, so there's also a warning once a corner of the deck reaches the water, or a corner of the bottom lifts out of it.
@@ -24,6 +26,11 @@
 - Settled by the owner: the clearance is measured up the hull's side to the deck.
 - Settled by the owner: a plan with no pupils says "Add a pupil to see how many she takes.", even if it fails.
 - Settled by the owner: a battery may stand where pupils would run to in a rush.
+- Settled by the owner: `s` gives up no clearance to keep a battery dry, not even a millimetre.
+- Settled by the owner: "worse off" in rule 4 goes by the clearance or warning for the class as it's marked. The number of pupils that she takes may fall.
+- Settled by the owner: `s` may miss a way to clear a warning.
+- Settled by the owner: a rush goes only sideways.
+- Settled by the owner: the caution about lesson spots goes by the spots alone.
 - A boat whose GM is positive but under 150 mm gets a caution under its clearance. The caution about pupils who are still on their lesson spots comes after it, and leaves out a situation whose count is zero. A warning has no caution, and a caution changes no figure and refuses nothing.
 - A terminal that's too small for a clearance and all of its cautions says "Enlarge the terminal." in their place. While a form is open, the status line has three rows at most.
 - If several situations have warnings, the most serious is given: sinking, instability, a lean over 7°, the deck under water, and then the bottom lifting.
@@ -45,7 +52,7 @@
 - On a boat with a roof, a battery with no free sheltered place stays where it is. So does one that would still be as high as the roof. None is sent down into the hold, and batteries aren't packed together to make room for another.
 - A battery that a suggestion takes off the roof ends as far above the deck as it was above the roof, but no lower than 0.15 m, and is never raised.
 - There's no suggestion if a warning would remain, even with a battery out in the rain.
-- A suggestion may put a battery under something that's on the roof. Anything else above the deck is in the way.
+- A suggestion may put a battery under something that's on the roof. Anything else above the deck is in the way. A place is free only if all of the battery is within the deck's outline, even where the roof overhangs it.
 - The side and end views stretch the hull's depth, and magnify the lean up to four times, as their title says. It's by the same amount in every view, so turning the rush test on may lessen it.
 - On paper, only the builder's own names and the file's path may make a line pass 78 columns. If the centre of weight, a warning or a caution is too wide, its last phrase goes on a second line.
 - While the test is on, the paper lists each rush's lean or warning under its result, has a section for the worst rush, and explains the rush and the count under its method. While it's off, the result ends with "Rush to the rail: not tested".

@@ -12,8 +12,50 @@ pub fn Area.has(self, spot: Spot) -> Bool {
   @stern <= spot.along <= @bow and @port <= spot.across <= @starboard
 }
 
+fn Area.is_empty(self) -> Bool { @stern > @bow or @port > @starboard }
+
+fn Area.shared_with(self, other: Area) -> Area {
+  Area {
+    stern: max(@stern, other.stern),
+    bow: min(@bow, other.bow),
+    port: max(@port, other.port),
+    starboard: min(@starboard, other.starboard),
+  }
+}
+
+// Its port stern and starboard bow corners, unless it's empty.
+pub fn Area.corners(self) -> (Spot, Spot)? {
+  if @is_empty() { return none }
+  (Spot { along: @stern, across: @port }, Spot { along: @bow, across: @starboard })
+}
+
+// Cuts its longer side in two.
+pub fn Area.halves(self) -> (Area, Area) {
+  if @bow - @stern > @starboard - @port {
+    cut = (@stern + @bow).floor_div(2)
+    (Area { ..self, bow: cut }, Area { ..self, stern: cut + 1 })
+  } else {
+    cut = (@port + @starboard).floor_div(2)
+    (Area { ..self, starboard: cut }, Area { ..self, port: cut + 1 })
+  }
+}
+
+// Rectangles that hold just the spots that aren't taken.
+pub fn Area.without(self, taken: [Area]) -> List<Area> {
+  if @is_empty() { return [] }
+  near = taken.filter(other => not @shared_with(other).is_empty())
+  if near.is_empty() { return [self] }
+
+  // Things are often listed in rows, so the middle one divides the rest evenly.
+  hole = @shared_with(near[near.size / 2])
+  Area { ..self, bow: hole.stern - 1 }.without(near)
+    + Area { ..self, stern: hole.bow + 1 }.without(near)
+    + Area { ..hole, port: @port, starboard: hole.port - 1 }.without(near)
+    + Area { ..hole, port: hole.starboard + 1, starboard: @starboard }.without(near)
+}
+
 pub fn Area.nearest_spot(self, to: Spot) -> Spot? {
-  if @stern > @bow or @port > @starboard { return none }
+  if @is_empty() { return none }
   Spot { along: to.along.clamp(@stern, @bow), across: to.across.clamp(@port, @starboard) }
 }
 

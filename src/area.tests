@@ -20,4 +20,10 @@ test "the gaps are free, and there's one if any spot is" (blocks: List<(Edge, Sp
 
   gaps = area.gaps(taken)
   expect gaps.all(gap => free.has(gap)) and gaps.is_empty() == free.is_empty()
+
+  // What's left has each free spot once, and no others.
+  parts = area.without(taken)
+  expect free.all(spot => parts.count(part => part.has(spot)) == 1)
+  expect parts.sum(part => (part.bow - part.stern + 1) * (part.starboard - part.port + 1))
+    == free.size
 }

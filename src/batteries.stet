@@ -1,7 +1,8 @@
 // Looks for better places for the batteries, which are sheltered ones if the boat has a roof.
 //
 // It moves one battery at a time to its best free spot on a grid, until no move gains a millimetre
-// or brings a battery in. So it finds a good arrangement, which may not be the best one.
+// or brings a battery in. So it finds a good arrangement, which may not be the best one. For a
+// battery that's still outside, it then considers every centimetre.
 import ./area { Area }
 import ./plan { Hull, Object, Offset, Plan, Situation, Spot, pupil_size }
 import ./scenes { Scene }
@@ -54,6 +55,8 @@ pub fn suggest(boat: Plan) -> Plan? {
   var moved = boat
   while improve_each(edit moved, :shelter) {}
   if not is_acceptable(boat, moved) { moved = shelter_some(boat) }
+  if not is_acceptable(boat, moved) { moved = boat }
+  while bring_in_each(edit moved, clearance_to_keep(boat)) {}
   if moved == boat or not is_acceptable(boat, moved) { return none }
   moved
 }
@@ -61,6 +64,11 @@ pub fn suggest(boat: Plan) -> Plan? {
 fn is_acceptable(boat: Plan, moved: Plan) -> Bool {
   answer = judge(moved)
   answer is :clear(_) and not judge(boat).is_better_than(answer)
+}
+
+// The clearance that a suggestion has to keep. Any is better than a warning.
+fn clearance_to_keep(boat: Plan) -> Int {
+  if judge(boat) is :clear(now) { now.millimetres } else { 0 }
 }
 
 // For when bringing every battery in would leave the boat worse off. This gains what clearance it
@@ -170,11 +178,63 @@ fn better_spot(boat: Plan, index: Size, height: Offset, priority: Priority) -> S
 
 fn is_free(taken: [Area], at: Spot) -> Bool { not taken.any(area => area.has(at)) }
 
+// Returns whether any battery came in. That changes the balance, so another may then be able to.
+fn bring_in_each(edit boat: Plan, least_mm: Int) -> Bool {
+  claim differs_only_in_batteries(old boat, boat)
+
+  var has_moved = false
+  for index in 0..boat.objects.size {
+    battery = brought_in(boat, index, least_mm) else continue
+    boat.set_object(index, battery) catch _ { panic("the search keeps to the deck") }
+    has_moved = true
+  }
+
+  has_moved
+}
+
+// If this object is a battery that's left out, returns it in its best free sheltered place. That's
+// none only if each place would leave a warning, or less than this clearance.
+fn brought_in(boat: Plan, index: Size, least_mm: Int) -> Object? {
+  battery = boat.objects[index]
+  if battery.kind is not :battery or not is_left_out(boat, battery) { return none }
+  height = height_after_move(boat, battery)
+  lowered = Object { ..battery, height }
+  area = try area_for(boat, lowered)
+  loads = scenes.tested(boat).map(scene => weights.totals(boat, scene))
+  var best: Object? = none, goal: Score = (2, least_mm)
+  if best_case(boat.hull, loads, battery, area, height) < goal { return none }
+  for part in area.without(taken_areas(boat, index, lowered)) {
+    while spot_reaching(goal, boat.hull, loads, battery, part, height) is some(at) {
+      best = Object { ..lowered, at }
+      goal = (2, score_after_move(boat.hull, loads, battery, at, height).1 + 1)
+    }
+  }
+
+  best
+}
+
+// Returns a spot in the area that gives at least this score, if there is one.
+fn spot_reaching(
+  goal: Score,
+  hull: Hull,
+  loads: [Totals],
+  battery: Object,
+  area: Area,
+  height: Int,
+) -> Spot? {
+  nearest = try area.nearest_spot(battery.at)
+  if best_case(hull, loads, battery, area, height) < goal { return none }
+  if score_after_move(hull, loads, battery, nearest, height) >= goal { return nearest }
+  (first, second) = area.halves()
+  spot_reaching(goal, hull, loads, battery, first, height)
+    else spot_reaching(goal, hull, loads, battery, second, height)
+}
+
 // Where all of the battery is within the deck's outline, and any roof's unless it's in the hold.
 // There's nowhere for one that's as high as the roof.
 fn area_for(boat: Plan, battery: Object) -> Area? {
   half_length = battery.length.ceil_div(2)
-  reach = boat.hull.beam / 2 - battery.width.ceil_div(2)
+  reach = (boat.hull.beam - battery.width).floor_div(2)
   deck = Area {
     stern: half_length,
     bow: boat.hull.length - half_length,
@@ -233,15 +293,33 @@ fn overlap_area(battery: Object, at: Spot, length: Int, width: Int) -> Area {
 
 // The score of the worst scene.
 fn score_after_move(hull: Hull, loads: [Totals], battery: Object, to: Spot, height: Int) -> Score {
+  loads.map(before => score_of(hull, load_after_move(hull, before, battery, to, height))).min()
+    else panic("the marked situations always count")
+}
+
+// No spot in the area scores more than this, since each scene is taken to be as near to level as
+// any of them could bring it. For an area of one spot, it's that spot's score.
+fn best_case(hull: Hull, loads: [Totals], battery: Object, area: Area, height: Int) -> Score {
+  (low, high) = area.corners() else return (0, 0)
   loads
       .map(before => {
-        var load = before
-        load.add(hull, -battery.weight, battery.at, battery.height)
-        load.add(hull, battery.weight, to, height)
-        score_of(hull, load)
+        least = load_after_move(hull, before, battery, low, height)
+        most = load_after_move(hull, before, battery, high, height)
+        score_of(hull, Totals {
+          ..least,
+          forward: max(least.forward, min(most.forward, 0)),
+          starboard: max(least.starboard, min(most.starboard, 0)),
+        })
       })
       .min()
     else panic("the marked situations always count")
+}
+
+fn load_after_move(hull: Hull, before: Totals, battery: Object, to: Spot, height: Int) -> Totals {
+  var load = before
+  load.add(hull, -battery.weight, battery.at, battery.height)
+  load.add(hull, battery.weight, to, height)
+  load
 }
 
 fn score_of(hull: Hull, load: Totals) -> Score {
