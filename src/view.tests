@@ -534,6 +534,16 @@ test "s brings a battery in, when only a few centimetres of the deck keep the cl
   check_brings_one_in(boat, 576)
 }
 
+test "s doesn't move a dry battery into another's only dry place" {
+  roof = Roof { at: spot(600, 0), length: 120, width: 40, height: 100, weight: 20 }
+  (dry, wet) = (battery_at(565), usual_battery(55, spot(100, 100), 15))
+  boat = with_roof(roof, each([dry, wet], [wet, dry]))
+  expect offered_moves(boat, 580, 587).count(line => line.ends_with(", out of the rain")) == 1
+  expect not after(boat, "s").1.contains("Still in the rain")
+  moved = after(boat, "s\r").0.boat
+  expect moved.objects.all(battery => moved.shelters(battery))
+}
+
 test "a battery can still be carried out into the rain by hand" {
   boat = after(with_short_roof([battery_at(600)]), " {far_right.repeat(4)} ").0.boat
   expect boat.objects == [battery_at(1000)]
