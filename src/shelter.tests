@@ -81,27 +81,34 @@ fn overlaps(battery: Object, at: Spot, length: Int, width: Int) -> Bool {
     and 2 * (battery.at.across - at.across).abs() < battery.width + width
 }
 
-// Whether the battery at this index could stand like this, on the deck and under the roof.
+// Whether the battery at this index could stand like this, in the hold or under the roof.
 fn is_free(boat: Plan, index: Size, battery: Object) -> Bool {
   for other_index, other in boat.objects {
-    if other_index == index or other.height < 0 or is_on_roof(roof_of(boat), other) { continue }
+    is_deck_between = (battery.height < 0) != (other.height < 0)
+    if other_index == index or is_deck_between or is_on_roof(roof_of(boat), other) { continue }
     if overlaps(battery, other.at, other.length, other.width) { return false }
   }
 
-  is_within(battery, spot(100, 0), 200, boat.hull.beam) and not boat.pupils.any(child => {
+  if not is_within(battery, spot(100, 0), 200, boat.hull.beam) { return false }
+  battery.height < 0 or not boat.pupils.any(child => {
     [child.lessons, child.boarding, child.dismissal].any(at => overlaps(battery, at, 30, 30))
   })
 }
 
 // Whether moving just this battery of `layout` can shelter it, and do as well as `boat` does.
 fn can_come_in(boat: Plan, layout: Plan, index: Size) -> Bool {
+  can_come_in_among(boat, layout, index, layout)
+}
+
+// The same, with things in its way where `obstacles` has them.
+fn can_come_in_among(boat: Plan, layout: Plan, index: Size, obstacles: Plan) -> Bool {
   (roof, had) = (roof_of(boat), judge(boat))
   var battery = layout.objects[index], trial = copy layout
   if is_on_roof(roof, battery) { battery.height = max(battery.height - roof.height, 15) }
   for along in -roof.length / 2..=roof.length / 2 {
     for across in -roof.width / 2..=roof.width / 2 {
       battery.at = spot(roof.at.along + along, roof.at.across + across)
-      if not is_dry(roof, battery) or not is_free(layout, index, battery) { continue }
+      if not is_dry(roof, battery) or not is_free(obstacles, index, battery) { continue }
       trial.set_object(index, battery)
       answer = judge(trial)
       if answer is :clear(_) and not had.is_better_than(answer) { return true }
@@ -109,6 +116,14 @@ fn can_come_in(boat: Plan, layout: Plan, index: Size) -> Bool {
   }
 
   false
+}
+
+fn has_room_for_moves(boat: Plan, moved: Plan) -> Bool {
+  for index, battery in moved.objects {
+    if battery != boat.objects[index] and not is_free(moved, index, battery) { return false }
+  }
+
+  true
 }
 
 fn outside(boat: Plan) -> List<Size> {
@@ -126,8 +141,37 @@ test "no battery that s leaves outside can come in" (seed: u64) {
     for index in outside(moved) { expect not can_come_in(boat, moved, index) }
 
     // Nor is that managed by sending one where there's no room.
-    for index, battery in moved.objects {
-      expect battery == boat.objects[index] or battery.height < 0 or is_free(moved, index, battery)
+    expect has_room_for_moves(boat, moved)
+  }
+}
+
+test "no dry battery is moved so as to keep another out" (seed: u64) {
+  set_time_limit(120s)
+  var rng = random.new(seed)
+  for _ in 0..100 {
+    boat = crowded_boat(edit rng)
+    moved = batteries.suggest(boat) else continue
+
+    // In these layouts one dry battery is left alone, or all of them are.
+    var layouts = List<Plan>(), wet_moves = moved, dry_moves = copy boat
+    for index, was in boat.objects {
+      if moved.objects[index] == was or not is_dry(roof_of(boat), was) { continue }
+      var layout = moved
+      layout.set_object(index, was)
+      layouts.push(layout)
+      wet_moves.set_object(index, was)
+      dry_moves.set_object(index, moved.objects[index])
+    }
+
+    layouts.push(wet_moves)
+    for index in outside(moved) {
+      had_place = can_come_in(boat, boat, index)
+      if had_place { expect can_come_in_among(boat, boat, index, dry_moves) }
+      for layout in layouts {
+        if had_place or has_room_for_moves(boat, layout) {
+          expect not can_come_in(boat, layout, index)
+        }
+      }
     }
   }
 }
