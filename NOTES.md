@@ -17,7 +17,8 @@ None.
 11. Turning the rush test on never raises the clearance, removes a warning, or changes a spot that I marked.
 12. On a boat with a roof, every battery that a suggestion moves ends up sheltered.
 13. `s` never leaves a battery outside that can come in, after its moves or when it offers none. One can come in if there's a free sheltered place, to the centimetre, where moving it alone leaves no warning and at least the clearance that she had before `s`.
-14. A suggestion never sends a battery to a place that's taken.
+14. `s` never moves a dry battery so as to take the last such place from one that stays out.
+15. A suggestion never sends a battery to a place that's taken.
 
 ## Other rules
 - Settled by the owner: a small angle is up to 7°, heel and trim together. A flat hull can leave the estimate's range sooner, so there's also a warning once a corner of the deck reaches the water, or a corner of the bottom lifts out of it.
@@ -49,7 +50,7 @@ None.
 - The deck grows and shrinks at the bow, and evenly on both sides.
 - A thing is on the roof if its centre is over the roof and at least as high.
 - A battery is sheltered if it's in the hold, or if it's lower than the roof and its whole outline is within the roof's. Their edges may touch.
-- On a boat with a roof, a battery with no free sheltered place stays where it is. So does one that would still be as high as the roof. None is sent down into the hold, and batteries aren't packed together to make room for another.
+- On a boat with a roof, a battery with no free sheltered place stays where it is. So does one that would still be as high as the roof. None is sent down into the hold, and batteries aren't packed together to make room for another. One that comes in may take the last place from another that's outside.
 - A battery that a suggestion takes off the roof ends as far above the deck as it was above the roof, but no lower than 0.15 m, and is never raised.
 - There's no suggestion if a warning would remain, even with a battery out in the rain.
 - A suggestion may put a battery under something that's on the roof. Anything else above the deck is in the way. A place is free only if all of the battery is within the deck's outline, even where the roof overhangs it.

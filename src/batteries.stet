@@ -56,7 +56,7 @@ pub fn suggest(boat: Plan) -> Plan? {
   while improve_each(edit moved, :shelter) {}
   if not is_acceptable(boat, moved) { moved = shelter_some(boat) }
   if not is_acceptable(boat, moved) { moved = boat }
-  while bring_in_each(edit moved, clearance_to_keep(boat)) {}
+  moved = shelter_the_rest(boat, moved)
   if moved == boat or not is_acceptable(boat, moved) { return none }
   moved
 }
@@ -90,6 +90,93 @@ fn shelter_some(boat: Plan) -> Plan {
   moved
 }
 
+// Mends what the grid search found, so that no battery stays out that can come in, or whose place a
+// dry one took.
+fn shelter_the_rest(boat: Plan, found: Plan) -> Plan {
+  claim if differs_only_in_batteries(boat, found) { differs_only_in_batteries(boat, result) }
+
+  var mended = let_in(boat, found)
+
+  // Starting from where she stands moves no dry battery.
+  if takes_last_place(boat, mended) { mended = let_in(boat, boat) }
+  if mended == found { return mended }
+
+  // The balance has changed, so there may be more to gain.
+  var balanced = copy mended
+  while improve_each(edit balanced, :clearance) {}
+  balanced = let_in(boat, balanced)
+  if takes_last_place(boat, balanced) { mended } else { balanced }
+}
+
+// Brings in every battery that can come in, or that could if dry ones went back where they were.
+fn let_in(boat: Plan, found: Plan) -> Plan {
+  claim if differs_only_in_batteries(boat, found) { differs_only_in_batteries(boat, result) }
+
+  least_mm = clearance_to_keep(boat)
+  var moved = copy found
+  loop {
+    while bring_in_each(edit moved, least_mm) {}
+    outside = left_out(moved)
+    moved = without_dry_moves(boat, moved).first_where(layout => {
+      outside.any(index => can_come_in(layout, index, least_mm, among: layout))
+        and has_room_for_moves(boat, layout)
+    }) else return moved
+  }
+}
+
+// Whether a battery that could come in stays out, and the dry ones' moves are to blame.
+fn takes_last_place(boat: Plan, moved: Plan) -> Bool {
+  least_mm = clearance_to_keep(boat)
+  dry_moves = put_back(boat, moved, left_out(boat))
+  wet_moves = put_back(boat, moved, changed(boat, dry_moves))
+  layouts = without_dry_moves(boat, moved)
+  for index in left_out(moved) {
+    if not can_come_in(boat, index, least_mm, among: boat) { continue }
+
+    // They stand on every place that it had, or leaving them alone would give it one.
+    if not can_come_in(boat, index, least_mm, among: dry_moves) { return true }
+    if layouts.any(layout => can_come_in(layout, index, least_mm, among: layout)) { return true }
+
+    // Those layouts can all fail just because what's brought in relies on a dry battery's move. So
+    // this weighs the dry moves alone, in the room that's left.
+    if can_come_in(boat, index, least_mm, among: wet_moves)
+        and not can_come_in(dry_moves, index, least_mm, among: moved) {
+      return true
+    }
+  }
+
+  false
+}
+
+// The plan with each dry battery's move taken back in turn, and then with all of them.
+fn without_dry_moves(boat: Plan, moved: Plan) -> List<Plan> {
+  dry = changed(boat, moved).filter(index => boat.shelters(boat.objects[index]))
+  var layouts = dry.map(index => put_back(boat, moved, [index]))
+  if dry.size > 1 { layouts.push(put_back(boat, moved, dry)) }
+  layouts
+}
+
+fn put_back(boat: Plan, moved: Plan, indexes: [Size]) -> Plan {
+  var layout = moved
+  for index in indexes {
+    layout.set_object(index, boat.objects[index]) catch _ { panic("it was on the deck before") }
+  }
+
+  layout
+}
+
+// A battery that's put back may be where another has been sent.
+fn has_room_for_moves(boat: Plan, moved: Plan) -> Bool {
+  changed(boat, moved).all(index => {
+    battery = moved.objects[index]
+    is_free(taken_areas(moved, index, battery), battery.at)
+  })
+}
+
+fn changed(boat: Plan, moved: Plan) -> List<Size> {
+  boat.find_objects((index, was) => moved.objects[index] != was)
+}
+
 // Returns whether any battery moved.
 fn improve_each(edit boat: Plan, priority: Priority) -> Bool {
   claim differs_only_in_batteries(old boat, boat)
@@ -115,6 +202,11 @@ fn improve(edit boat: Plan, index: Size, priority: Priority) -> Bool {
   }
 
   true
+}
+
+// The positions in the plan's list of the batteries that are out in the rain.
+fn left_out(boat: Plan) -> List<Size> {
+  boat.find_objects((_, object) => object.kind is :battery and is_left_out(boat, object))
 }
 
 // On a boat with no roof, the rain isn't considered.
@@ -184,7 +276,7 @@ fn bring_in_each(edit boat: Plan, least_mm: Int) -> Bool {
 
   var has_moved = false
   for index in 0..boat.objects.size {
-    battery = brought_in(boat, index, least_mm) else continue
+    battery = brought_in(boat, index, least_mm, among: boat) else continue
     boat.set_object(index, battery) catch _ { panic("the search keeps to the deck") }
     has_moved = true
   }
@@ -192,9 +284,14 @@ fn bring_in_each(edit boat: Plan, least_mm: Int) -> Bool {
   has_moved
 }
 
+fn can_come_in(boat: Plan, index: Size, least_mm: Int, among: Plan) -> Bool {
+  brought_in(boat, index, least_mm, among) is not none
+}
+
 // If this object is a battery that's left out, returns it in its best free sheltered place. That's
-// none only if each place would leave a warning, or less than this clearance.
-fn brought_in(boat: Plan, index: Size, least_mm: Int) -> Object? {
+// none only if each place would leave a warning, or less than this clearance. The weights are
+// as in `boat`, and what's in its way is as in `among`.
+fn brought_in(boat: Plan, index: Size, least_mm: Int, among: Plan) -> Object? {
   battery = boat.objects[index]
   if battery.kind is not :battery or not is_left_out(boat, battery) { return none }
   height = height_after_move(boat, battery)
@@ -203,7 +300,7 @@ fn brought_in(boat: Plan, index: Size, least_mm: Int) -> Object? {
   loads = scenes.tested(boat).map(scene => weights.totals(boat, scene))
   var best: Object? = none, goal: Score = (2, least_mm)
   if best_case(boat.hull, loads, battery, area, height) < goal { return none }
-  for part in area.without(taken_areas(boat, index, lowered)) {
+  for part in area.without(taken_areas(among, index, lowered)) {
     while spot_reaching(goal, boat.hull, loads, battery, part, height) is some(at) {
       best = Object { ..lowered, at }
       goal = (2, score_after_move(boat.hull, loads, battery, at, height).1 + 1)

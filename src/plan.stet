@@ -214,6 +214,16 @@ pub fn Plan.remove(edit self, thing: Thing) {
   }
 }
 
+// The positions of the objects that match, in order.
+pub fn Plan.find_objects(self, matches: fn(Size, Object) -> Bool) -> List<Size> {
+  var found = List<Size>()
+  for index, object in @objects {
+    if matches(index, object) { found.push(index) }
+  }
+
+  found
+}
+
 pub fn Plan.level_of(self, object: Object) -> Level {
   if object.height < 0 { return :hold }
   if @roof is some(roof) and roof.carries(object) { :roof } else { :deck }
