@@ -544,6 +544,27 @@ test "s doesn't move a dry battery into another's only dry place" {
   expect moved.objects.all(battery => moved.shelters(battery))
 }
 
+const stub_roof = Roof { ..short_roof, length: 40 }
+
+test "s names a battery that stays out, when it has nothing to offer" {
+  boat = with_short_roof([crate(), battery_at(100)])
+  check_offers_nothing(boat, 565)
+  expect lines_from(after(boat, "s").1, no_better_places).1 == "Still in the rain: no. 2"
+}
+
+test "s names a battery that stays out, when it moves another" {
+  boat = with_roof(stub_roof, [battery_at(100), usual_battery(55, spot(600, 100), -30)])
+  expect offered_moves(boat, 572, 578) is [line] and line.starts_with("Battery (no. 2)")
+  expect lines_from(after(boat, "s").1, "Still").0 == "Still in the rain: no. 1"
+}
+
+test "s names five batteries that stay out and counts the rest, unless there's no roof" {
+  boat = with_roof(stub_roof, List.filled_by(7, index => battery_at(300 + 100 * index)))
+  expect lines_from(after(boat, "s").1, no_better_places).1
+    == "Still in the rain: no. 1, no. 2, no. 3, no. 4, no. 5 and 2 more"
+  expect not after(boat, "rxs").1.contains("rain")
+}
+
 test "a battery can still be carried out into the rain by hand" {
   boat = after(with_short_roof([battery_at(600)]), " {far_right.repeat(4)} ").0.boat
   expect boat.objects == [battery_at(1000)]
