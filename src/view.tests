@@ -565,6 +565,64 @@ test "s names five batteries that stay out and counts the rest, unless there's n
   expect not after(boat, "rxs").1.contains("rain")
 }
 
+// The line that should list these objects, if there are any.
+fn listing(heading: Str, numbers: [Int]) -> List<Text> {
+  if numbers.is_empty() { return [] }
+  var line = "{heading}: no. {numbers[0]}"
+  for position in 1..min(numbers.size, 5) { line += ", no. {numbers[position]}" }
+  if numbers.size > 5 { line += " and {numbers.size - 5} more" }
+  [line]
+}
+
+fn lines_with(screen: Str, words: Str) -> List<Text> {
+  screen.lines().filter(line => line.contains(words)).map(line => Text(line.trim_end()))
+}
+
+// Things to put on a boat whose roof is 2.10 m up, and as wide as its 3 m deck.
+table Cargo | kind: Kind | height: Int | width: Int {
+  dry       | :battery   | 15          | 30
+  in_hold   | :battery   | -30         | 30
+  on_roof   | :battery   | 225         | 30
+  too_tall  | :battery   | 420         | 30
+  too_wide  | :battery   | 15          | 301
+  wet_books | :books     | 225         | 30
+}
+
+test "s names just the batteries that it leaves unsheltered, even on the fullest screen" (
+  cargo: List<Cargo>,
+) {
+  set_time_limit(120s)
+
+  // The second hull sinks, so that nothing is offered.
+  (hull, has_roof) =
+    (each(tender_barge, Hull { ..barge, depth: 30, weight: 9000 }), each(true, false))
+  var boat = needing(class_boat(hull, [(:unmoved, :unmoved)]), 0)
+  if not has_roof { boat.remove_roof() }
+  for index, item in cargo.first_items(18) {
+    boat.add_object(Object {
+      ..object(item.kind, 1, spot(50 + 50 * index, 0), item.height),
+      width: item.width,
+    })
+  }
+
+  (state, screen) = after(boat, "s")
+  moved = if state.mode is :advising(offer) { offer } else { boat }
+  var wet = List<Int>()
+  for index, thing in moved.objects {
+    if has_roof and thing.kind is :battery and not moved.shelters(thing) { wet.push(index + 1) }
+  }
+
+  expect lines_with(screen, "in the rain") == listing("Still in the rain", wet)
+
+  // It takes the place of nothing else.
+  is_offered = moved != boat
+  verdicts = if is_offered { 2 } else { 1 }
+  expect screen.count("0 mm needed") == verdicts
+  expect screen.count("CAUTION") == verdicts * cautions_due(boat).size
+  expect screen.contains(if is_offered { "Enter move them" } else { "q quit" })
+  expect screen.contains(if is_offered { "battery (no. " } else { "were found for the batteries" })
+}
+
 test "a battery can still be carried out into the rain by hand" {
   boat = after(with_short_roof([battery_at(600)]), " {far_right.repeat(4)} ").0.boat
   expect boat.objects == [battery_at(1000)]
