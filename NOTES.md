@@ -19,6 +19,7 @@ None.
 13. `s` never leaves a battery outside that can come in, after its moves or when it offers none. One can come in if there's a free sheltered place, to the centimetre, where moving it alone leaves no warning and at least the clearance that she had before `s`.
 14. `s` never moves a dry battery so as to take the last such place from one that stays out.
 15. A suggestion never sends a battery to a place that's taken.
+16. On a boat with a roof, `s` names or counts exactly the batteries that it leaves unsheltered.
 
 ## Other rules
 - Settled by the owner: a small angle is up to 7°, heel and trim together. A flat hull can leave the estimate's range sooner, so there's also a warning once a corner of the deck reaches the water, or a corner of the bottom lifts out of it.
@@ -53,6 +54,7 @@ None.
 - On a boat with a roof, a battery with no free sheltered place stays where it is. So does one that would still be as high as the roof. None is sent down into the hold, and batteries aren't packed together to make room for another. One that comes in may take the last place from another that's outside.
 - A battery that a suggestion takes off the roof ends as far above the deck as it was above the roof, but no lower than 0.15 m, and is never raised.
 - There's no suggestion if a warning would remain, even with a battery out in the rain.
+- "Still in the rain" has a line of its own, under the result of the moves or under the message that there are none. It can all be read at 80 by 24, and takes the place of nothing else that's said.
 - A suggestion may put a battery under something that's on the roof. Anything else above the deck is in the way. A place is free only if all of the battery is within the deck's outline, even where the roof overhangs it.
 - The side and end views stretch the hull's depth, and magnify the lean up to four times, as their title says. It's by the same amount in every view, so turning the rush test on may lessen it.
 - On paper, only the builder's own names and the file's path may make a line pass 78 columns. If the centre of weight, a warning or a caution is too wide, its last phrase goes on a second line.

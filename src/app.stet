@@ -324,8 +324,12 @@ pub fn App.submit_needed(edit self) {
 }
 
 pub fn App.ask_for_advice(edit self) {
-  moved = batteries.suggest(@boat) else return @notice.add(wording.no_advice_text(@boat))
-  @mode = :advising(moved)
+  if batteries.suggest(@boat) is some(moved) {
+    @mode = :advising(moved)
+  } else {
+    @notice.add(wording.no_advice_text(@boat))
+    if wording.rain_text(@boat) is some(line) { @notice.add("\n{line}") }
+  }
 }
 
 pub fn App.accept_advice(edit self) {

@@ -205,7 +205,13 @@ fn improve(edit boat: Plan, index: Size, priority: Priority) -> Bool {
 }
 
 // The positions in the plan's list of the batteries that are out in the rain.
-fn left_out(boat: Plan) -> List<Size> {
+pub fn left_out(boat: Plan) -> List<Size> {
+  claim plan.lists_objects(boat, result)
+  claim every index, object in boat.objects {
+    result.has(index)
+      == (object.kind is :battery and boat.roof is not none and not plan.is_sheltered(boat, object))
+  }
+
   boat.find_objects((_, object) => object.kind is :battery and is_left_out(boat, object))
 }
 

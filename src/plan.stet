@@ -268,6 +268,12 @@ pub spec fn is_sheltered(boat: Plan, object: Object) -> Bool {
       and 2 * object.at.across + object.width <= 2 * roof.at.across + roof.width)
 }
 
+// They're positions of objects, in order, and none is there twice.
+pub spec fn lists_objects(boat: Plan, indexes: [Size]) -> Bool {
+  (every index in indexes { index < boat.objects.size })
+    and every at in 1..indexes.size { indexes[at - 1] < indexes[at] }
+}
+
 pub spec fn spot_in(pupil: Pupil, situation: Situation) -> Spot {
   match situation {
     :lessons => pupil.lessons

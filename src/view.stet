@@ -335,6 +335,7 @@ fn advising(edit state: App, moved: Plan) {
   with_cautions(state.boat, Run { text: "Now: {wording.verdict_text(verdict.judge(state.boat))}" })
   ui.label("After these moves:")
   verdict_lines(moved)
+  if wording.rain_text(moved) is some(line) { ui.text(line, style: attention) }
   ui.label("Enter move them  Esc leave them  Up, Down scroll the list", style: faint)
   if ui.is_pressed(:enter) { state.accept_advice() }
   if ui.is_pressed(:escape) { state.mode = :browsing }

@@ -618,7 +618,7 @@ test "s names just the batteries that it leaves unsheltered, even on the fullest
   is_offered = moved != boat
   verdicts = if is_offered { 2 } else { 1 }
   expect screen.count("0 mm needed") == verdicts
-  expect screen.count("CAUTION") == verdicts * cautions_due(boat).size
+  expect screen.count("CAUTION") == if hull == tender_barge { 2 * verdicts } else { 0 }
   expect screen.contains(if is_offered { "Enter move them" } else { "q quit" })
   expect screen.contains(if is_offered { "battery (no. " } else { "were found for the batteries" })
 }

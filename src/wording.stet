@@ -1,4 +1,5 @@
 // Numbers and sentences, shared by the screen and the surveyor's plan so that the two agree.
+import ./batteries
 import ./plan { Misfit, Plan, Situation, Spot, Thing }
 import ./rush_test { Outcome, max_class }
 import ./scenes
@@ -17,6 +18,9 @@ pub type Caution =
 
 // The least GM that's usually asked of a passenger boat.
 const usual_least_gm_mm = 150
+
+// How many objects a line names, before it counts the rest.
+const max_listed = 5
 
 pub fn metres(centimetres: Int) -> Text { Metres.units(centimetres).text() }
 
@@ -175,4 +179,14 @@ pub fn moves_text(boat: Plan, moved: Plan) -> List<Text> {
   }
 
   lines
+}
+
+pub fn rain_text(boat: Plan) -> Text? { listing("Still in the rain", batteries.left_out(boat)) }
+
+// There's no line if there are no objects to list.
+fn listing(heading: Str, indexes: [Size]) -> Text? {
+  if indexes.is_empty() { return none }
+  named = indexes.first_items(max_listed).map(index => "no. {index + 1}").join(", ")
+  more = indexes.size - max_listed
+  if more > 0 { "{heading}: {named} and {more} more" } else { "{heading}: {named}" }
 }
