@@ -331,6 +331,21 @@ test "the roof starts over the whole deck, and is pulled in by two corners" {
   expect after(Plan.new(barge), "r\x1b").0.boat.roof is none
 }
 
+test "raising the roof names what it leaves behind, which keeps its height" {
+  var boat = example.classroom()
+  boat.set_object(13, battery_at(600, 225))
+  cases: List<(Text, List<Text>)> = [
+    ("2.50", ["Now below the roof: no. 14, no. 15"]),
+    ("2.21", ["Now below the roof: no. 15"]),
+    ("2.20", []),
+    ("2.00", []),
+  ]
+  (height, lines) = each(cases)
+  (state, screen) = after(boat, "r\r\t{height}\r")
+  expect state.mode is :browsing and state.boat.objects == boat.objects
+  expect lines_with(screen, "below the roof") == lines
+}
+
 test "a suggestion changes nothing until it's accepted, and then gives what it promised" {
   start = example.classroom()
   (state, offer) = after(start, "s")
