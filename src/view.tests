@@ -346,6 +346,28 @@ test "raising the roof names what it leaves behind, which keeps its height" {
   expect lines_with(screen, "below the roof") == lines
 }
 
+// Centimetres above the short roof, and forward of its edge at 8 m.
+type Nudge = Int where -2 <= it <= 4
+
+test "however the roof is redrawn, it names just what was on it and is now lower" (
+  things: List<(Kind, Nudge, Nudge)>,
+  rise: Nudge,
+) {
+  objects =
+    things.map(((kind, above, beyond)) => object(kind, 1, spot(800 + beyond, 0), 210 + above))
+  var left_behind = List<Int>()
+  for index, (_, above, beyond) in things {
+    if beyond <= 0 and 0 <= above < rise { left_behind.push(index + 1) }
+  }
+
+  // It may be pulled or moved away from its load first, or over something else.
+  keys = "r{each("", left, right)}\r\t{metres(210 + rise)}\t{each("", "3")}"
+  screen = after(with_short_roof(objects), "{keys}\r").1
+  expect lines_with(screen, "below the roof") == listing("Now below the roof", left_behind)
+  expect not after(with_short_roof(objects), "{keys}\x1b").1.contains("below the roof")
+  expect not after(with_short_roof(objects), "rx{keys}\r").1.contains("below the roof")
+}
+
 test "a suggestion changes nothing until it's accepted, and then gives what it promised" {
   start = example.classroom()
   (state, offer) = after(start, "s")
