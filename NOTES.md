@@ -50,6 +50,7 @@ None.
 - Things may overlap, and their edges may overhang the deck. Gathering the class ignores the furniture.
 - The deck grows and shrinks at the bow, and evenly on both sides.
 - A thing is on the roof if its centre is over the roof and at least as high.
+- "Now below the roof" names each object that was on the roof before `r` was pressed and is lower than the new one, even if the roof no longer reaches over it. It's shown until the next key.
 - A battery is sheltered if it's in the hold, or if it's lower than the roof and its whole outline is within the roof's. Their edges may touch.
 - On a boat with a roof, a battery with no free sheltered place stays where it is. So does one that would still be as high as the roof. None is sent down into the hold, and batteries aren't packed together to make room for another. One that comes in may take the last place from another that's outside.
 - A battery that a suggestion takes off the roof ends as far above the deck as it was above the roof, but no lower than 0.15 m, and is never raised.

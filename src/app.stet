@@ -305,6 +305,10 @@ pub fn App.submit_form(edit self) {
   if edit @mode is :editing(entries) and entries.submit(@boat) is some(changed) {
     subject = entries.subject
     @boat = changed
+    if subject is :roof and wording.below_roof_text(@settled_plan(), @roof()) is some(line) {
+      @notice = line
+    }
+
     @finish()
     if subject is :thing(thing, _) { @select(thing) } else { @move_cursor(0, 0) }
   }

@@ -1,6 +1,6 @@
 // Numbers and sentences, shared by the screen and the surveyor's plan so that the two agree.
 import ./batteries
-import ./plan { Misfit, Plan, Situation, Spot, Thing }
+import ./plan { Misfit, Plan, Roof, Situation, Spot, Thing }
 import ./rush_test { Outcome, max_class }
 import ./scenes
 import ./stability { Estimate, Warning, max_degrees, slope_scale }
@@ -182,6 +182,14 @@ pub fn moves_text(boat: Plan, moved: Plan) -> List<Text> {
 }
 
 pub fn rain_text(boat: Plan) -> Text? { listing("Still in the rain", batteries.left_out(boat)) }
+
+// What the roof of `before` carried that's lower than this one.
+pub fn below_roof_text(before: Plan, roof: Roof) -> Text? {
+  left_behind = before.find_objects(
+    (_, object) => before.level_of(object) is :roof and object.height < roof.height
+  )
+  listing("Now below the roof", left_behind)
+}
 
 // There's no line if there are no objects to list.
 fn listing(heading: Str, indexes: [Size]) -> Text? {
