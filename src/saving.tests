@@ -192,6 +192,15 @@ test "the surveyor's plan never replaces another boat's file" with scenarios {
   })
 }
 
+test "w says that it has replaced another boat's plan" with scenarios {
+  scenarios.run(main.main, autostart: false, () => {
+    if each(false, true) { write_file("survey-plan.txt", "") }
+    press(start("first.json --example"), "w", "Wrote survey-plan.txt, to print for the surveyor.")
+    press(start("second.json"), "w", "Replaced the earlier plan in survey-plan.txt.")
+    expect read_file("survey-plan.txt") == run_command("second.json --print").stdout
+  })
+}
+
 test "w replaces only a surveyor's plan or an empty file, and says which it did" (noise: List<u8>)
     with scenarios {
   scenarios.run(main.main, autostart: false, () => {
