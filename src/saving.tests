@@ -214,8 +214,13 @@ test "w replaces only a surveyor's plan or an empty file, and says which it did"
     write_file(name, found)
     process = start("boat.json {option}")
     if found.is_empty() or found.starts_with("SCHOOL BOAT DECK PLAN") {
-      press(process, "w", "Wrote {name}")
+      replaced = "Replaced the earlier plan in {name}."
+      press(process, "w", if found.is_empty() { "Wrote {name}" } else { replaced })
       expect read_file(name) == run_command("boat.json --print").stdout
+
+      // Its own plan counts too.
+      press(process, "1", "Cursor:")
+      press(process, "w", replaced)
     } else {
       press(process, "w", "Not written")
       expect read_file_bytes(name) == found
