@@ -45,11 +45,14 @@ fn paper_text(options: Options, boat: Plan) -> Text {
   paper.text(boat, "From {options.file.path().display()}, on {time.date(Clock.now())} (UTC)")
 }
 
-// Whether the path has nothing to lose but an earlier surveyor's plan. A printer has nothing.
-fn is_free_for_paper(path: Path) -> Bool {
-  found = io.stat(path) else return true
-  if found.kind is not :file or found.size == 0 { return true }
-  io.open(path).read_exact(0, paper.heading.size) is some(start) and start == paper.heading.bytes
+// What writing to a path would replace. A printer has nothing.
+type Contents = nothing | earlier_plan | other_work
+
+fn contents_of(path: Path) -> Contents {
+  found = io.stat(path) else return :nothing
+  if found.kind is not :file or found.size == 0 { return :nothing }
+  start = io.open(path).read_exact(0, paper.heading.size) else return :other_work
+  if start == paper.heading.bytes { :earlier_plan } else { :other_work }
 }
 
 // Returns what to tell the builder.
@@ -63,7 +66,9 @@ fn write_paper(options: Options, boat: Plan) -> Text {
 
   // And only to one that it has just found to hold nobody's work.
   claim before io.save(target, _, _) {
-    last is_free_for_paper(checked) returned true and checked == target
+    last contents_of(checked) returned held
+      and held is :nothing | :earlier_plan
+      and checked == target
   }
 
   claim never uses files except [files.read, io.save]
@@ -74,11 +79,13 @@ fn write_paper(options: Options, boat: Plan) -> Text {
       return "Not written: --plan has to name another file."
     }
 
-    if not is_free_for_paper(path) {
+    contents = contents_of(path)
+    if contents is :other_work {
       return "Not written: {path.display()} isn't a surveyor's plan, so it was left alone."
     }
 
     io.save(path, paper_text(options, boat))
+    if contents is :earlier_plan { return "Replaced the earlier plan in {path.display()}." }
   } catch e {
     return "Not written: {e}"
   }

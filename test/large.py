@@ -74,7 +74,7 @@ def count_brought_in(benches_across, roof_across):
     roof = {"at": {"along": 5000, "across": roof_across}, "length": 10000, "width": 4000, "height": 210, "weight": 1}
     write_boat(benches_across, roof=roof, needed_mm=100)
     had = clearance(printed())
-    use([("s", "Suggested"), ("\rw", "Wrote")])
+    use([("s", "Suggested"), ("\rw", "Replaced")])
     assert clearance(printed()) >= had
     with open("boat.json") as file:
         batteries = json.load(file)["objects"][BENCHES:]
@@ -92,7 +92,7 @@ with open("survey-plan.txt") as file:
     suggested = clearance(file.read())
 assert suggested == clearance(printed()) > clearance(before)
 
-use([("c1000\r", "PASS"), ("4", "Rush to"), ("s", "After these moves"), ("\rw", "Wrote")])
+use([("c1000\r", "PASS"), ("4", "Rush to"), ("s", "After these moves"), ("\rw", "Replaced")])
 with open("survey-plan.txt") as file:
     page = file.read()
 assert "PASS: 1000 mm needed. She takes 500 pupils or more." in page
