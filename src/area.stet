@@ -42,6 +42,8 @@ pub fn Area.halves(self) -> (Area, Area) {
 
 // Rectangles that hold just the spots that aren't taken.
 pub fn Area.without(self, taken: [Area]) -> List<Area> {
+  claim every part in result { @shared_with(part) == part }
+
   if @is_empty() { return [] }
   near = taken.filter(other => not @shared_with(other).is_empty())
   if near.is_empty() { return [self] }

@@ -150,6 +150,10 @@ fn takes_last_place(boat: Plan, moved: Plan) -> Bool {
 
 // The plan with each dry battery's move taken back in turn, and then with all of them.
 fn without_dry_moves(boat: Plan, moved: Plan) -> List<Plan> {
+  claim if differs_only_in_batteries(boat, moved) {
+    every layout in result { differs_only_in_batteries(boat, layout) }
+  }
+
   dry = changed(boat, moved).filter(index => boat.shelters(boat.objects[index]))
   var layouts = dry.map(index => put_back(boat, moved, [index]))
   if dry.size > 1 { layouts.push(put_back(boat, moved, dry)) }
@@ -157,6 +161,8 @@ fn without_dry_moves(boat: Plan, moved: Plan) -> List<Plan> {
 }
 
 fn put_back(boat: Plan, moved: Plan, indexes: [Size]) -> Plan {
+  claim if differs_only_in_batteries(boat, moved) { differs_only_in_batteries(boat, result) }
+
   var layout = moved
   for index in indexes {
     layout.set_object(index, boat.objects[index]) catch _ { panic("it was on the deck before") }
@@ -298,6 +304,8 @@ fn can_come_in(boat: Plan, index: Size, least_mm: Int, among: Plan) -> Bool {
 // none only if each place would leave a warning, or less than this clearance. The weights are
 // as in `boat`, and what's in its way is as in `among`.
 fn brought_in(boat: Plan, index: Size, least_mm: Int, among: Plan) -> Object? {
+  claim if result is some(now) { is_allowed_move(boat, boat.objects[index], now) }
+
   battery = boat.objects[index]
   if battery.kind is not :battery or not is_left_out(boat, battery) { return none }
   height = height_after_move(boat, battery)
@@ -325,6 +333,8 @@ fn spot_reaching(
   area: Area,
   height: Int,
 ) -> Spot? {
+  claim if result is some(at) { area.has(at) }
+
   nearest = try area.nearest_spot(battery.at)
   if best_case(hull, loads, battery, area, height) < goal { return none }
   if score_after_move(hull, loads, battery, nearest, height) >= goal { return nearest }
@@ -442,12 +452,15 @@ spec fn differs_only_in_batteries(before: Plan, after: Plan) -> Bool {
     and after.objects.size == before.objects.size
     and every index, was in before.objects {
       now = after.objects[index]
-      now == was
-        or (was.kind is :battery
-          and now == Object { ..was, at: now.at, height: now.height }
-          and may_be_sent(before, now)
-          and now.height == min(was.height, max(was.height - floor_under(before, was), 15)))
+      now == was or is_allowed_move(before, was, now)
     }
+}
+
+spec fn is_allowed_move(boat: Plan, was: Object, now: Object) -> Bool {
+  was.kind is :battery
+    and now == Object { ..was, at: now.at, height: now.height }
+    and may_be_sent(boat, now)
+    and now.height == min(was.height, max(was.height - floor_under(boat, was), 15))
 }
 
 // It isn't on the roof, and it's sheltered if there is one.
