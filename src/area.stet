@@ -43,6 +43,9 @@ pub fn Area.halves(self) -> (Area, Area) {
 // Rectangles that hold just the spots that aren't taken.
 pub fn Area.without(self, taken: [Area]) -> List<Area> {
   claim every part in result { @shared_with(part) == part }
+  claim every spot: Spot {
+    if @has(spot) and not taken.any(other => other.has(spot)) { result.any(part => part.has(spot)) }
+  }
 
   if @is_empty() { return [] }
   near = taken.filter(other => not @shared_with(other).is_empty())

@@ -46,6 +46,11 @@ pub fn suggest(boat: Plan) -> Plan? {
     }
   }
 
+  // No battery that's still outside can come in, and keep the clearance that there was.
+  claim if judge(boat) returns had {
+    none_can_come_in(result else boat, if had is :clear(before) { before.millimetres } else { 0 })
+  }
+
   // It ends with no warning, and with at least the clearance that there was.
   claim if result is some(moved) {
     judge(moved) is :clear(after)
@@ -57,7 +62,11 @@ pub fn suggest(boat: Plan) -> Plan? {
   if not is_acceptable(boat, moved) { moved = shelter_some(boat) }
   if not is_acceptable(boat, moved) { moved = boat }
   moved = shelter_the_rest(boat, moved)
-  if moved == boat or not is_acceptable(boat, moved) { return none }
+  if moved == boat { return none }
+  if not is_acceptable(boat, moved) {
+    panic("a battery comes in only where it keeps the clearance")
+  }
+
   moved
 }
 
@@ -94,6 +103,7 @@ fn shelter_some(boat: Plan) -> Plan {
 // dry one took.
 fn shelter_the_rest(boat: Plan, found: Plan) -> Plan {
   claim if differs_only_in_batteries(boat, found) { differs_only_in_batteries(boat, result) }
+  claim none_can_come_in(result, clearance_to_keep(boat))
 
   var mended = let_in(boat, found)
 
@@ -111,6 +121,7 @@ fn shelter_the_rest(boat: Plan, found: Plan) -> Plan {
 // Brings in every battery that can come in, or that could if dry ones went back where they were.
 fn let_in(boat: Plan, found: Plan) -> Plan {
   claim if differs_only_in_batteries(boat, found) { differs_only_in_batteries(boat, result) }
+  claim none_can_come_in(result, clearance_to_keep(boat))
 
   least_mm = clearance_to_keep(boat)
   var moved = copy found
@@ -285,9 +296,12 @@ fn is_free(taken: [Area], at: Spot) -> Bool { not taken.any(area => area.has(at)
 // Returns whether any battery came in. That changes the balance, so another may then be able to.
 fn bring_in_each(edit boat: Plan, least_mm: Int) -> Bool {
   claim differs_only_in_batteries(old boat, boat)
+  claim result or none_can_come_in(boat, least_mm)
 
   var has_moved = false
   for index in 0..boat.objects.size {
+    invariant has_moved or every earlier in 0..index { has_no_way_in(boat, earlier, least_mm) }
+
     battery = brought_in(boat, index, least_mm, among: boat) else continue
     boat.set_object(index, battery) catch _ { panic("the search keeps to the deck") }
     has_moved = true
@@ -305,6 +319,7 @@ fn can_come_in(boat: Plan, index: Size, least_mm: Int, among: Plan) -> Bool {
 // as in `boat`, and what's in its way is as in `among`.
 fn brought_in(boat: Plan, index: Size, least_mm: Int, among: Plan) -> Object? {
   claim if result is some(now) { is_allowed_move(boat, boat.objects[index], now) }
+  claim if result is none and among == boat { has_no_way_in(boat, index, least_mm) }
 
   battery = boat.objects[index]
   if battery.kind is not :battery or not is_left_out(boat, battery) { return none }
@@ -312,21 +327,51 @@ fn brought_in(boat: Plan, index: Size, least_mm: Int, among: Plan) -> Object? {
   lowered = Object { ..battery, height }
   area = try area_for(boat, lowered)
   loads = scenes.tested(boat).map(scene => weights.totals(boat, scene))
-  var best: Object? = none, goal: Score = (2, least_mm)
-  if best_case(boat.hull, loads, battery, area, height) < goal { return none }
-  for part in area.without(taken_areas(among, index, lowered)) {
-    while spot_reaching(goal, boat.hull, loads, battery, part, height) is some(at) {
+  prove every now: Object {
+    if is_way_in(boat, index, least_mm, now) {
+      now == Object { ..lowered, at: now.at } and area.has(now.at)
+    }
+  }
+
+  prove every now: Object {
+    if is_way_in(boat, index, least_mm, now) {
+      every load in loads {
+        not falls_short(least_mm, boat.hull, load, battery, now.at, height)
+      }
+    }
+  }
+
+  if not may_keep(least_mm, boat.hull, loads, battery, area, height) { return none }
+  var best: Object? = none, goal_mm = least_mm
+  parts = area.without(taken_areas(among, index, lowered))
+  prove every now: Object {
+    if among == boat and is_way_in(boat, index, least_mm, now) {
+      parts.any(part => part.has(now.at))
+    }
+  }
+
+  for done, part in parts {
+    invariant if best is none {
+      goal_mm == least_mm and every tried in parts[..done] {
+        all_fall_short(least_mm, boat.hull, loads, battery, tried, height)
+      }
+    }
+
+    spec had_none = best is none
+    while spot_keeping(goal_mm, boat.hull, loads, battery, part, height) is some(at) {
+      invariant if best is none { had_none and goal_mm == least_mm }
+
       best = Object { ..lowered, at }
-      goal = (2, score_after_move(boat.hull, loads, battery, at, height).1 + 1)
+      goal_mm = Int(score_after_move(boat.hull, loads, battery, at, height).1) + 1
     }
   }
 
   best
 }
 
-// Returns a spot in the area that gives at least this score, if there is one.
-fn spot_reaching(
-  goal: Score,
+// Returns a spot in the area that gives at least this clearance, if there is one.
+fn spot_keeping(
+  mm: Int,
   hull: Hull,
   loads: [Totals],
   battery: Object,
@@ -334,13 +379,27 @@ fn spot_reaching(
   height: Int,
 ) -> Spot? {
   claim if result is some(at) { area.has(at) }
+  claim if result is none { all_fall_short(mm, hull, loads, battery, area, height) }
 
   nearest = try area.nearest_spot(battery.at)
-  if best_case(hull, loads, battery, area, height) < goal { return none }
-  if score_after_move(hull, loads, battery, nearest, height) >= goal { return nearest }
+  if not may_keep(mm, hull, loads, battery, area, height) { return none }
+  if score_after_move(hull, loads, battery, nearest, height) >= (2, mm) { return nearest }
   (first, second) = area.halves()
-  spot_reaching(goal, hull, loads, battery, first, height)
-    else spot_reaching(goal, hull, loads, battery, second, height)
+  spot_keeping(mm, hull, loads, battery, first, height)
+    else spot_keeping(mm, hull, loads, battery, second, height)
+}
+
+fn may_keep(
+  mm: Int,
+  hull: Hull,
+  loads: [Totals],
+  battery: Object,
+  area: Area,
+  height: Int,
+) -> Bool {
+  claim result or all_fall_short(mm, hull, loads, battery, area, height)
+
+  loads.all(load => best_case(hull, load, battery, area, height) >= (2, mm))
 }
 
 // Where all of the battery is within the deck's outline, and any roof's unless it's in the hold.
@@ -372,6 +431,14 @@ fn area_for(boat: Plan, battery: Object) -> Area? {
 // Where the battery's centre can't go, because of an object on the same level, or a pupil in any
 // marked situation. A rush ignores what's in its way.
 fn taken_areas(boat: Plan, index: Size, battery: Object) -> List<Area> {
+  claim if boat.roof is some(roof) and 0 <= battery.height < roof.height {
+    every area in result {
+      every at: Spot {
+        if area.has(at) { not has_free_place(boat, index, Object { ..battery, at }) }
+      }
+    }
+  }
+
   var taken = List<Area>()
   for other_index, other in boat.objects {
     if other_index == index or is_parted_from(boat, battery, other) { continue }
@@ -410,22 +477,39 @@ fn score_after_move(hull: Hull, loads: [Totals], battery: Object, to: Spot, heig
     else panic("the marked situations always count")
 }
 
-// No spot in the area scores more than this, since each scene is taken to be as near to level as
-// any of them could bring it. For an area of one spot, it's that spot's score.
-fn best_case(hull: Hull, loads: [Totals], battery: Object, area: Area, height: Int) -> Score {
+// No spot in the area gives this scene more clearance than this, since it's taken to be as near to
+// level as any of them could bring it. For an area of one spot, it's that spot's score.
+fn best_case(hull: Hull, before: Totals, battery: Object, area: Area, height: Int) -> Score {
+  claim every at: Spot, mm: Int {
+    if area.has(at) and (result.0 < 2 or result.1 < mm) {
+      falls_short(mm, hull, before, battery, at, height)
+    }
+  }
+
   (low, high) = area.corners() else return (0, 0)
-  loads
-      .map(before => {
-        least = load_after_move(hull, before, battery, low, height)
-        most = load_after_move(hull, before, battery, high, height)
-        score_of(hull, Totals {
-          ..least,
-          forward: max(least.forward, min(most.forward, 0)),
-          starboard: max(least.starboard, min(most.starboard, 0)),
-        })
-      })
-      .min()
-    else panic("the marked situations always count")
+  least = load_after_move(hull, before, battery, low, height)
+  most = load_after_move(hull, before, battery, high, height)
+  levelled = Totals {
+    ..least,
+    forward: max(least.forward, min(most.forward, 0)),
+    starboard: max(least.starboard, min(most.starboard, 0)),
+  }
+
+  prove every at: Spot, load: Totals {
+    if area.has(at) and weights.is_shifted(before, load, battery, at, height) {
+      stability.is_as_level(levelled, load)
+    }
+  }
+
+  prove every load: Totals, mm: Int {
+    if stability.is_as_level(levelled, load) and stability.clears(hull, load, mm) {
+      stability.clears(hull, levelled, mm)
+    }
+  } by {
+    stability.levelling_never_hurts(hull, load, levelled)
+  }
+
+  score_of(hull, levelled)
 }
 
 fn load_after_move(hull: Hull, before: Totals, battery: Object, to: Spot, height: Int) -> Totals {
@@ -489,4 +573,128 @@ pub proof fn never_lowers_gm(boat: Plan, scene: Scene, millimetres: Int) {
     prove weights.totals(moved, scene).weight == weights.totals(boat, scene).weight
     prove weights.totals(moved, scene).up <= weights.totals(boat, scene).up
   }
+}
+
+// With the battery moved there, this scene has a warning or less than this clearance.
+spec fn falls_short(
+  mm: Int,
+  hull: Hull,
+  before: Totals,
+  battery: Object,
+  at: Spot,
+  height: Int,
+) -> Bool {
+  every load: Totals {
+    if weights.is_shifted(before, load, battery, at, height) {
+      not stability.clears(hull, load, mm)
+    }
+  }
+}
+
+spec fn all_fall_short(
+  mm: Int,
+  hull: Hull,
+  loads: [Totals],
+  battery: Object,
+  area: Area,
+  height: Int,
+) -> Bool {
+  every at: Spot {
+    if area.has(at) {
+      any load in loads { falls_short(mm, hull, load, battery, at, height) }
+    }
+  }
+}
+
+spec fn none_can_come_in(boat: Plan, mm: Int) -> Bool {
+  every index in 0..boat.objects.size { has_no_way_in(boat, index, mm) }
+}
+
+spec fn has_no_way_in(boat: Plan, index: Size, mm: Int) -> Bool {
+  opaque
+  every now: Object { not is_way_in(boat, index, mm, now) }
+}
+
+// The object at this index is a battery that's outside, and `now` has it in a free sheltered place.
+spec fn is_brought_in(boat: Plan, index: Size, now: Object) -> Bool {
+  index < boat.objects.size
+    and boat.roof is not none
+    and not plan.is_sheltered(boat, boat.objects[index])
+    and is_allowed_move(boat, boat.objects[index], now)
+    and has_free_place(boat, index, now)
+}
+
+// And then no scene has a warning, or less than this clearance.
+spec fn is_way_in(boat: Plan, index: Size, mm: Int, now: Object) -> Bool {
+  is_brought_in(boat, index, now) and every scene: Scene, load: Totals {
+    if scenes.is_tested(boat, scene) and weights.adds_up(load, boat, boat.pupils, scene) {
+      not falls_short(mm, boat.hull, load, boat.objects[index], now.at, now.height)
+    }
+  }
+}
+
+// All of it is on the deck, clear of each pupil's spots and of all that isn't in the hold or on the
+// roof.
+spec fn has_free_place(boat: Plan, index: Size, battery: Object) -> Bool {
+  battery.length <= 2 * battery.at.along <= 2 * boat.hull.length - battery.length
+    and 2 * battery.at.across.abs() + battery.width <= boat.hull.beam
+    and (every other_index, other in boat.objects {
+      other_index == index
+        or other.height < 0
+        or floor_under(boat, other) > 0
+        or is_apart(battery, other.at, other.length, other.width)
+    })
+    and every pupil in boat.pupils {
+      every situation: Situation { is_apart(battery, plan.spot_in(pupil, situation), 30, 30) }
+    }
+}
+
+spec fn is_apart(battery: Object, at: Spot, length: Int, width: Int) -> Bool {
+  2 * (battery.at.along - at.along).abs() >= battery.length + length
+    or 2 * (battery.at.across - at.across).abs() >= battery.width + width
+}
+
+// Take a battery that's outside after a suggestion, or when there's none. Moving it alone to any
+// free sheltered place gives a warning, or less clearance than she had at first.
+pub proof fn leaves_out_none_that_can_come_in(boat: Plan, layout: Plan, index: Size, trial: Plan) {
+  require plan.changes_only(layout, trial, :object(index))
+    and is_brought_in(layout, index, trial.objects[index])
+  claim if suggest(boat) returns offer
+      and layout == (offer else boat)
+      and judge(boat) returns had
+      and judge(trial) returns :clear(after) {
+    had is :clear(before) and after.millimetres < before.millimetres
+  }
+
+  if suggest(boat) returns offer
+      and layout == (offer else boat)
+      and judge(boat) returns had
+      and judge(trial) returns :clear(after) {
+    mm = if had is :clear(before) { before.millimetres } else { 0 }
+    prove after.millimetres >= 0
+    prove has_no_way_in(layout, index, mm)
+    if after.millimetres >= mm { keeping_the_clearance_is_a_way_in(layout, index, mm, trial) }
+  }
+}
+
+proof fn keeping_the_clearance_is_a_way_in(boat: Plan, index: Size, mm: Int, trial: Plan) {
+  require plan.changes_only(boat, trial, :object(index))
+    and is_brought_in(boat, index, trial.objects[index])
+  require every scene: Scene {
+    if scenes.is_tested(trial, scene) { verdict.has_clear_load(trial, scene, mm) }
+  }
+
+  claim not has_no_way_in(boat, index, mm)
+
+  now = trial.objects[index]
+  prove every scene: Scene, before: Totals, after: Totals {
+    if weights.adds_up(before, boat, boat.pupils, scene)
+        and weights.adds_up(after, trial, trial.pupils, scene) {
+      weights.is_shifted(before, after, boat.objects[index], now.at, now.height)
+    }
+  } by {
+    weights.moving_one_shifts_the_load(boat, trial, index, scene, before, after)
+  }
+
+  prove is_way_in(boat, index, mm, now)
 }

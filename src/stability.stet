@@ -288,3 +288,81 @@ pub spec fn height_of(hull: Hull, figures: Figures, corner: Corner) -> Int {
     :starboard_stern => level + bow_dip - starboard_dip
   }
 }
+
+// There's no warning, and no corner is lower than this.
+pub spec fn clears(hull: Hull, load: Totals, millimetres: Int) -> Bool {
+  load.weight > 0
+    and estimate(hull, load) is :floats(figures)
+    and millimetres * 1_000_000 <= height_of(hull, figures, figures.lowest_corner())
+}
+
+// The same weight at the same height, and no further from the middle either way.
+pub spec fn is_as_level(load: Totals, other: Totals) -> Bool {
+  load.weight == other.weight
+    and load.up == other.up
+    and magnitude(load.forward) <= magnitude(other.forward)
+    and magnitude(load.starboard) <= magnitude(other.starboard)
+}
+
+spec fn magnitude(value: Int) -> Int {
+  if value < 0 { -value } else { value }
+}
+
+// Bringing the weight toward the middle never brings a warning, or lowers the lowest corner.
+pub proof fn levelling_never_hurts(hull: Hull, load: Totals, levelled: Totals) {
+  require load.weight > 0 and is_as_level(levelled, load)
+  claim if estimate(hull, load) is :floats(before) {
+    estimate(hull, levelled) is :floats(after)
+      and height_of(hull, after, after.lowest_corner())
+        >= height_of(hull, before, before.lowest_corner())
+  }
+
+  if estimate(hull, load) is :floats(before) {
+    (across, along) = (exact_gm(hull, load, hull.beam), exact_gm(hull, load, hull.length))
+    prove tilt(hull, levelled) is not none
+    if tilt(hull, levelled) is some(lean) {
+      less_moment_leans_less(
+        hull, across, lean.heel, levelled.starboard, before.heel, load.starboard,
+      )
+      less_moment_leans_less(hull, along, lean.trim, levelled.forward, before.trim, load.forward)
+      after = Figures { draught: before.draught, heel: Int(lean.heel), trim: Int(lean.trim) }
+      prove is_by_method(hull, levelled, after)
+      less_lean_is_in_range(hull, before, after)
+      if estimate(hull, levelled) is :floats(found) {
+        slope_is_unique(found.heel, after.heel, hull, levelled.starboard, across)
+        slope_is_unique(found.trim, after.trim, hull, levelled.forward, along)
+        prove found == after
+      }
+    }
+  }
+}
+
+proof fn less_moment_leans_less(
+  hull: Hull,
+  scaled_gm: Int,
+  less: Int,
+  less_moment: Int,
+  more: Int,
+  more_moment: Int,
+) {
+  require scaled_gm > 0 and magnitude(less_moment) <= magnitude(more_moment)
+  require is_slope(less, hull, less_moment, scaled_gm)
+    and is_slope(more, hull, more_moment, scaled_gm)
+  claim magnitude(less) <= magnitude(more)
+}
+
+proof fn less_lean_is_in_range(hull: Hull, before: Figures, after: Figures) {
+  require is_in_range(hull, before) and after.draught == before.draught
+  require magnitude(after.heel) <= magnitude(before.heel)
+    and magnitude(after.trim) <= magnitude(before.trim)
+  claim is_in_range(hull, after)
+  claim height_of(hull, after, after.lowest_corner())
+    >= height_of(hull, before, before.lowest_corner())
+
+  prove after.heel * after.heel <= before.heel * before.heel
+  prove after.trim * after.trim <= before.trim * before.trim
+  prove magnitude(after.heel) * hull.beam <= magnitude(before.heel) * hull.beam
+  prove magnitude(after.trim) * hull.length <= magnitude(before.trim) * hull.length
+  prove height_of(hull, before, before.lowest_corner()) > 0
+  prove height_of(hull, before, opposite(before.lowest_corner())) < hull.depth * 10_000_000
+}

@@ -14,11 +14,18 @@ pub fn estimate_in(boat: Plan, scene: Scene) -> Estimate {
 // If two scenes are as bad as each other, this names the earlier one.
 pub fn judge(boat: Plan) -> Verdict {
   claim is_borne_out(boat, result) and is_tested(boat, result.scene())
+  claim if result is :clear(clearance) { clearance.millimetres >= 0 }
 
   // A clearance means that no scene has a warning, and that no corner is ever lower.
   claim if result is :clear(clearance) {
     every scene: Scene {
       if is_tested(boat, scene) { is_clear_by(boat, scene, clearance.millimetres) }
+    }
+  }
+
+  claim if result is :clear(clearance) {
+    every scene: Scene, mm: Int {
+      if is_tested(boat, scene) and mm <= clearance.millimetres { has_clear_load(boat, scene, mm) }
     }
   }
 
@@ -46,6 +53,13 @@ fn judge_rushes(boat: Plan) -> Verdict {
 fn judge_in(boat: Plan, scene: Scene) -> Verdict {
   claim is_borne_out(boat, result)
   claim if result is :clear(clearance) { is_clear_by(boat, scene, clearance.millimetres) }
+  claim if result is :clear(clearance) { clearance.millimetres >= 0 }
+  claim if result is :clear(clearance) {
+    every mm: Int {
+      if mm <= clearance.millimetres { has_clear_load(boat, scene, mm) }
+    }
+  }
+
   claim result.scene() == scene
 
   match estimate_in(boat, scene) {
@@ -97,6 +111,14 @@ spec fn is_borne_out(boat: Plan, answer: Verdict) -> Bool {
 pub spec fn is_clear_by(boat: Plan, scene: Scene, millimetres: Int) -> Bool {
   estimate_for(boat, scene) is :floats(figures) and every corner: Corner {
     millimetres * 1_000_000 <= stability.height_of(boat.hull, figures, corner)
+  }
+}
+
+// The same, for a proof that can't suppose that adding up the weights returns.
+pub spec fn has_clear_load(boat: Plan, scene: Scene, millimetres: Int) -> Bool {
+  any load: weights.Totals {
+    weights.adds_up(load, boat, boat.pupils, scene)
+      and stability.clears(boat.hull, load, millimetres)
   }
 }
 

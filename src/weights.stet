@@ -62,6 +62,20 @@ pub spec fn adds_up(load: Totals, boat: Plan, pupils: [Pupil], scene: Scene) -> 
         + pupils.sum(pupil => pupil.weight * above_bottom(boat, pupil.height))
 }
 
+// One load is the other with this object's weight moved to a new spot and height.
+pub spec fn is_shifted(
+  before: Totals,
+  after: Totals,
+  object: Object,
+  to: Spot,
+  height: Int,
+) -> Bool {
+  after.weight == before.weight
+    and after.forward == before.forward + 10 * object.weight * (to.along - object.at.along)
+    and after.starboard == before.starboard + 10 * object.weight * (to.across - object.at.across)
+    and after.up == before.up + 10 * object.weight * (height - object.height)
+}
+
 // These are in millimetres.
 spec fn forward_of_middle(boat: Plan, at: Spot) -> Int { 10 * at.along - 5 * boat.hull.length }
 spec fn to_starboard(at: Spot) -> Int { 10 * at.across }
@@ -80,4 +94,27 @@ pub proof fn lower_objects_weigh_lower(boat: Plan, before: [Object], after: [Obj
   if before.size > 0 {
     lower_objects_weigh_lower(boat, before[..before.size - 1], after[..after.size - 1])
   }
+}
+
+pub proof fn moving_one_shifts_the_load(
+  boat: Plan,
+  moved: Plan,
+  index: Size,
+  scene: Scene,
+  before: Totals,
+  after: Totals,
+) {
+  require plan.changes_only(boat, moved, :object(index))
+  require moved.objects[index].weight == boat.objects[index].weight
+  require adds_up(before, boat, boat.pupils, scene) and adds_up(after, moved, moved.pupils, scene)
+  claim is_shifted(
+    before,
+    after,
+    boat.objects[index],
+    moved.objects[index].at,
+    moved.objects[index].height,
+  )
+
+  prove moved.objects == boat.objects[..index] + [moved.objects[index]] + boat.objects[index + 1..]
+  prove boat.objects == boat.objects[..index] + [boat.objects[index]] + boat.objects[index + 1..]
 }
