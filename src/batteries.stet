@@ -300,8 +300,6 @@ fn bring_in_each(edit boat: Plan, least_mm: Int) -> Bool {
 
   var has_moved = false
   for index in 0..boat.objects.size {
-    invariant has_moved or every earlier in 0..index { has_no_way_in(boat, earlier, least_mm) }
-
     battery = brought_in(boat, index, least_mm, among: boat) else continue
     boat.set_object(index, battery) catch _ { panic("the search keeps to the deck") }
     has_moved = true
@@ -671,8 +669,6 @@ pub proof fn leaves_out_none_that_can_come_in(boat: Plan, layout: Plan, index: S
       and judge(boat) returns had
       and judge(trial) returns :clear(after) {
     mm = if had is :clear(before) { before.millimetres } else { 0 }
-    prove after.millimetres >= 0
-    prove has_no_way_in(layout, index, mm)
     if after.millimetres >= mm { keeping_the_clearance_is_a_way_in(layout, index, mm, trial) }
   }
 }

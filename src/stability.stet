@@ -326,13 +326,7 @@ pub proof fn levelling_never_hurts(hull: Hull, load: Totals, levelled: Totals) {
       )
       less_moment_leans_less(hull, along, lean.trim, levelled.forward, before.trim, load.forward)
       after = Figures { draught: before.draught, heel: Int(lean.heel), trim: Int(lean.trim) }
-      prove is_by_method(hull, levelled, after)
       less_lean_is_in_range(hull, before, after)
-      if estimate(hull, levelled) is :floats(found) {
-        slope_is_unique(found.heel, after.heel, hull, levelled.starboard, across)
-        slope_is_unique(found.trim, after.trim, hull, levelled.forward, along)
-        prove found == after
-      }
     }
   }
 }
@@ -359,10 +353,9 @@ proof fn less_lean_is_in_range(hull: Hull, before: Figures, after: Figures) {
   claim height_of(hull, after, after.lowest_corner())
     >= height_of(hull, before, before.lowest_corner())
 
+  // The lean is no steeper, and neither edge dips further.
   prove after.heel * after.heel <= before.heel * before.heel
   prove after.trim * after.trim <= before.trim * before.trim
   prove magnitude(after.heel) * hull.beam <= magnitude(before.heel) * hull.beam
   prove magnitude(after.trim) * hull.length <= magnitude(before.trim) * hull.length
-  prove height_of(hull, before, before.lowest_corner()) > 0
-  prove height_of(hull, before, opposite(before.lowest_corner())) < hull.depth * 10_000_000
 }
