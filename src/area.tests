@@ -1,7 +1,9 @@
 type Edge = Int where -2 <= it <= 10
 type Span = Int where 0 <= it <= 9
 
-test "the gaps are free, and there's one if any spot is" (blocks: List<(Edge, Span, Edge, Span)>) {
+test "the gaps and what's left are free, and miss no room" (
+  blocks: List<(Edge, Span, Edge, Span)>,
+) {
   area = Area { stern: 1, bow: each(0, 1, 8), port: 1, starboard: each(0, 1, 8) }
   taken = blocks.map(((stern, length, port, width)) => Area {
     stern,
