@@ -69,12 +69,12 @@ def write_boat(benches_across, **more):
         }, file)
 
 
-def count_brought_in(benches_across, roof_across):
+def count_brought_in(benches_across, roof_across, shown="Suggested"):
     """Accepts a suggestion under a roof that's 40 m wide, and that no battery starts under."""
     roof = {"at": {"along": 5000, "across": roof_across}, "length": 10000, "width": 4000, "height": 210, "weight": 1}
     write_boat(benches_across, roof=roof, needed_mm=100)
     had = clearance(printed())
-    use([("s", "Suggested"), ("\rw", "Replaced")])
+    use([("s", shown), ("\rw", "Replaced")])
     assert clearance(printed()) >= had
     with open("boat.json") as file:
         batteries = json.load(file)["objects"][BENCHES:]
@@ -101,4 +101,4 @@ assert clearance(page) == clearance(printed()) < suggested
 assert count_brought_in(benches_across=-600, roof_across=0) == BATTERIES
 
 # Here the batteries balance the benches, so she can't afford to have them all under the roof.
-assert 0 < count_brought_in(benches_across=-1400, roof_across=-2000) < BATTERIES
+assert 0 < count_brought_in(benches_across=-1400, roof_across=-2000, shown="Still in the rain") < BATTERIES
