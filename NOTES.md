@@ -7,7 +7,7 @@ None.
 1. Every situation and every rush counts the hull, the roof, each object and each pupil exactly once.
 2. The clearance that I'm told is that of the lowest corner in the worst situation, counting the rushes while the rush test is on, and rounding never makes it look better.
 3. If the boat is unstable or leans beyond small angles, I get a warning and no figure.
-4. A suggestion moves only batteries, and never leaves the boat worse off. It never changes the height of a battery that isn't on the roof.
+4. A suggestion moves only batteries, only to free places, and never leaves the boat worse off. It changes the height only of one that's on the roof.
 5. Nothing is ever placed off the boat, or dropped when I redraw the deck.
 6. The surveyor's plan says what the screen says.
 7. My saved work is never lost or overwritten without my knowing.
@@ -15,24 +15,20 @@ None.
 9. I never see a clearance, on the screen or on paper, without each caution that applies to it.
 10. I'm never told PASS, or that she takes a number of pupils, unless that class keeps the clearance that I asked for, with no warning, in every situation and every rush.
 11. Turning the rush test on never raises the clearance, removes a warning, or changes a spot that I marked.
-12. On a boat with a roof, every battery that a suggestion moves ends up sheltered.
-13. `s` never leaves a battery outside that can come in, after its moves or when it offers none. One can come in if there's a free sheltered place, to the centimetre, where moving it alone leaves no warning and at least the clearance that she had before `s`.
-14. `s` never moves a dry battery so as to take the last such place from one that stays out.
-15. A suggestion never sends a battery to a place that's taken.
-16. On a boat with a roof, `s` names or counts exactly the batteries that it leaves unsheltered.
+12. On a boat with a roof, `s` sends batteries only to sheltered places, and names or counts exactly those that stay out. It leaves out none that can come in, as README.md defines that, even when it offers no moves. It never moves a dry battery so as to take the last such place from one that stays out.
 
 ## Other rules
-- Settled by the owner: a small angle is up to 7°, heel and trim together. A flat hull can leave the estimate's range sooner, so there's also a warning once a corner of the deck reaches the water, or a corner of the bottom lifts out of it.
-- Settled by the owner: there's one clearance, for the worst situation. Each situation shows its own lean.
-- Settled by the owner: every pupil is aboard in all three situations. Mark those who are waiting at the point where they step on.
-- Settled by the owner: the clearance is measured up the hull's side to the deck.
-- Settled by the owner: a plan with no pupils says "Add a pupil to see how many she takes.", even if it fails.
-- Settled by the owner: a battery may stand where pupils would run to in a rush.
-- Settled by the owner: `s` gives up no clearance to keep a battery dry, not even a millimetre.
-- Settled by the owner: "worse off" in rule 4 goes by the clearance or warning for the class as it's marked. The number of pupils that she takes may fall.
-- Settled by the owner: `s` may miss a way to clear a warning.
-- Settled by the owner: a rush goes only sideways.
-- Settled by the owner: the caution about lesson spots goes by the spots alone.
+- A small angle is up to 7°, heel and trim together. A flat hull can leave the estimate's range sooner, so there's also a warning once a corner of the deck reaches the water, or a corner of the bottom lifts out of it.
+- There's one clearance, for the worst situation. Each situation shows its own lean.
+- Every pupil is aboard in all three situations. Mark those who are waiting at the point where they step on.
+- The clearance is measured up the hull's side to the deck.
+- A plan with no pupils says "Add a pupil to see how many she takes.", even if it fails.
+- A battery may stand where pupils would run to in a rush.
+- `s` gives up no clearance to keep a battery dry, not even a millimetre.
+- "worse off" in rule 4 goes by the clearance or warning for the class as it's marked. The number of pupils that she takes may fall.
+- `s` may miss a way to clear a warning.
+- A rush goes only sideways.
+- The caution about lesson spots goes by the spots alone.
 - A boat whose GM is positive but under 150 mm gets a caution under its clearance. The caution about pupils who are still on their lesson spots comes after it, and leaves out a situation whose count is zero. A warning has no caution, and a caution changes no figure and refuses nothing.
 - A terminal that's too small for a clearance and all of its cautions says "Enlarge the terminal." in their place. While a form is open, the status line has three rows at most.
 - If several situations have warnings, the most serious is given: sinking, instability, a lean over 7°, the deck under water, and then the bottom lifting.
