@@ -74,6 +74,16 @@ test "work is saved whichever screen is left open" with scenarios {
   })
 }
 
+test "q quits and saves from the views and from the help" with scenarios {
+  scenarios.run(main.main, autostart: false, () => {
+    process = start()
+    press(process, "t{each("v", "?")}", "Esc back to the deck")
+    process.type_text("q")
+    expect process.wait_for_exit(5s) == 0
+    expect saved_plan()?.objects.map(object => object.name) == ["Battery"]
+  })
+}
+
 test "NOT SAVED goes away once a save works" with scenarios {
   scenarios.run(main.main, autostart: false, () => {
     ours = json.encode(example.bare_boat())
@@ -189,6 +199,27 @@ test "the surveyor's plan never replaces another boat's file" with scenarios {
     process = start("boat.json --plan other.json")
     process.type_text("wq")
     expect process.wait_for_exit(5s) == 0 and read_file("other.json") == other
+  })
+}
+
+test "w makes no folder for the plan, and the boat is still saved" with scenarios {
+  scenarios.run(main.main, autostart: false, () => {
+    process = start("boat.json --plan missing/plan.txt")
+    press(process, "w", `Not written: "missing/plan.txt": no such file or folder`)
+    process.type_text("q")
+    expect process.wait_for_exit(5s) == 0 and saved_plan() == example.bare_boat()
+    scenarios.main_host().edit_disk(disk => {
+      expect not disk.folders.any((name, _) => name.contains("missing"))
+    })
+  })
+}
+
+test "w says that it has left the builder's notes alone" with scenarios {
+  scenarios.run(main.main, autostart: false, () => {
+    write_file("notes.txt", "Buy nails")
+    process = start("boat.json --plan notes.txt")
+    press(process, "w", "Not written: notes.txt isn't a surveyor's plan, so it was left alone.")
+    expect read_file("notes.txt") == "Buy nails"
   })
 }
 

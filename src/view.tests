@@ -16,7 +16,9 @@ const right = "\x1b[C"
 const left = "\x1b[D"
 const far_down = "\x1b[1;2B"
 const far_right = "\x1b[1;2C"
+const far_left = "\x1b[1;2D"
 const back_tab = "\x1b[Z"
+const delete = "\x1b[3~"
 
 fn render(edit session: ui.Session, edit state: App) -> Text {
   session.render((edit provider) => with ui.View = edit provider { show(edit state) }).text()
@@ -187,6 +189,17 @@ test "Esc puts back what's being carried, and u undoes a whole move" {
   expect after(placed, "u").1.contains("nothing to undo")
 }
 
+test "Enter puts down what's carried, Delete removes it, and u brings it back there" {
+  carry = "t {far_right}\r"
+  (placed, screen) = after(example.bare_boat(), carry)
+  expect placed.mode is :browsing and placed.boat.objects == [battery_at(700)]
+  expect screen.contains("Clearance 588 mm")
+  removed = after(example.bare_boat(), carry + delete).1
+  expect removed.contains("Removed Battery (no. 1) from every situation. Press u to undo.")
+  expect removed.contains("Clearance 590 mm")
+  expect after(example.bare_boat(), "{carry}{delete}u").0.boat == placed.boat
+}
+
 test "x removes the selected thing, and / turns it" {
   boat = after(Plan.new(barge), "b/px").0.boat
   expect boat.pupils.is_empty() and (boat.objects[0].length, boat.objects[0].width) == (110, 30)
@@ -312,6 +325,18 @@ test "a form with a problem stays open, and letters in it aren't commands" {
   expect screen.contains("Weight must be whole kilograms") and state.boat.objects.size == 1
 }
 
+test "a battery's height may be 0 and a pupil's may not, and a refusal gives that form's range" {
+  expect shows_whole(
+    after(example.bare_boat(), "p\r\t0\r").1,
+    "Height must be metres, from 0.01 to 100.00, with two decimals at most.",
+  )
+  expect after(example.bare_boat(), "t\r\t0\r").0.boat.objects == [battery_at(600, 0)]
+  :editing(entries) =
+    after(example.bare_boat(), "t\r\t0.155\r").0.mode else panic("the form stays open")
+  expect entries.problem
+    == "Height must be metres, from -100.00 to 100.00, with two decimals at most."
+}
+
 test "the deck is drawn with the arrows, and then weighed" {
   keys = "d{far_right}{left}{down}\r7000"
   expect after(Plan.new(barge), "{keys}\r").0.boat.hull
@@ -322,6 +347,26 @@ test "the deck is drawn with the arrows, and then weighed" {
 test "the deck can't be pulled out from under a pupil in another situation" {
   (state, screen) = after(Plan.new(barge), "p3{far_down}{far_down}m1d{up}")
   expect screen.contains("Pupil 1 would be off the deck.") and state.boat.hull == barge
+}
+
+test "the deck can't be pulled out from under the middle of the roof" {
+  boat = with_short_roof([])
+  refusal = "The middle of the roof would be off the deck."
+  (shortened, accepted) = after(boat, "d{far_left.repeat(6)}")
+  expect shortened.boat.hull.length == 600 and not accepted.contains(refusal)
+  (state, screen) = after(boat, "d{far_left.repeat(6)}{left}")
+  expect screen.contains(refusal) and screen.contains("Clearance 406 mm")
+  expect state.boat == shortened.boat
+}
+
+test "the hull can be as shallow as a battery in the hold is deep, but no shallower" {
+  boat = loaded(example.bare_boat().hull, [battery_at(600, -60)])
+  (refused, complaint) = after(boat, "d\r\t0.59\r")
+  expect complaint.contains("Battery (no. 1) would be below the bottom.")
+  expect refused.mode is :editing(_) and refused.boat == boat
+  (state, screen) = after(boat, "d\r\t0.60\r")
+  expect state.mode is :browsing and state.boat.hull.depth == 60
+  expect screen.contains("Clearance 489 mm")
 }
 
 test "the roof starts over the whole deck, and is pulled in by two corners" {
@@ -593,6 +638,24 @@ test "s names a battery that stays out, when it moves another" {
   boat = with_roof(stub_roof, [battery_at(100), usual_battery(55, spot(600, 100), -30)])
   expect offered_moves(boat, 572, 578) is [line] and line.starts_with("Battery (no. 2)")
   expect lines_from(after(boat, "s").1, "Still").0 == "Still in the rain: no. 1"
+}
+
+test "s uses an awning that's half over the water only if the battery fits on the deck under it" {
+  awning = Roof { at: spot(600, 160), length: 400, width: 50, height: 210, weight: 20 }
+  battery = usual_battery(55, spot(100, 147), 15)
+  boat = with_roof(awning, [battery])
+  check_offers_nothing(boat, 579)
+  expect lines_from(after(boat, "s").1, no_better_places).1 == "Still in the rain: no. 1"
+  expect offered_moves(with_roof(Roof { ..awning, width: 52 }, [battery]), 579, 582)
+    == ["Battery (no. 1) to 4.80 m from stern, 1.47 m to starboard, out of the rain"]
+}
+
+test "s brings in one battery and names the other, if the roof has room for just one" {
+  roof = Roof { at: spot(600, 0), length: 50, width: 25, height: 100, weight: 20 }
+  boat = with_roof(roof, [battery_at(100), battery_at(200)])
+  expect offered_moves(boat, 580, 584)
+    == ["Battery (no. 1) to 6.00 m from stern, centre, out of the rain"]
+  expect lines_with(after(boat, "s").1, "Still") == ["Still in the rain: no. 2"]
 }
 
 test "s names five batteries that stay out and counts the rest, unless there's no roof" {
@@ -940,7 +1003,7 @@ test "in a rush, a pupil is selected where they've run to" {
 
 test "in a rush, the keys for pupils change nothing, and say what to press" {
   boat = needing(mixed_boat(), 0)
-  (state, screen) = after(boat, "4{back_tab}{each("p", "m", "g", " ", "\r", "x", "\x1b[3~")}")
+  (state, screen) = after(boat, "4{back_tab}{each("p", "m", "g", " ", "\r", "x", delete)}")
   expect state.boat == boat and state.past.is_empty() and state.mode is :browsing
   expect screen.contains("Press 1, 2 or 3")
 }
