@@ -1,0 +1,96 @@
+// Moves one battery at a time to its best free spot on a grid.
+part of batteries
+
+// Whether a battery that's out in the rain comes in whatever it costs, or only for a gain.
+type Priority = shelter | clearance
+
+// For when bringing every battery in would leave the boat worse off. This gains what clearance it
+// can, and then spends it on bringing them in, one at a time.
+fn shelter_some(boat: Plan) -> Plan {
+  claim differs_only_in_batteries(boat, result)
+
+  var moved = boat
+  while improve_each(edit moved, :clearance) {}
+  for index in 0..boat.objects.size {
+    if not is_left_out(moved, moved.objects[index]) { continue }
+    var trial = copy moved
+    if not improve(edit trial, index, :shelter) { continue }
+    while not is_acceptable(boat, trial) and improve_each(edit trial, :clearance) {}
+    if is_acceptable(boat, trial) { moved = trial }
+  }
+
+  while improve_each(edit moved, :clearance) {}
+  moved
+}
+
+// Returns whether any battery moved.
+fn improve_each(edit boat: Plan, priority: Priority) -> Bool {
+  claim differs_only_in_batteries(old boat, boat)
+
+  var has_moved = false
+  for index in 0..boat.objects.size {
+    if improve(edit boat, index, priority) { has_moved = true }
+  }
+
+  has_moved
+}
+
+// Returns whether this object moved, which only a battery can.
+fn improve(edit boat: Plan, index: Size, priority: Priority) -> Bool {
+  claim differs_only_in_batteries(old boat, boat)
+
+  battery = boat.objects[index]
+  if battery.kind is not :battery { return false }
+  height = height_after_move(boat, battery)
+  at = better_spot(boat, index, height, priority) else return false
+  boat.set_object(index, Object { ..battery, at, height }) catch _ {
+    panic("the search keeps to the deck")
+  }
+
+  true
+}
+
+// Of the free spots that would do the most good, returns the nearest.
+fn better_spot(boat: Plan, index: Size, height: Offset, priority: Priority) -> Spot? {
+  claim if result is some(at) {
+    may_be_sent(boat, Object { ..boat.objects[index], at, height })
+  }
+
+  hull = boat.hull
+  battery = boat.objects[index]
+  lowered = Object { ..battery, height }
+  area = try area_for(boat, lowered)
+  taken = taken_areas(boat, index, lowered)
+  var spots = area.grid()
+
+  // The grid mustn't be what keeps a battery out in the rain.
+  if is_left_out(boat, battery) {
+    spots.push(try area.nearest_spot(battery.at))
+    if not spots.any(at => is_free(taken, at)) { spots = area.gaps(taken) }
+  }
+
+  var loads = scenes.tested(boat).map(scene => weights.totals(boat, scene))
+  var best: Spot? = none, best_distance = 0
+  var best_score = score_after_move(hull, loads, battery, battery.at, battery.height)
+
+  // A battery comes in even if it upsets the balance, which later moves can restore.
+  if priority is :shelter and is_left_out(boat, battery) { best_score = (-1, 0) }
+  for at in spots {
+    // One scene is enough to rule a spot out. It's likely to rule out the next too, so it goes
+    // first.
+    if loads.find_where(load => score_after_move(hull, [load], battery, at, height) < best_score)
+        is some(worse) {
+      loads.swap(0, worse)
+      continue
+    }
+
+    score = score_after_move(hull, loads, battery, at, height)
+    distance = at.squared_distance(battery.at)
+    is_better = score > best_score or (score == best_score and distance < best_distance)
+    if is_better and is_free(taken, at) and not is_left_out(boat, Object { ..lowered, at }) {
+      (best, best_score, best_distance) = (at, score, distance)
+    }
+  }
+
+  best
+}
