@@ -1,8 +1,8 @@
 // Looks for better places for the batteries, which are sheltered ones if the boat has a roof.
 //
-// It moves one battery at a time to its best free spot on a grid, until no move gains a millimetre
-// or brings a battery in. So it finds a good arrangement, which may not be the best one. For a
-// battery that's still outside, it then considers every centimetre.
+// `suggest` gives the stages of the search, in order. It finds a good arrangement, which may not be
+// the best one. Wherever there's a `layout`, `boat` is the plan as the builder left it, and the
+// layout is that plan with some batteries moved.
 import ./area { Area }
 import ./plan { Hull, Object, Offset, Plan, Situation, Spot, pupil_size }
 import ./scenes { Scene }
@@ -50,22 +50,42 @@ pub fn suggest(boat: Plan) -> Plan? {
       and if judge(boat) is :clear(before) { after.millimetres >= before.millimetres }
   }
 
-  var moved = boat
-  while improve_each(edit moved, :shelter) {}
-  if not is_acceptable(boat, moved) { moved = shelter_some(boat) }
-  if not is_acceptable(boat, moved) { moved = boat }
-  moved = shelter_the_rest(boat, moved)
-  if moved == boat { return none }
-  if not is_acceptable(boat, moved) {
-    panic("a battery comes in only where it keeps the clearance")
-  }
+  // Every stage moves only batteries, and only to free places that any roof shelters.
+  keep_mm = clearance_to_keep(boat)
 
-  moved
+  // 1. Arrange them on a grid. This leaves her no worse off, and so does each later stage.
+  on_grid = arrange_on_grid(boat, keep_mm)
+
+  // 2. The grid can miss a tight place, so try every centimetre. From here on, no battery is
+  //    outside that can come in.
+  var layout = fill_dry_places(boat, on_grid, keep_mm)
+
+  // 3. Start again if a dry battery has taken another's last place, and this time move no dry one.
+  //    From here on, no dry battery's move keeps another out.
+  if takes_last_place(boat, layout, keep_mm) { layout = fill_dry_places(boat, boat, keep_mm) }
+
+  // 4. If 2 or 3 changed the balance, gain what clearance those rules allow.
+  if layout != on_grid { layout = rebalance(boat, layout, keep_mm) }
+
+  if layout == boat { return none }
+  if not judge(layout).keeps(keep_mm) { panic("every stage keeps the clearance") }
+  layout
 }
 
-fn is_acceptable(boat: Plan, moved: Plan) -> Bool {
-  answer = judge(moved)
-  answer is :clear(_) and not judge(boat).is_better_than(answer)
+// A layout leaves her no worse off if its verdict keeps this. Any clearance beats a warning.
+fn clearance_to_keep(boat: Plan) -> Int {
+  if judge(boat) is :clear(now) { now.millimetres } else { 0 }
+}
+
+// Returns the layout as it is, if the better balanced one would take a battery's last place.
+fn rebalance(boat: Plan, layout: Plan, keep_mm: Int) -> Plan {
+  claim if differs_only_in_batteries(boat, layout) { differs_only_in_batteries(boat, result) }
+  claim if none_can_come_in(layout, keep_mm) { none_can_come_in(result, keep_mm) }
+
+  var balanced = copy layout
+  while improve_each(edit balanced, :clearance) {}
+  balanced = fill_dry_places(boat, balanced, keep_mm)
+  if takes_last_place(boat, balanced, keep_mm) { layout } else { balanced }
 }
 
 // The positions in the plan's list of the batteries that are out in the rain.

@@ -83,6 +83,11 @@ pub fn Verdict.scene(self) -> Scene {
   }
 }
 
+// Whether there's no warning, and at least this much clearance.
+pub fn Verdict.keeps(self, millimetres: Int) -> Bool {
+  self is :clear(clearance) and clearance.millimetres >= millimetres
+}
+
 pub fn Verdict.is_better_than(self, other: Verdict) -> Bool {
   match (self, other) {
     (:clear(ours), :clear(theirs)) => ours.millimetres > theirs.millimetres

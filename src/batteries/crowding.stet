@@ -1,59 +1,40 @@
 // Sees that a suggestion's own moves don't keep a battery out in the rain.
 part of batteries
 
-// Mends what the grid search found, so that no battery stays out that can come in, or whose place a
-// dry one took.
-fn shelter_the_rest(boat: Plan, found: Plan) -> Plan {
-  claim if differs_only_in_batteries(boat, found) { differs_only_in_batteries(boat, result) }
-  claim none_can_come_in(result, clearance_to_keep(boat))
-
-  var mended = let_in(boat, found)
-
-  // Starting from where she stands moves no dry battery.
-  if takes_last_place(boat, mended) { mended = let_in(boat, boat) }
-  if mended == found { return mended }
-
-  // The balance has changed, so there may be more to gain.
-  var balanced = copy mended
-  while improve_each(edit balanced, :clearance) {}
-  balanced = let_in(boat, balanced)
-  if takes_last_place(boat, balanced) { mended } else { balanced }
-}
-
 // Brings in every battery that can come in, or that could if dry ones went back where they were.
-fn let_in(boat: Plan, found: Plan) -> Plan {
-  claim if differs_only_in_batteries(boat, found) { differs_only_in_batteries(boat, result) }
-  claim none_can_come_in(result, clearance_to_keep(boat))
+fn fill_dry_places(boat: Plan, start: Plan, keep_mm: Int) -> Plan {
+  claim if differs_only_in_batteries(boat, start) { differs_only_in_batteries(boat, result) }
+  claim none_can_come_in(result, keep_mm)
 
-  least_mm = clearance_to_keep(boat)
-  var moved = copy found
+  // This ends because each round takes back at least one dry battery's move, and makes no new one.
+  // Only a battery that's outside is brought in, and a dry one never is.
+  var layout = copy start
   loop {
-    while bring_in_each(edit moved, least_mm) {}
-    outside = left_out(moved)
-    moved = without_dry_moves(boat, moved).first_where(layout => {
-      outside.any(index => can_come_in(layout, index, least_mm, among: layout))
-        and has_room_for_moves(boat, layout)
-    }) else return moved
+    bring_in_singly(edit layout, keep_mm)
+    outside = left_out(layout)
+    layout = without_dry_moves(boat, layout).first_where(undone => {
+      outside.any(index => can_come_in(undone, index, keep_mm, among: undone))
+        and has_room_for_moves(boat, undone)
+    }) else return layout
   }
 }
 
 // Whether a battery that could come in stays out, and the dry ones' moves are to blame.
-fn takes_last_place(boat: Plan, moved: Plan) -> Bool {
-  least_mm = clearance_to_keep(boat)
+fn takes_last_place(boat: Plan, moved: Plan, keep_mm: Int) -> Bool {
   dry_moves = put_back(boat, moved, left_out(boat))
   wet_moves = put_back(boat, moved, changed(boat, dry_moves))
   layouts = without_dry_moves(boat, moved)
   for index in left_out(moved) {
-    if not can_come_in(boat, index, least_mm, among: boat) { continue }
+    if not can_come_in(boat, index, keep_mm, among: boat) { continue }
 
     // They stand on every place that it had, or leaving them alone would give it one.
-    if not can_come_in(boat, index, least_mm, among: dry_moves) { return true }
-    if layouts.any(layout => can_come_in(layout, index, least_mm, among: layout)) { return true }
+    if not can_come_in(boat, index, keep_mm, among: dry_moves) { return true }
+    if layouts.any(layout => can_come_in(layout, index, keep_mm, among: layout)) { return true }
 
     // Those layouts can all fail just because what's brought in relies on a dry battery's move. So
     // this weighs the dry moves alone, in the room that's left.
-    if can_come_in(boat, index, least_mm, among: wet_moves)
-        and not can_come_in(dry_moves, index, least_mm, among: moved) {
+    if can_come_in(boat, index, keep_mm, among: wet_moves)
+        and not can_come_in(dry_moves, index, keep_mm, among: moved) {
       return true
     }
   }
@@ -94,9 +75,4 @@ fn has_room_for_moves(boat: Plan, moved: Plan) -> Bool {
 
 fn changed(boat: Plan, moved: Plan) -> List<Size> {
   boat.find_objects((index, was) => moved.objects[index] != was)
-}
-
-// The clearance that a suggestion has to keep. Any is better than a warning.
-fn clearance_to_keep(boat: Plan) -> Int {
-  if judge(boat) is :clear(now) { now.millimetres } else { 0 }
 }

@@ -1,31 +1,35 @@
 // Finds where a battery that's outside can come in, to the centimetre.
 part of batteries
 
-// Returns whether any battery came in. That changes the balance, so another may then be able to.
-fn bring_in_each(edit boat: Plan, least_mm: Int) -> Bool {
+// Brings in batteries one at a time, moving nothing else, until no more can come in.
+fn bring_in_singly(edit boat: Plan, keep_mm: Int) {
   claim differs_only_in_batteries(old boat, boat)
-  claim result or none_can_come_in(boat, least_mm)
+  claim none_can_come_in(boat, keep_mm)
 
-  var has_moved = false
-  for index in 0..boat.objects.size {
-    battery = brought_in(boat, index, least_mm, among: boat) else continue
-    boat.set_object(index, battery) catch _ { panic("the search keeps to the deck") }
-    has_moved = true
+  // One that comes in changes the balance, which may let in another that was passed over. Each
+  // pass but the last leaves fewer outside.
+  loop {
+    var has_moved = false
+    for index in 0..boat.objects.size {
+      battery = in_best_dry_place(boat, index, keep_mm, among: boat) else continue
+      boat.set_object(index, battery) catch _ { panic("the search keeps to the deck") }
+      has_moved = true
+    }
+
+    if not has_moved { return }
   }
-
-  has_moved
 }
 
-fn can_come_in(boat: Plan, index: Size, least_mm: Int, among: Plan) -> Bool {
-  brought_in(boat, index, least_mm, among) is not none
+fn can_come_in(boat: Plan, index: Size, keep_mm: Int, among: Plan) -> Bool {
+  in_best_dry_place(boat, index, keep_mm, among) is not none
 }
 
 // If this object is a battery that's left out, returns it in its best free sheltered place. That's
 // none only if each place would leave a warning, or less than this clearance. The weights are
 // as in `boat`, and what's in its way is as in `among`.
-fn brought_in(boat: Plan, index: Size, least_mm: Int, among: Plan) -> Object? {
+fn in_best_dry_place(boat: Plan, index: Size, keep_mm: Int, among: Plan) -> Object? {
   claim if result is some(now) { is_allowed_move(boat, boat.objects[index], now) }
-  claim if result is none and among == boat { has_no_way_in(boat, index, least_mm) }
+  claim if result is none and among == boat { has_no_way_in(boat, index, keep_mm) }
 
   battery = boat.objects[index]
   if battery.kind is not :battery or not is_left_out(boat, battery) { return none }
@@ -34,38 +38,38 @@ fn brought_in(boat: Plan, index: Size, least_mm: Int, among: Plan) -> Object? {
   area = try area_for(boat, lowered)
   loads = scenes.tested(boat).map(scene => weights.totals(boat, scene))
   prove every now: Object {
-    if is_way_in(boat, index, least_mm, now) {
+    if is_way_in(boat, index, keep_mm, now) {
       now == Object { ..lowered, at: now.at } and area.has(now.at)
     }
   }
 
   prove every now: Object {
-    if is_way_in(boat, index, least_mm, now) {
+    if is_way_in(boat, index, keep_mm, now) {
       every load in loads {
-        not falls_short(least_mm, boat.hull, load, battery, now.at, height)
+        not falls_short(keep_mm, boat.hull, load, battery, now.at, height)
       }
     }
   }
 
-  if not may_keep(least_mm, boat.hull, loads, battery, area, height) { return none }
-  var best: Object? = none, goal_mm = least_mm
+  if not may_keep(keep_mm, boat.hull, loads, battery, area, height) { return none }
+  var best: Object? = none, goal_mm = keep_mm
   parts = area.without(taken_areas(among, index, lowered))
   prove every now: Object {
-    if among == boat and is_way_in(boat, index, least_mm, now) {
+    if among == boat and is_way_in(boat, index, keep_mm, now) {
       parts.any(part => part.has(now.at))
     }
   }
 
   for done, part in parts {
     invariant if best is none {
-      goal_mm == least_mm and every tried in parts[..done] {
-        all_fall_short(least_mm, boat.hull, loads, battery, tried, height)
+      goal_mm == keep_mm and every tried in parts[..done] {
+        all_fall_short(keep_mm, boat.hull, loads, battery, tried, height)
       }
     }
 
     spec had_none = best is none
     while spot_keeping(goal_mm, boat.hull, loads, battery, part, height) is some(at) {
-      invariant if best is none { had_none and goal_mm == least_mm }
+      invariant if best is none { had_none and goal_mm == keep_mm }
 
       best = Object { ..lowered, at }
       goal_mm = Int(score_after_move(boat.hull, loads, battery, at, height).1) + 1

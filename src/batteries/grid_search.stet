@@ -1,26 +1,45 @@
-// Moves one battery at a time to its best free spot on a grid.
+// Moves one battery at a time to its best free spot on a grid, until no move gains a millimetre or
+// brings a battery in.
 part of batteries
 
 // Whether a battery that's out in the rain comes in whatever it costs, or only for a gain.
 type Priority = shelter | clearance
 
-// For when bringing every battery in would leave the boat worse off. This gains what clearance it
-// can, and then spends it on bringing them in, one at a time.
-fn shelter_some(boat: Plan) -> Plan {
+// Returns the first of two arrangements that keeps this clearance, or else the boat as she stands.
+fn arrange_on_grid(boat: Plan, keep_mm: Int) -> Plan {
   claim differs_only_in_batteries(boat, result)
 
-  var moved = boat
-  while improve_each(edit moved, :clearance) {}
+  sheltered = arrange_shelter_first(boat)
+  if judge(sheltered).keeps(keep_mm) { return sheltered }
+  balanced = arrange_clearance_first(boat, keep_mm)
+  if judge(balanced).keeps(keep_mm) { balanced } else { boat }
+}
+
+// Brings in every battery that there's room for, even if that leaves her worse off.
+fn arrange_shelter_first(boat: Plan) -> Plan {
+  claim differs_only_in_batteries(boat, result)
+
+  var layout = boat
+  while improve_each(edit layout, :shelter) {}
+  layout
+}
+
+// Gains what clearance it can, and then spends it on bringing batteries in, one at a time.
+fn arrange_clearance_first(boat: Plan, keep_mm: Int) -> Plan {
+  claim differs_only_in_batteries(boat, result)
+
+  var layout = boat
+  while improve_each(edit layout, :clearance) {}
   for index in 0..boat.objects.size {
-    if not is_left_out(moved, moved.objects[index]) { continue }
-    var trial = copy moved
+    if not is_left_out(layout, layout.objects[index]) { continue }
+    var trial = copy layout
     if not improve(edit trial, index, :shelter) { continue }
-    while not is_acceptable(boat, trial) and improve_each(edit trial, :clearance) {}
-    if is_acceptable(boat, trial) { moved = trial }
+    while not judge(trial).keeps(keep_mm) and improve_each(edit trial, :clearance) {}
+    if judge(trial).keeps(keep_mm) { layout = trial }
   }
 
-  while improve_each(edit moved, :clearance) {}
-  moved
+  while improve_each(edit layout, :clearance) {}
+  layout
 }
 
 // Returns whether any battery moved.
