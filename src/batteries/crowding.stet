@@ -20,21 +20,22 @@ fn fill_dry_places(boat: Plan, start: Plan, keep_mm: Int) -> Plan {
 }
 
 // Whether a battery that could come in stays out, and the dry ones' moves are to blame.
-fn takes_last_place(boat: Plan, moved: Plan, keep_mm: Int) -> Bool {
-  dry_moves = put_back(boat, moved, left_out(boat))
-  wet_moves = put_back(boat, moved, changed(boat, dry_moves))
-  layouts = without_dry_moves(boat, moved)
-  for index in left_out(moved) {
+fn takes_last_place(boat: Plan, layout: Plan, keep_mm: Int) -> Bool {
+  (dry, wet) = moved_batteries(boat, layout)
+  only_dry_moved = with_moves_of(dry, boat, layout)
+  only_wet_moved = with_moves_of(wet, boat, layout)
+  undone = without_dry_moves(boat, layout)
+  for index in left_out(layout) {
     if not can_come_in(boat, index, keep_mm, among: boat) { continue }
 
     // They stand on every place that it had, or leaving them alone would give it one.
-    if not can_come_in(boat, index, keep_mm, among: dry_moves) { return true }
-    if layouts.any(layout => can_come_in(layout, index, keep_mm, among: layout)) { return true }
+    if not can_come_in(boat, index, keep_mm, among: only_dry_moved) { return true }
+    if undone.any(other => can_come_in(other, index, keep_mm, among: other)) { return true }
 
     // Those layouts can all fail just because what's brought in relies on a dry battery's move. So
     // this weighs the dry moves alone, in the room that's left.
-    if can_come_in(boat, index, keep_mm, among: wet_moves)
-        and not can_come_in(dry_moves, index, keep_mm, among: moved) {
+    if can_come_in(boat, index, keep_mm, among: only_wet_moved)
+        and not can_come_in(only_dry_moved, index, keep_mm, among: layout) {
       return true
     }
   }
@@ -42,37 +43,44 @@ fn takes_last_place(boat: Plan, moved: Plan, keep_mm: Int) -> Bool {
   false
 }
 
-// The plan with each dry battery's move taken back in turn, and then with all of them.
-fn without_dry_moves(boat: Plan, moved: Plan) -> List<Plan> {
-  claim if differs_only_in_batteries(boat, moved) {
-    every layout in result { differs_only_in_batteries(boat, layout) }
+// The layout with each dry battery's move taken back in turn, and then with all of them.
+fn without_dry_moves(boat: Plan, layout: Plan) -> List<Plan> {
+  claim if differs_only_in_batteries(boat, layout) {
+    every undone in result { differs_only_in_batteries(boat, undone) }
   }
 
-  dry = changed(boat, moved).filter(index => boat.shelters(boat.objects[index]))
-  var layouts = dry.map(index => put_back(boat, moved, [index]))
-  if dry.size > 1 { layouts.push(put_back(boat, moved, dry)) }
+  (dry, wet) = moved_batteries(boat, layout)
+  moved = dry + wet
+  var layouts = dry.map(stays => with_moves_of(moved.filter(index => index != stays), boat, layout))
+  if dry.size > 1 { layouts.push(with_moves_of(wet, boat, layout)) }
   layouts
 }
 
-fn put_back(boat: Plan, moved: Plan, indexes: [Size]) -> Plan {
-  claim if differs_only_in_batteries(boat, moved) { differs_only_in_batteries(boat, result) }
+// The batteries that the layout moves: those that were dry before, and those that weren't.
+fn moved_batteries(boat: Plan, layout: Plan) -> (List<Size>, List<Size>) {
+  moved = boat.find_objects((index, was) => layout.objects[index] != was)
+  dry = moved.filter(index => boat.shelters(boat.objects[index]))
+  wet = moved.filter(index => not boat.shelters(boat.objects[index]))
+  (dry, wet)
+}
 
-  var layout = moved
+// The boat with just these batteries moved, to where the layout has them.
+fn with_moves_of(indexes: [Size], boat: Plan, layout: Plan) -> Plan {
+  claim if differs_only_in_batteries(boat, layout) { differs_only_in_batteries(boat, result) }
+
+  var partial = boat
   for index in indexes {
-    layout.set_object(index, boat.objects[index]) catch _ { panic("it was on the deck before") }
+    partial.set_object(index, layout.objects[index]) catch _ { panic("they have the same deck") }
   }
 
-  layout
+  partial
 }
 
-// A battery that's put back may be where another has been sent.
-fn has_room_for_moves(boat: Plan, moved: Plan) -> Bool {
-  changed(boat, moved).all(index => {
-    battery = moved.objects[index]
-    is_free(taken_areas(moved, index, battery), battery.at)
+// A battery whose move is taken back may be where another has been sent.
+fn has_room_for_moves(boat: Plan, layout: Plan) -> Bool {
+  (dry, wet) = moved_batteries(boat, layout)
+  (dry + wet).all(index => {
+    battery = layout.objects[index]
+    is_free(taken_areas(layout, index, battery), battery.at)
   })
-}
-
-fn changed(boat: Plan, moved: Plan) -> List<Size> {
-  boat.find_objects((index, was) => moved.objects[index] != was)
 }
