@@ -1,4 +1,5 @@
-// The spots that are worth trying in a rectangle of the deck.
+// A rectangle of the deck. The exact search cuts it into smaller ones, and the grid search lists
+// spots in it.
 import ./plan { Spot }
 
 // The grid's spacing in centimetres, which grows on a deck that would need more steps than this.
@@ -84,7 +85,11 @@ fn steps(low: Int, high: Int) -> List<Int> {
 
 // Spots that aren't taken, at the ends of each gap. There are some if any spot is free, however the
 // grid falls, since a free spot can slide aft and then sideways until it meets an edge.
-pub fn Area.gaps(self, taken: [Area]) -> List<Spot> {
+//
+// This finds the same free room as `without`, but the corners of those rectangles can't stand in
+// for it. They depend on the order of the cuts, and leave out spots where a battery lines up with
+// another thing's edge. With them, a few crowded boats get other places, and some shelter fewer.
+pub fn Area.gap_ends(self, taken: [Area]) -> List<Spot> {
   edges = [@stern, @bow] + taken.flat_map(other => [other.stern - 1, other.bow + 1])
   from_port = taken.sorted_by(other => other.port)
   var spots = List<Spot>()

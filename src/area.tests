@@ -20,7 +20,7 @@ test "the gaps and what's left are free, and miss no room" (
     }
   }
 
-  gaps = area.gaps(taken)
+  gaps = area.gap_ends(taken)
   expect gaps.all(gap => free.has(gap)) and gaps.is_empty() == free.is_empty()
 
   // What's left has each free spot once, and no others.

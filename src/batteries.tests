@@ -113,6 +113,26 @@ test "a battery is brought into a gap that just fits it, wherever the grid falls
   }
 }
 
+// The corners of `Area.without`, in place of `Area.gap_ends`, would leave one of these out.
+test "batteries that are sent to the ends of the gaps leave room for each other" {
+  things: List<(plan.Kind, plan.Weight, Spot, Offset, plan.Length, plan.Length)> = [
+    (:battery, 6, spot(114, -5), 45, 8, 16),
+    (:battery, 7, spot(170, -14), 15, 20, 8),
+    (:battery, 6, spot(108, 6), 15, 15, 13),
+    (:battery, 12, spot(97, -21), 15, 10, 15),
+    (:books, 12, spot(103, 21), -5, 10, 15),
+    (:bench, 12, spot(155, -31), 15, 16, 11),
+  ]
+  objects = things.map(((kind, weight, at, height, length, width)) => {
+    Object { ..object(kind, weight, at, height), length, width }
+  })
+
+  toy = Hull { length: 200, beam: 86, depth: 25, weight: 120, centre_height: 5 }
+  var boat = loaded(toy, objects)
+  boat.set_roof(Roof { at: spot(99, 0), length: 38, width: 30, height: 40, weight: 1 })
+  expect left_out(suggested(boat)).is_empty()
+}
+
 test "a battery goes straight in, if every spot on the grid would cost clearance" {
   var boat =
     loaded(barge, [object(:battery, 2000, spot(676, 45)), object(:books, 2000, spot(325, -45))])

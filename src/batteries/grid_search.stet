@@ -80,13 +80,8 @@ fn better_spot(boat: Plan, index: Size, height: Offset, priority: Priority) -> S
   lowered = Object { ..battery, height }
   area = try area_for(boat, lowered)
   taken = taken_areas(boat, index, lowered)
-  var spots = area.grid()
-
-  // The grid mustn't be what keeps a battery out in the rain.
-  if is_left_out(boat, battery) {
-    spots.push(try area.nearest_spot(battery.at))
-    if not spots.any(at => is_free(taken, at)) { spots = area.gaps(taken) }
-  }
+  spots = spots_to_try(boat, battery, area, taken)
+  if spots.is_empty() { return none }
 
   var loads = scenes.tested(boat).map(scene => weights.totals(boat, scene))
   var best: Spot? = none, best_distance = 0
@@ -112,4 +107,16 @@ fn better_spot(boat: Plan, index: Size, height: Offset, priority: Priority) -> S
   }
 
   best
+}
+
+// The grid mustn't be what keeps a battery out in the rain. So one that's outside also tries going
+// straight in, or, if all of those spots are taken, the ends of the gaps between things.
+//
+// The exact search would find those gaps too, but only for a battery that can come in alone. From
+// here one can come in at a loss, which the others' moves then make up.
+fn spots_to_try(boat: Plan, battery: Object, area: Area, taken: [Area]) -> List<Spot> {
+  var spots = area.grid()
+  if not is_left_out(boat, battery) { return spots }
+  if area.nearest_spot(battery.at) is some(straight_in) { spots.push(straight_in) }
+  if spots.any(at => is_free(taken, at)) { spots } else { area.gap_ends(taken) }
 }
