@@ -68,18 +68,19 @@ fn in_best_dry_place(boat: Plan, index: Size, keep_mm: Int, among: Plan) -> Obje
     }
 
     spec had_none = best is none
-    while spot_keeping(goal_mm, boat.hull, loads, battery, part, height) is some(at) {
+    while spot_keeping(goal_mm, boat.hull, loads, battery, part, height)
+        is some((at, clearance_mm)) {
       invariant if best is none { had_none and goal_mm == keep_mm }
 
       best = Object { ..lowered, at }
-      goal_mm = Int(score_after_move(boat.hull, loads, battery, at, height).1) + 1
+      goal_mm = clearance_mm + 1
     }
   }
 
   best
 }
 
-// Returns a spot in the area that gives at least this clearance, if there is one.
+// Returns a spot in the area that gives at least this clearance, and the clearance that it gives.
 fn spot_keeping(
   mm: Int,
   hull: Hull,
@@ -87,13 +88,16 @@ fn spot_keeping(
   battery: Object,
   area: Area,
   height: Int,
-) -> Spot? {
-  claim if result is some(at) { area.has(at) }
+) -> (Spot, Int)? {
+  claim if result is some((at, _)) { area.has(at) }
   claim if result is none { all_fall_short(mm, hull, loads, battery, area, height) }
 
   nearest = try area.nearest_spot(battery.at)
   if not may_keep(mm, hull, loads, battery, area, height) { return none }
-  if score_after_move(hull, loads, battery, nearest, height) >= (2, mm) { return nearest }
+  if score_after_move(hull, loads, battery, nearest, height) is :clear(found) and found >= mm {
+    return (nearest, found)
+  }
+
   (first, second) = area.halves()
   spot_keeping(mm, hull, loads, battery, first, height)
     else spot_keeping(mm, hull, loads, battery, second, height)
@@ -109,19 +113,17 @@ fn may_keep(
 ) -> Bool {
   claim result or all_fall_short(mm, hull, loads, battery, area, height)
 
-  loads.all(load => best_case(hull, load, battery, area, height) >= (2, mm))
+  loads.all(load => best_case(hull, load, battery, area, height).keeps(mm))
 }
 
 // No spot in the area gives this scene more clearance than this, since it's taken to be as near to
 // level as any of them could bring it. For an area of one spot, it's that spot's score.
 fn best_case(hull: Hull, before: Totals, battery: Object, area: Area, height: Int) -> Score {
   claim every at: Spot, mm: Int {
-    if area.has(at) and (result.0 < 2 or result.1 < mm) {
-      falls_short(mm, hull, before, battery, at, height)
-    }
+    if area.has(at) and not result.keeps(mm) { falls_short(mm, hull, before, battery, at, height) }
   }
 
-  (low, high) = area.corners() else return (0, 0)
+  (low, high) = area.corners() else return :sinks_or_unstable
   least = load_after_move(hull, before, battery, low, height)
   most = load_after_move(hull, before, battery, high, height)
   levelled = Totals {

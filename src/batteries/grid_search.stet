@@ -85,23 +85,29 @@ fn better_spot(boat: Plan, index: Size, height: Offset, priority: Priority) -> S
 
   var loads = scenes.tested(boat).map(scene => weights.totals(boat, scene))
   var best: Spot? = none, best_distance = 0
-  var best_score = score_after_move(hull, loads, battery, battery.at, battery.height)
 
-  // A battery comes in even if it upsets the balance, which later moves can restore.
-  if priority is :shelter and is_left_out(boat, battery) { best_score = (-1, 0) }
+  // With no score to beat, it comes in even if that upsets the balance. Later moves can restore it.
+  var best_score: Score? = none
+  if priority is :clearance or not is_left_out(boat, battery) {
+    best_score = score_after_move(hull, loads, battery, battery.at, battery.height)
+  }
+
   for at in spots {
     // One scene is enough to rule a spot out. It's likely to rule out the next too, so it goes
     // first.
-    if loads.find_where(load => score_after_move(hull, [load], battery, at, height) < best_score)
-        is some(worse) {
+    if best_score is some(to_beat)
+        and loads.find_where(
+          load => to_beat.is_better_than(score_after_move(hull, [load], battery, at, height))
+        ) is some(worse) {
       loads.swap(0, worse)
       continue
     }
 
+    // It's at least as good as the best so far, so it loses only a tie, by being no nearer.
     score = score_after_move(hull, loads, battery, at, height)
     distance = at.squared_distance(battery.at)
-    is_better = score > best_score or (score == best_score and distance < best_distance)
-    if is_better and is_free(taken, at) and not is_left_out(boat, Object { ..lowered, at }) {
+    if best_score == score and distance >= best_distance { continue }
+    if is_free(taken, at) and not is_left_out(boat, Object { ..lowered, at }) {
       (best, best_score, best_distance) = (at, score, distance)
     }
   }
