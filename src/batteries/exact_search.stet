@@ -36,7 +36,7 @@ fn in_best_dry_place(boat: Plan, index: Size, keep_mm: Int, among: Plan) -> Obje
   height = height_after_move(boat, battery)
   lowered = Object { ..battery, height }
   area = try area_for(boat, lowered)
-  loads = scenes.tested(boat).map(scene => weights.totals(boat, scene))
+  scorer = Scorer.new(boat, index, height)
   prove every now: Object {
     if is_way_in(boat, index, keep_mm, now) {
       now == Object { ..lowered, at: now.at } and area.has(now.at)
@@ -45,13 +45,11 @@ fn in_best_dry_place(boat: Plan, index: Size, keep_mm: Int, among: Plan) -> Obje
 
   prove every now: Object {
     if is_way_in(boat, index, keep_mm, now) {
-      every load in loads {
-        not falls_short(keep_mm, boat.hull, load, battery, now.at, height)
-      }
+      every load in scorer.loads { not falls_short(scorer, load, now.at, keep_mm) }
     }
   }
 
-  if not may_keep(keep_mm, boat.hull, loads, battery, area, height) { return none }
+  if not scorer.may_keep(area, keep_mm) { return none }
   var best: Object? = none, goal_mm = keep_mm
   parts = area.without(taken_areas(among, index, lowered))
   prove every now: Object {
@@ -62,14 +60,11 @@ fn in_best_dry_place(boat: Plan, index: Size, keep_mm: Int, among: Plan) -> Obje
 
   for done, part in parts {
     invariant if best is none {
-      goal_mm == keep_mm and every tried in parts[..done] {
-        all_fall_short(keep_mm, boat.hull, loads, battery, tried, height)
-      }
+      goal_mm == keep_mm and every tried in parts[..done] { all_fall_short(scorer, tried, keep_mm) }
     }
 
     spec had_none = best is none
-    while spot_keeping(goal_mm, boat.hull, loads, battery, part, height)
-        is some((at, clearance_mm)) {
+    while scorer.spot_keeping(part, goal_mm) is some((at, clearance_mm)) {
       invariant if best is none { had_none and goal_mm == keep_mm }
 
       best = Object { ..lowered, at }
@@ -81,51 +76,32 @@ fn in_best_dry_place(boat: Plan, index: Size, keep_mm: Int, among: Plan) -> Obje
 }
 
 // Returns a spot in the area that gives at least this clearance, and the clearance that it gives.
-fn spot_keeping(
-  mm: Int,
-  hull: Hull,
-  loads: [Totals],
-  battery: Object,
-  area: Area,
-  height: Int,
-) -> (Spot, Int)? {
+fn Scorer.spot_keeping(self, area: Area, mm: Int) -> (Spot, Int)? {
   claim if result is some((at, _)) { area.has(at) }
-  claim if result is none { all_fall_short(mm, hull, loads, battery, area, height) }
+  claim if result is none { all_fall_short(self, area, mm) }
 
-  nearest = try area.nearest_spot(battery.at)
-  if not may_keep(mm, hull, loads, battery, area, height) { return none }
-  if score_after_move(hull, loads, battery, nearest, height) is :clear(found) and found >= mm {
-    return (nearest, found)
-  }
-
+  nearest = try area.nearest_spot(@battery.at)
+  if not @may_keep(area, mm) { return none }
+  if @score_at(nearest) is :clear(found) and found >= mm { return (nearest, found) }
   (first, second) = area.halves()
-  spot_keeping(mm, hull, loads, battery, first, height)
-    else spot_keeping(mm, hull, loads, battery, second, height)
+  @spot_keeping(first, mm) else @spot_keeping(second, mm)
 }
 
-fn may_keep(
-  mm: Int,
-  hull: Hull,
-  loads: [Totals],
-  battery: Object,
-  area: Area,
-  height: Int,
-) -> Bool {
-  claim result or all_fall_short(mm, hull, loads, battery, area, height)
+fn Scorer.may_keep(self, area: Area, mm: Int) -> Bool {
+  claim result or all_fall_short(self, area, mm)
 
-  loads.all(load => best_case(hull, load, battery, area, height).keeps(mm))
+  @loads.all(load => @best_case(load, area).keeps(mm))
 }
 
 // No spot in the area gives this scene more clearance than this, since it's taken to be as near to
 // level as any of them could bring it. For an area of one spot, it's that spot's score.
-fn best_case(hull: Hull, before: Totals, battery: Object, area: Area, height: Int) -> Score {
+fn Scorer.best_case(self, before: Totals, area: Area) -> Score {
   claim every at: Spot, mm: Int {
-    if area.has(at) and not result.keeps(mm) { falls_short(mm, hull, before, battery, at, height) }
+    if area.has(at) and not result.keeps(mm) { falls_short(self, before, at, mm) }
   }
 
   (low, high) = area.corners() else return :sinks_or_unstable
-  least = load_after_move(hull, before, battery, low, height)
-  most = load_after_move(hull, before, battery, high, height)
+  (least, most) = (@load_at(before, low), @load_at(before, high))
   levelled = Totals {
     ..least,
     forward: max(least.forward, min(most.forward, 0)),
@@ -133,51 +109,37 @@ fn best_case(hull: Hull, before: Totals, battery: Object, area: Area, height: In
   }
 
   prove every at: Spot, load: Totals {
-    if area.has(at) and weights.is_shifted(before, load, battery, at, height) {
+    if area.has(at) and weights.is_shifted(before, load, @battery, at, @height) {
       stability.is_as_level(levelled, load)
     }
   }
 
   prove every load: Totals, mm: Int {
-    if stability.is_as_level(levelled, load) and stability.clears(hull, load, mm) {
-      stability.clears(hull, levelled, mm)
+    if stability.is_as_level(levelled, load) and stability.clears(@hull, load, mm) {
+      stability.clears(@hull, levelled, mm)
     }
   } by {
-    stability.levelling_never_hurts(hull, load, levelled)
+    stability.levelling_never_hurts(@hull, load, levelled)
   }
 
-  score_of(hull, levelled)
+  score_of(@hull, levelled)
 }
 
 // The rest is what the claims mean by a battery that can come in.
 
 // With the battery moved there, this scene has a warning or less than this clearance.
-spec fn falls_short(
-  mm: Int,
-  hull: Hull,
-  before: Totals,
-  battery: Object,
-  at: Spot,
-  height: Int,
-) -> Bool {
+spec fn falls_short(scorer: Scorer, before: Totals, at: Spot, mm: Int) -> Bool {
   every load: Totals {
-    if weights.is_shifted(before, load, battery, at, height) {
-      not stability.clears(hull, load, mm)
+    if weights.is_shifted(before, load, scorer.battery, at, scorer.height) {
+      not stability.clears(scorer.hull, load, mm)
     }
   }
 }
 
-spec fn all_fall_short(
-  mm: Int,
-  hull: Hull,
-  loads: [Totals],
-  battery: Object,
-  area: Area,
-  height: Int,
-) -> Bool {
+spec fn all_fall_short(scorer: Scorer, area: Area, mm: Int) -> Bool {
   every at: Spot {
     if area.has(at) {
-      any load in loads { falls_short(mm, hull, load, battery, at, height) }
+      any load in scorer.loads { falls_short(scorer, load, at, mm) }
     }
   }
 }
@@ -204,7 +166,10 @@ spec fn is_brought_in(boat: Plan, index: Size, now: Object) -> Bool {
 spec fn is_way_in(boat: Plan, index: Size, mm: Int, now: Object) -> Bool {
   is_brought_in(boat, index, now) and every scene: Scene, load: Totals {
     if scenes.is_tested(boat, scene) and weights.adds_up(load, boat, boat.pupils, scene) {
-      not falls_short(mm, boat.hull, load, boat.objects[index], now.at, now.height)
+      any after: Totals {
+        weights.is_shifted(load, after, boat.objects[index], now.at, now.height)
+          and stability.clears(boat.hull, after, mm)
+      }
     }
   }
 }

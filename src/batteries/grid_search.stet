@@ -75,7 +75,6 @@ fn better_spot(boat: Plan, index: Size, height: Offset, priority: Priority) -> S
     may_be_sent(boat, Object { ..boat.objects[index], at, height })
   }
 
-  hull = boat.hull
   battery = boat.objects[index]
   lowered = Object { ..battery, height }
   area = try area_for(boat, lowered)
@@ -83,28 +82,20 @@ fn better_spot(boat: Plan, index: Size, height: Offset, priority: Priority) -> S
   spots = spots_to_try(boat, battery, area, taken)
   if spots.is_empty() { return none }
 
-  var loads = scenes.tested(boat).map(scene => weights.totals(boat, scene))
+  var scorer = Scorer.new(boat, index, height)
   var best: Spot? = none, best_distance = 0
 
   // With no score to beat, it comes in even if that upsets the balance. Later moves can restore it.
   var best_score: Score? = none
   if priority is :clearance or not is_left_out(boat, battery) {
-    best_score = score_after_move(hull, loads, battery, battery.at, battery.height)
+    best_score = scorer.score_unmoved()
   }
 
   for at in spots {
-    // One scene is enough to rule a spot out. It's likely to rule out the next too, so it goes
-    // first.
-    if best_score is some(to_beat)
-        and loads.find_where(
-          load => to_beat.is_better_than(score_after_move(hull, [load], battery, at, height))
-        ) is some(worse) {
-      loads.swap(0, worse)
-      continue
-    }
+    if best_score is some(bar) and scorer.scores_below(at, bar) { continue }
 
     // It's at least as good as the best so far, so it loses only a tie, by being no nearer.
-    score = score_after_move(hull, loads, battery, at, height)
+    score = scorer.score_at(at)
     distance = at.squared_distance(battery.at)
     if best_score == score and distance >= best_distance { continue }
     if is_free(taken, at) and not is_left_out(boat, Object { ..lowered, at }) {

@@ -21,22 +21,52 @@ fn Score.is_better_than(self, other: Score) -> Bool {
 // Whether there's no warning, and at least this much clearance.
 fn Score.keeps(self, mm: Int) -> Bool { self is :clear(clearance_mm) and clearance_mm >= mm }
 
-// The score of the worst scene.
-fn score_after_move(hull: Hull, loads: [Totals], battery: Object, to: Spot, height: Int) -> Score {
-  var worst = score_of(hull, load_after_move(hull, loads[0], battery, to, height))
-  for before in loads[1..] {
-    score = score_of(hull, load_after_move(hull, before, battery, to, height))
+// Scores spots for one battery, without adding up the whole boat again for each.
+type Scorer {
+  hull: Hull,
+  // One for each scene that counts, in any order, with the battery where it is now.
+  loads: List<Totals>,
+  battery: read Object,
+  // The height that it would have after the move.
+  height: Offset,
+}
+
+fn Scorer.new(boat: Plan, index: Size, height: Offset) -> Scorer {
+  loads = scenes.tested(boat).map(scene => weights.totals(boat, scene))
+  Scorer { hull: boat.hull, loads, battery: boat.objects[index], height }
+}
+
+fn Scorer.score_unmoved(self) -> Score { @worst(load => score_of(@hull, load)) }
+
+fn Scorer.score_at(self, at: Spot) -> Score { @worst(load => @scene_score_at(load, at)) }
+
+fn Scorer.worst(self, score_in: fn(Totals) -> Score) -> Score {
+  var worst = score_in(@loads[0])  // The marked situations always count.
+  for load in @loads[1..] {
+    score = score_in(load)
     if worst.is_better_than(score) { worst = score }
   }
 
   worst
 }
 
-fn load_after_move(hull: Hull, before: Totals, battery: Object, to: Spot, height: Int) -> Totals {
+fn Scorer.scene_score_at(self, before: Totals, at: Spot) -> Score {
+  score_of(@hull, @load_at(before, at))
+}
+
+fn Scorer.load_at(self, before: Totals, at: Spot) -> Totals {
   var load = before
-  load.add(hull, -battery.weight, battery.at, battery.height)
-  load.add(hull, battery.weight, to, height)
+  load.add(@hull, -@battery.weight, @battery.at, @battery.height)
+  load.add(@hull, @battery.weight, at, @height)
   load
+}
+
+// This is quicker than `score_at`, since one scene is enough to rule a spot out. That scene is
+// likely to rule out the next spot too, so it goes first.
+fn Scorer.scores_below(edit self, at: Spot, bar: Score) -> Bool {
+  worse = @loads.find_where(load => bar.is_better_than(@scene_score_at(load, at))) else return false
+  @loads.swap(0, worse)
+  true
 }
 
 fn score_of(hull: Hull, load: Totals) -> Score {
