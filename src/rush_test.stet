@@ -1,7 +1,7 @@
 // Whether the boat keeps the clearance that the builder needs, and with how many pupils she would.
 import ./plan { Hull, NeededMm, Plan, Pupil }
 import ./scenes { Scene }
-import ./stability { nm_per_mm }
+import ./stability
 import ./verdict
 import ./weights { Totals }
 
@@ -25,7 +25,7 @@ pub fn run(boat: Plan) -> Outcome? {
   }
 
   needed_mm = try boat.needed_mm
-  passes = verdict.judge(boat) is :clear(clearance) and clearance.millimetres >= needed_mm
+  passes = verdict.judge(boat).keeps(needed_mm)
   takes: Size? = if boat.pupils.is_empty() { none } else { largest_class(boat, needed_mm) }
   Outcome { needed_mm, passes, takes }
 }
@@ -72,8 +72,7 @@ fn first_to_fail(boat: Plan, scene: Scene, needed_mm: Int) -> Size {
 }
 
 fn keeps_clearance(hull: Hull, load: Totals, needed_mm: Int) -> Bool {
-  stability.estimate(hull, load) is :floats(figures)
-    and figures.freeboard(hull, figures.lowest_corner()) >= needed_mm * nm_per_mm
+  stability.estimate(hull, load) is :floats(figures) and figures.clearance_mm(hull) >= needed_mm
 }
 
 // No situation and no rush has a warning, or a corner that's lower than this.

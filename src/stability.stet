@@ -92,7 +92,7 @@ pub fn estimate(hull: Hull, load: Totals) -> Estimate {
     if is_by_method(hull, load, other) { other == figures }
   }
 
-  clearance = figures.freeboard(hull, figures.lowest_corner())
+  clearance = figures.clearance_nm(hull)
   if clearance <= 0 { return :warning(:deck_awash) }
 
   // The opposite corner rises by as much as the lowest one dips. Once it's out of the water, the
@@ -170,8 +170,13 @@ pub fn least_gm(hull: Hull, load: Totals) -> Int {
   Int(least.floor_div(scale))
 }
 
+// The lowest corner's freeboard, rounded down.
+pub fn Figures.clearance_mm(self, hull: Hull) -> Int { @clearance_nm(hull).floor_div(nm_per_mm) }
+
+fn Figures.clearance_nm(self, hull: Hull) -> Int { @freeboard(hull, @lowest_corner()) }
+
 // How far a corner of the deck is above the water, in nanometres, measured up the hull's side.
-pub fn Figures.freeboard(self, hull: Hull, corner: Corner) -> Int {
+fn Figures.freeboard(self, hull: Hull, corner: Corner) -> Int {
   claim result == height_of(hull, self, corner)
 
   // Millionths times millimetres are nanometres, and 5 × a span is half of it in millimetres.

@@ -96,7 +96,7 @@ test "the clearance is within 5 mm below that of a box that's left to settle, an
   hull = each(barge, Hull { ..barge, length: 1501, beam: 333, depth: 110 })
   load = load_at(each(9000, 12_000), each(-400, 0, 90), each(-120, 0, 50), each(300, 1000))
   :floats(figures) = estimate(hull, load) else panic("these loads all float")
-  clearance = F64(figures.freeboard(hull, figures.lowest_corner())) / 1e9
+  clearance = F64(figures.clearance_nm(hull)) / 1e9
 
   // The columns' own error is up to 0.2 mm.
   expect -0.0002 < settled_clearance(hull, load) - clearance < 0.005

@@ -1,7 +1,7 @@
 // The one answer for the whole plan: a clearance, or a warning in its place.
 import ./plan { Plan }
 import ./scenes { Scene, is_tested }
-import ./stability { Corner, Estimate, Warning, nm_per_mm }
+import ./stability { Corner, Estimate, Warning }
 import ./weights
 
 pub data Clearance { millimetres: Int, corner: Corner, scene: Scene }
@@ -64,11 +64,11 @@ fn judge_in(boat: Plan, scene: Scene) -> Verdict {
 
   match estimate_in(boat, scene) {
     :warning(warning) => :warning(warning, scene)
-    :floats(figures) => {
-      corner = figures.lowest_corner()
-      millimetres = figures.freeboard(boat.hull, corner).floor_div(nm_per_mm)
-      :clear(Clearance { millimetres, corner, scene })
-    }
+    :floats(figures) => :clear(Clearance {
+      millimetres: figures.clearance_mm(boat.hull),
+      corner: figures.lowest_corner(),
+      scene,
+    })
   }
 }
 

@@ -71,7 +71,7 @@ fn Scorer.scores_below(edit self, at: Spot, bar: Score) -> Bool {
 
 fn score_of(hull: Hull, load: Totals) -> Score {
   if stability.estimate(hull, load) is :floats(figures) {
-    return :clear(figures.freeboard(hull, figures.lowest_corner()) / nm_per_mm)
+    return :clear(figures.clearance_mm(hull))
   }
 
   tilt = stability.tilt(hull, load) else return :sinks_or_unstable
