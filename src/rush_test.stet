@@ -25,7 +25,11 @@ pub fn run(boat: Plan) -> Outcome? {
   }
 
   needed_mm = try boat.needed_mm
-  passes = verdict.judge(boat).keeps(needed_mm)
+  answer = verdict.judge(boat)
+  passes = answer.keeps(needed_mm)
+
+  // If she fails, she does so in the scene that the verdict names.
+  prove passes or not verdict.clears_in(boat, boat.pupils, answer.scene(), needed_mm)
   takes: Size? = if boat.pupils.is_empty() { none } else { largest_class(boat, needed_mm) }
   Outcome { needed_mm, passes, takes }
 }
@@ -77,7 +81,7 @@ fn keeps_clearance(hull: Hull, load: Totals, needed_mm: Int) -> Bool {
 
 // No situation and no rush has a warning, or a corner that's lower than this.
 spec fn is_safe(boat: Plan, needed_mm: Int) -> Bool {
-  every scene: Scene { verdict.is_clear_by(boat, scene, needed_mm) }
+  every scene: Scene { verdict.clears_in(boat, boat.pupils, scene, needed_mm) }
 }
 
 // The plan's pupils in order, starting again from the first after the last.
@@ -89,13 +93,7 @@ spec fn first_pupils(boat: Plan, size: Int) -> [Pupil] {
 }
 
 spec fn class_passes_in(boat: Plan, needed_mm: Int, size: Int, scene: Scene) -> Bool {
-  every load: Totals {
-    if load.weight > 0 and weights.adds_up(load, boat, first_pupils(boat, size), scene) {
-      stability.estimate(boat.hull, load) is :floats(figures) and every corner: stability.Corner {
-        needed_mm * 1_000_000 <= stability.height_of(boat.hull, figures, corner)
-      }
-    }
-  }
+  verdict.clears_in(boat, first_pupils(boat, size), scene, needed_mm)
 }
 
 spec fn class_passes(boat: Plan, needed_mm: Int, size: Int) -> Bool {
@@ -130,6 +128,6 @@ pub proof fn count_can_be_trusted(boat: Plan, class: Plan) {
     load = weights.totals(class, scene)
     prove weights.adds_up(load, boat, first_pupils(boat, class.pupils.size), scene)
     prove load.weight > 0
-    prove verdict.is_clear_by(class, scene, needed_mm)
+    prove verdict.clears_in(class, class.pupils, scene, needed_mm)
   }
 }

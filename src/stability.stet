@@ -294,11 +294,11 @@ pub spec fn height_of(hull: Hull, figures: Figures, corner: Corner) -> Int {
   }
 }
 
-// There's no warning, and no corner is lower than this.
+// What every claim means by keeping a clearance: there's no warning, and no corner is lower.
 pub spec fn clears(hull: Hull, load: Totals, millimetres: Int) -> Bool {
   load.weight > 0
     and estimate(hull, load) is :floats(figures)
-    and millimetres * 1_000_000 <= height_of(hull, figures, figures.lowest_corner())
+    and every corner: Corner { millimetres * 1_000_000 <= height_of(hull, figures, corner) }
 }
 
 // The same weight at the same height, and no further from the middle either way.

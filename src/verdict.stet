@@ -1,5 +1,5 @@
 // The one answer for the whole plan: a clearance, or a warning in its place.
-import ./plan { Plan }
+import ./plan { Plan, Pupil }
 import ./scenes { Scene, is_tested }
 import ./stability { Corner, Estimate, Warning }
 import ./weights
@@ -18,14 +18,10 @@ pub fn judge(boat: Plan) -> Verdict {
 
   // A clearance means that no scene has a warning, and that no corner is ever lower.
   claim if result is :clear(clearance) {
-    every scene: Scene {
-      if is_tested(boat, scene) { is_clear_by(boat, scene, clearance.millimetres) }
-    }
-  }
-
-  claim if result is :clear(clearance) {
     every scene: Scene, mm: Int {
-      if is_tested(boat, scene) and mm <= clearance.millimetres { has_clear_load(boat, scene, mm) }
+      if is_tested(boat, scene) and mm <= clearance.millimetres {
+        clears_in(boat, boat.pupils, scene, mm)
+      }
     }
   }
 
@@ -52,14 +48,13 @@ fn judge_rushes(boat: Plan) -> Verdict {
 
 fn judge_in(boat: Plan, scene: Scene) -> Verdict {
   claim is_borne_out(boat, result)
-  claim if result is :clear(clearance) { is_clear_by(boat, scene, clearance.millimetres) }
-  claim if result is :clear(clearance) { clearance.millimetres >= 0 }
   claim if result is :clear(clearance) {
     every mm: Int {
-      if mm <= clearance.millimetres { has_clear_load(boat, scene, mm) }
+      if mm <= clearance.millimetres { clears_in(boat, boat.pupils, scene, mm) }
     }
   }
 
+  claim if result is :clear(clearance) { clearance.millimetres >= 0 }
   claim result.scene() == scene
 
   match estimate_in(boat, scene) {
@@ -113,17 +108,11 @@ spec fn is_borne_out(boat: Plan, answer: Verdict) -> Bool {
   }
 }
 
-pub spec fn is_clear_by(boat: Plan, scene: Scene, millimetres: Int) -> Bool {
-  estimate_for(boat, scene) is :floats(figures) and every corner: Corner {
-    millimetres * 1_000_000 <= stability.height_of(boat.hull, figures, corner)
-  }
-}
-
-// The same, for a proof that can't suppose that adding up the weights returns.
-pub spec fn has_clear_load(boat: Plan, scene: Scene, millimetres: Int) -> Bool {
+// `stability.clears`, for the boat's load in this scene with these pupils aboard. It describes the
+// load and doesn't call `weights.totals`, since not every proof can suppose that the call returns.
+pub spec fn clears_in(boat: Plan, pupils: [Pupil], scene: Scene, millimetres: Int) -> Bool {
   any load: weights.Totals {
-    weights.adds_up(load, boat, boat.pupils, scene)
-      and stability.clears(boat.hull, load, millimetres)
+    weights.adds_up(load, boat, pupils, scene) and stability.clears(boat.hull, load, millimetres)
   }
 }
 

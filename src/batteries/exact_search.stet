@@ -220,7 +220,7 @@ proof fn keeping_the_clearance_is_a_way_in(boat: Plan, index: Size, mm: Int, tri
   require plan.changes_only(boat, trial, :object(index))
     and is_brought_in(boat, index, trial.objects[index])
   require every scene: Scene {
-    if scenes.is_tested(trial, scene) { verdict.has_clear_load(trial, scene, mm) }
+    if scenes.is_tested(trial, scene) { verdict.clears_in(trial, trial.pupils, scene, mm) }
   }
 
   claim not has_no_way_in(boat, index, mm)
