@@ -1,6 +1,7 @@
 // The plan that's printed for the surveyor. It has every input, so that the estimate can be redone
 // by hand. Apart from the builder's own names it's plain ASCII, which any printer can manage.
 import extra/tui { Frame }
+import ./cautions
 import ./deck_drawing
 import ./dots
 import ./lean_drawing { Aspect }
@@ -92,7 +93,7 @@ fn fitted(line: Str) -> Text {
 
 fn result(boat: Plan) -> Text {
   var lines: List<Text> = [fitted(ascii(wording.verdict_text(verdict.judge(boat))))]
-  for caution in wording.cautions(boat) { lines.push(fitted(wording.caution_text(caution))) }
+  for caution in cautions.due(boat) { lines.push(fitted(wording.caution_text(caution))) }
   if rush_test.run(boat) is some(outcome) { lines.push(wording.outcome_text(outcome)) }
   lines.push("")
   for scene in scenes.tested(boat) {

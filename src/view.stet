@@ -2,6 +2,7 @@
 import extra/term_ui as ui
 import extra/tui { Key, Run, Style }
 import ./app { App, RoofCorner }
+import ./cautions
 import ./deck_drawing
 import ./lean_drawing { Aspect }
 import ./plan { Kind, Plan, Situation, Spot, Thing }
@@ -153,9 +154,9 @@ fn verdict_lines(boat: Plan, may_wrap: Bool = true) {
 // Shows the line that has the boat's verdict, its cautions under it, and then the rush test's line.
 // If there are cautions and there isn't room for all of that, it shows none of it.
 fn with_cautions(boat: Plan, first: Run, may_wrap: Bool = true) {
-  cautions = wording.cautions(boat)
+  due = cautions.due(boat)
   var runs = [first]
-    + cautions.map(caution => Run { text: "\n{wording.caution_text(caution)}", style: attention })
+    + due.map(caution => Run { text: "\n{wording.caution_text(caution)}", style: attention })
   if rush_test.run(boat) is some(outcome) {
     style = if outcome.passes { Style { bold: true } } else { alarm }
     runs.push(Run { text: "\n{wording.outcome_text(outcome)}", style })
@@ -167,7 +168,7 @@ fn with_cautions(boat: Plan, first: Run, may_wrap: Bool = true) {
   var lines = List<List<Run>>()
   ui.with_size(height: :fixed(0), (columns, _) => { lines = tui.wrap(runs, columns) })
   ui.canvas(height: :fixed(if may_wrap { lines.size } else { runs.size }), (edit frame) => {
-    if frame.rows < lines.size and not cautions.is_empty() {
+    if frame.rows < lines.size and not due.is_empty() {
       return frame.put(0, 0, "Enlarge the terminal.", attention)
     }
 

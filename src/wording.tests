@@ -1,5 +1,4 @@
 import ./example
-import ./plan { Hull }
 import ./samples { barge, loaded, needing, object, pupil, spot }
 
 expect spot_text(spot(1205, -40)) == "12.05 m from stern, 0.40 m to port"
@@ -35,20 +34,6 @@ test "a rush is named by the situation that it starts from" {
     == "Clearance 461 mm, at the starboard bow corner during a rush from boarding"
   expect verdict_text(:warning(:deck_awash, :dismissal_to_port))
     == "WARNING during a rush from dismissal: a corner of the deck goes under"
-}
-
-test "a rush's warning has no caution" {
-  boat = loaded(barge, [], [pupil(spot(500, 0), 1800)])
-  expect cautions(boat) == [:unmarked(1, 1)] and cautions(needing(boat, 0)) == []
-}
-
-test "a boat that's barely stable gets a caution beside its clearance" {
-  // The empty barge's metacentre is 3.85 m up.
-  expect cautions(Plan.new(Hull { ..barge, centre_height: 370 })) == []
-  expect cautions(Plan.new(Hull { ..barge, centre_height: 371 })) == [:barely_stable]
-  unstable = Plan.new(Hull { ..barge, centre_height: 385 })
-  expect cautions(unstable) == []
-  expect verdict_text(verdict.judge(unstable)) == "WARNING: unstable, and may capsize"
 }
 
 test "a suggestion lists each battery that moves, and says if it comes down" {
