@@ -33,7 +33,7 @@ pub type Mode =
   | asking(Text)
   | drawing_deck
   | drawing_roof(RoofCorner)
-  | advising(Plan)
+  | suggesting(Plan)
   | helping
 
 // What undo goes back to: a plan, and how far the register had got in the situation that was shown.
@@ -327,17 +327,17 @@ pub fn App.submit_needed(edit self) {
   @leave_untested_rush()
 }
 
-pub fn App.ask_for_advice(edit self) {
+pub fn App.ask_for_suggestion(edit self) {
   if batteries.suggest(@boat) is some(moved) {
-    @mode = :advising(moved)
+    @mode = :suggesting(moved)
   } else {
-    @notice.add(wording.no_advice_text(@boat))
+    @notice.add(wording.no_suggestion_text(@boat))
     if wording.rain_text(@boat) is some(line) { @notice.add("\n{line}") }
   }
 }
 
-pub fn App.accept_advice(edit self) {
-  :advising(moved) = @mode else return
+pub fn App.accept_suggestion(edit self) {
+  :suggesting(moved) = @mode else return
   @remember(replace(edit @boat, moved))
   @mode = :browsing
   @select_at_cursor()
@@ -356,7 +356,7 @@ fn App.remember(edit self, take boat: Plan) {
 // The plan without a change that's been begun and not finished.
 pub fn App.settled_plan(self) -> Plan {
   match @mode {
-    :browsing | :comparing | :advising(_) | :helping => @boat
+    :browsing | :comparing | :suggesting(_) | :helping => @boat
     :carrying(_) | :editing(_) | :asking(_) | :drawing_deck | :drawing_roof(_) =>
       (@past.last() else panic("`begin` kept the plan")).boat.value
   }

@@ -64,7 +64,7 @@ pub fn show(edit state: App) {
     :drawing_deck => drawing_deck(edit state)
     :drawing_roof(corner) => drawing_roof(edit state, corner)
     :comparing => comparing(edit state)
-    :advising(moved) => advising(edit state, moved)
+    :suggesting(moved) => suggesting(edit state, moved)
     :helping => helping(edit state)
   }
 }
@@ -148,14 +148,14 @@ fn comparing(edit state: App) {
 fn verdict_lines(boat: Plan, may_wrap: Bool = true) {
   answer = verdict.judge(boat)
   style = if answer is :clear(_) { Style { bold: true } } else { alarm }
-  with_cautions(boat, Run { text: wording.verdict_text(answer), style }, may_wrap)
+  result_block(boat, Run { text: wording.verdict_text(answer), style }, may_wrap)
 }
 
 // Shows the line that has the boat's verdict, its cautions under it, and then the rush test's line.
 // If there are cautions and there isn't room for all of that, it shows none of it.
-fn with_cautions(boat: Plan, first: Run, may_wrap: Bool = true) {
+fn result_block(boat: Plan, verdict_line: Run, may_wrap: Bool = true) {
   due = cautions.due(boat)
-  var runs = [first]
+  var runs = [verdict_line]
     + due.map(caution => Run { text: "\n{wording.caution_text(caution)}", style: attention })
   if rush_test.run(boat) is some(outcome) {
     style = if outcome.passes { Style { bold: true } } else { alarm }
@@ -165,8 +165,7 @@ fn with_cautions(boat: Plan, first: Run, may_wrap: Bool = true) {
   if runs.size == 1 { return ui.styled_text(runs) }
 
   // Its height is fixed, so that long text elsewhere on the screen can't squeeze it.
-  var lines = List<List<Run>>()
-  ui.with_size(height: :fixed(0), (columns, _) => { lines = tui.wrap(runs, columns) })
+  lines = tui.wrap(runs, available_columns())
   ui.canvas(height: :fixed(if may_wrap { lines.size } else { runs.size }), (edit frame) => {
     if frame.rows < lines.size and not due.is_empty() {
       return frame.put(0, 0, "Enlarge the terminal.", attention)
@@ -174,6 +173,13 @@ fn with_cautions(boat: Plan, first: Run, may_wrap: Bool = true) {
 
     for row, line in lines { frame.put_row(0, row, line) }
   })
+}
+
+// Only a widget is told how wide it may be, so this adds one with no height, which draws nothing.
+fn available_columns() -> Size {
+  var width: Size = 0
+  ui.with_size(height: :fixed(0), (columns, _) => { width = columns })
+  width
 }
 
 fn status(state: App) -> Text {
@@ -219,7 +225,7 @@ fn browsing(edit state: App) {
 
   if ui.is_pressed(:char('p')) { state.add_pupil() }
   if ui.is_pressed(:char('w')) { state.wants_paper = true }
-  if ui.is_pressed(:char('s')) { state.ask_for_advice() }
+  if ui.is_pressed(:char('s')) { state.ask_for_suggestion() }
   if ui.is_pressed(:char('c')) { state.ask_for_needed() }
   if ui.is_pressed(:char('?')) { state.mode = :helping }
   if ui.is_pressed(:char('d')) { state.draw_deck() }
@@ -324,7 +330,7 @@ fn asking(edit state: App) {
   if ui.is_pressed(:escape) { state.undo() }
 }
 
-fn advising(edit state: App, moved: Plan) {
+fn suggesting(edit state: App, moved: Plan) {
   scene = state.scene_of(moved)
   ui.label("Suggested places for the batteries, shown during {scene.occasion()}", style: Style {
     bold: true,
@@ -333,12 +339,12 @@ fn advising(edit state: App, moved: Plan) {
   ui.canvas((edit frame) => deck_drawing.draw(edit frame, moved, scene))
   moves = wording.moves_text(state.boat, moved)
   ui.scroll_list("moves", moves.size, height: :percent(25), index => ui.text(moves[index]))
-  with_cautions(state.boat, Run { text: "Now: {wording.verdict_text(verdict.judge(state.boat))}" })
+  result_block(state.boat, Run { text: "Now: {wording.verdict_text(verdict.judge(state.boat))}" })
   ui.label("After these moves:")
   verdict_lines(moved)
   if wording.rain_text(moved) is some(line) { ui.text(line, style: attention) }
   ui.label("Enter move them  Esc leave them  Up, Down scroll the list", style: faint)
-  if ui.is_pressed(:enter) { state.accept_advice() }
+  if ui.is_pressed(:enter) { state.accept_suggestion() }
   if ui.is_pressed(:escape) { state.mode = :browsing }
 }
 

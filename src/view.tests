@@ -706,7 +706,7 @@ test "s names just the batteries that it leaves unsheltered, even on the fullest
   }
 
   (state, screen) = after(boat, "s")
-  moved = if state.mode is :advising(offer) { offer } else { boat }
+  moved = if state.mode is :suggesting(offer) { offer } else { boat }
   var wet = List<Int>()
   for index, thing in moved.objects {
     if has_roof and thing.kind is :battery and not moved.shelters(thing) { wet.push(index + 1) }
@@ -777,7 +777,7 @@ test "each clearance has just the cautions that are due, however the class is ma
   (state, screen) = after(boat, screens[screen_number % screens.size])
   due = cautions_due(state.boat)
   clearances = screen.count("Clearance")
-  expect clearances == if state.mode is :advising(_) { 2 } else { 1 }
+  expect clearances == if state.mode is :suggesting(_) { 2 } else { 1 }
   expect screen.count("CAUTION") == clearances * due.size
   lines = screen.lines().map(line => Text(line))
   for row, line in lines {
@@ -991,7 +991,7 @@ test "the rush that's shown follows the plan, and a suggestion is drawn in its o
   expect after(boat, "4 {up}{up}").1.contains("Rush to port from lessons")
 
   (state, offer) = after(example.classroom(), "c470\r4s")
-  :advising(moved) = state.mode else panic("there's a suggestion")
+  :suggesting(moved) = state.mode else panic("there's a suggestion")
   expect offer.contains("shown during {verdict.worst_rush(moved).occasion()}")
 }
 

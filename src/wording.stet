@@ -107,7 +107,7 @@ pub fn outcome_text(outcome: Outcome) -> Text {
   "{if outcome.passes { "PASS" } else { "FAIL" }}: {outcome.needed_mm} mm needed. {count}"
 }
 
-pub fn no_advice_text(boat: Plan) -> Text {
+pub fn no_suggestion_text(boat: Plan) -> Text {
   if not boat.objects.any(object => object.kind is :battery) {
     return "There are no batteries to move."
   }
