@@ -1,6 +1,6 @@
 import ./example
 import ./plan { Roof }
-import ./samples { barge, loaded, needing, object, pupil, spot }
+import ./samples { barge, light_roof, loaded, needing, object, pupil, roofed, spot }
 
 fn clearance(boat: Plan) -> Int? {
   if judge(boat) is :clear(found) { found.millimetres } else { none }
@@ -48,23 +48,21 @@ test "a battery keeps clear of objects, and of pupils in every situation" {
 
 test "a battery keeps clear of a mast that's taller than the roof, and stands beyond it" {
   mast = Object { ..object(:other, 1, spot(300, -100), 250), length: 100, width: 100 }
-  var boat = loaded(barge, [
+  boat = roofed(barge, light_roof(spot(700, 0), 400, 300), [
     object(:books, 300, spot(700, 100)),
     object(:battery, 300, spot(800, 100)),
     mast,
   ])
-  boat.set_roof(Roof { at: spot(700, 0), length: 400, width: 300, height: 210, weight: 1 })
   at = suggested(boat).objects[1].at
   expect (at.along - 300).abs() >= 75 or (at.across + 100).abs() >= 65
 }
 
 test "a battery can go under what's on the roof" {
-  var boat = loaded(barge, [
+  boat = roofed(barge, light_roof(spot(500, 0), 800, 300), [
     object(:books, 300, spot(700, 100)),
     object(:battery, 300, spot(800, 100)),
     Object { ..object(:other, 1, spot(300, -100), 220), length: 200, width: 100 },
   ])
-  boat.set_roof(Roof { at: spot(500, 0), length: 800, width: 300, height: 210, weight: 1 })
   at = suggested(boat).objects[1].at
   expect (at.along - 300).abs() <= 20 and at.across == -100
 }
@@ -84,28 +82,24 @@ test "batteries that make the boat unstable come down to the deck, if they're on
   narrow = Hull { ..barge, beam: 180, weight: 3000 }
   var boat = loaded(narrow, List.filled(4, object(:battery, 300, spot(500, 0), 300)))
   expect suggest(boat) is none
-  boat.set_roof(Roof { at: spot(500, 0), length: 800, width: 180, height: 285, weight: 1 })
+  boat.set_roof(light_roof(spot(500, 0), 800, 180, 285))
   expect judge(boat) == :warning(:unstable, :lessons)
   expect suggested(boat).objects.all(each => each.height == 15)
 }
 
 test "a battery that would still be as high as the roof stays on it" {
-  var boat = loaded(barge, [object(:battery, 300, spot(500, 140), 250)])
-  roof = Roof { at: spot(500, 0), length: 200, width: 300, height: 100, weight: 1 }
-  boat.set_roof(roof)
-  expect suggest(boat) is none
-  boat.set_roof(Roof { ..roof, length: 1000 })
-  expect suggest(boat) is none
+  roof = light_roof(spot(500, 0), each(200, 1000), 300, 100)
+  expect suggest(roofed(barge, roof, [object(:battery, 300, spot(500, 140), 250)])) is none
 }
 
 test "a battery is brought into a gap that just fits it, wherever the grid falls" {
   (along, across, is_tight) = (each(500, 503), each(0, 4), each(false, true))
-  var boat = loaded(barge, [object(:battery, 50, spot(900, 100))])
+  var boat =
+    roofed(barge, light_roof(spot(500, 0), 100, 60), [object(:battery, 50, spot(900, 100))])
   for (forward, starboard) in [(-50, 0), (50, 0), (0, -30), (0, if is_tight { 29 } else { 30 })] {
     boat.add_object(object(:bench, 1, spot(along + forward, across + starboard)))
   }
 
-  boat.set_roof(Roof { at: spot(500, 0), length: 100, width: 60, height: 210, weight: 1 })
   if is_tight {
     expect suggest(boat) is none
   } else {
@@ -128,39 +122,39 @@ test "batteries that are sent to the ends of the gaps leave room for each other"
   })
 
   toy = Hull { length: 200, beam: 86, depth: 25, weight: 120, centre_height: 5 }
-  var boat = loaded(toy, objects)
-  boat.set_roof(Roof { at: spot(99, 0), length: 38, width: 30, height: 40, weight: 1 })
+  boat = roofed(toy, light_roof(spot(99, 0), 38, 30, 40), objects)
   expect left_out(suggested(boat)).is_empty()
 }
 
 test "a battery goes straight in, if every spot on the grid would cost clearance" {
-  var boat =
-    loaded(barge, [object(:battery, 2000, spot(676, 45)), object(:books, 2000, spot(325, -45))])
-  boat.set_roof(Roof { at: spot(500, 0), length: 400, width: 300, height: 210, weight: 1 })
+  boat = roofed(barge, light_roof(spot(500, 0), 400, 300), [
+    object(:battery, 2000, spot(676, 45)),
+    object(:books, 2000, spot(325, -45)),
+  ])
   expect suggested(boat).objects[0].at == spot(675, 45)
 }
 
 test "a battery comes in at the very edge of a deck whose width is odd" {
-  var boat = loaded(Hull { ..barge, beam: 301 }, [
+  boat = roofed(Hull { ..barge, beam: 301 }, light_roof(spot(500, 0), 50, 301), [
     Object { ..object(:battery, 50, spot(900, 138)), width: 25 },
     Object { ..object(:bench, 1, spot(500, 0)), width: 251 },
   ])
-  boat.set_roof(Roof { at: spot(500, 0), length: 50, width: 301, height: 210, weight: 1 })
   expect suggested(boat).objects[0].at == spot(500, 138)
 }
 
 test "a roof that just fits one battery gets one, and the other stays where it is" {
-  var boat = loaded(barge, [900, 800].map(along => object(:battery, 50, spot(along, 100))))
-  boat.set_roof(Roof { at: spot(503, -7), length: 50, width: 30, height: 210, weight: 1 })
+  boat = roofed(
+    barge,
+    light_roof(spot(503, -7), 50, 30),
+    [900, 800].map(along => object(:battery, 50, spot(along, 100))),
+  )
   expect suggested(boat).objects.map(battery => battery.at) == [spot(503, -7), spot(800, 100)]
 }
 
 // The first battery is out in the rain at the stern, and she needs it there to balance the books.
 fn with_counterweight(others: [Object]) -> Plan {
-  var boat = loaded(barge, [object(:battery, 600, spot(50, 0)), object(:books, 600, spot(950, 0))])
-  for other in others { boat.add_object(other) }
-  boat.set_roof(Roof { at: spot(500, 0), length: 300, width: 300, height: 210, weight: 1 })
-  boat
+  balanced: List<Object> = [object(:battery, 600, spot(50, 0)), object(:books, 600, spot(950, 0))]
+  roofed(barge, light_roof(spot(500, 0), 300, 300), balanced + others)
 }
 
 test "a battery that has to stay out doesn't keep others out, even two that only come in together" {
@@ -201,13 +195,16 @@ test "there's no suggestion when batteries can't help" {
   expect suggest(loaded(barge, [Object { ..battery, at: spot(0, 0), width: 301 }])) is none
 }
 
+const small_hull = Hull { ..barge, length: 400, beam: 200, weight: 2000 }
+
+// A spot on its deck.
 type Along = Int where 0 <= it <= 400
 type Across = Int where -100 <= it <= 100
 type Place = (Along, Across)
 
 test "no free spot beats the one that's suggested for one battery" (crowd: Place, from: Place) {
-  small = Hull { ..barge, length: 400, beam: 200, weight: 2000 }
-  var boat = loaded(small, [object(:battery, 90, spot(from.0, from.1))], [pupil(spot(200, 0), 100)])
+  var boat =
+    loaded(small_hull, [object(:battery, 90, spot(from.0, from.1))], [pupil(spot(200, 0), 100)])
   boat.move(:pupil(0), :boarding, spot(crowd.0, crowd.1))
   if each(false, true) { boat.set_needed(0) }
   best = judge(suggest(boat) else boat)
@@ -235,6 +232,8 @@ table Cover | along: Int | length: Int | height: Int {
   stern     | 100        | 200         | 210
   whole     | 200        | 400         | 210
 }
+
+fn Cover.roof(self) -> Roof { light_roof(spot(@along, 0), @length, 200, @height) }
 
 fn is_clear_of(battery: Object, at: Spot, length: Int, width: Int) -> Bool {
   2 * (battery.at.along - at.along).abs() >= battery.length + length
@@ -289,8 +288,9 @@ test "a battery is only ever sent where it's dry, and there's room for all of it
 ) {
   set_time_limit(120s)
   (first, tier, cover) = (each(Tier.in_hold, :aloft), each(Tier.all), each(Cover.all))
-  var boat = loaded(
-    Hull { ..barge, length: 400, beam: 200, weight: 2000 },
+  boat = roofed(
+    small_hull,
+    cover.roof(),
     [
       object(:battery, 60, spot(380, 80), first.height),
       object(:battery, 60, spot(380, 40), second.height),
@@ -303,8 +303,6 @@ test "a battery is only ever sent where it's dry, and there's room for all of it
     ],
     [pupil(spot(child.0, child.1), 1)],
   )
-  (at, length, height) = (spot(cover.along, 0), cover.length, cover.height)
-  boat.set_roof(Roof { at, length, width: 200, height, weight: 1 })
 
   moved = suggest(boat) else boat
   expect moved != boat or (first is :aloft and not has_dry_room(boat, cover, 0))
@@ -321,17 +319,10 @@ test "a battery is left out only if it has no dry place, or each would lower the
 ) {
   set_time_limit(120s)
   cover = each(Cover.bow, :stern, :whole)
-  var boat = loaded(Hull { ..barge, length: 400, beam: 200, weight: 2000 }, [
+  var boat = roofed(small_hull, cover.roof(), [
     object(:battery, 40, spot(from.0, from.1), tier.height),
     object(:books, 40, spot(books.0, books.1)),
   ])
-  boat.set_roof(Roof {
-    at: spot(cover.along, 0),
-    length: cover.length,
-    width: 200,
-    height: cover.height,
-    weight: 1,
-  })
 
   var battery = (suggest(boat) else boat).objects[0]
   if is_dry(cover, battery) { return }
@@ -356,12 +347,11 @@ test "a battery that's moved ends off the roof, and is lower only if it was on i
   height: Height,
 ) {
   cover = each(Cover.hatch, :bow, :stern)
-  var boat = loaded(Hull { ..barge, length: 400, beam: 200, weight: 2000 }, [
+  boat = roofed(small_hull, cover.roof(), [
     object(:battery, 30, spot(from.0, from.1), height),
     object(:books, 60, spot(380, 0)),
   ])
   (at, length) = (spot(cover.along, 0), cover.length)
-  boat.set_roof(Roof { at, length, width: 200, height: cover.height, weight: 1 })
   was_on_roof = height >= cover.height and (from.0 - at.along).abs() <= length / 2
 
   // Asking again doesn't bring it any lower.

@@ -5,7 +5,7 @@ import ./samples { barge, loaded, needing, pupil, spot }
 
 with Fs, Disk, FileInfo, FileControl = FakeDisk.new()
 
-fn class_of(size: Size) -> Plan { loaded(barge, [], List.filled(size, pupil(spot(0, 0)))) }
+fn boat_with_pupils(size: Size) -> Plan { loaded(barge, [], List.filled(size, pupil(spot(0, 0)))) }
 
 test "any plan reads back as it was saved" (boat: Plan) {
   run_as_written()
@@ -27,41 +27,41 @@ test "the least clearance is saved, and a file from before the rush test has non
 
 test "after any disk failures the file has a whole plan, and the next save works" {
   var file = open("boat.json").0
-  file.save(class_of(0))
+  file.save(boat_with_pupils(0))
   simulate(
     () => for size in [1, 2, 0, 3] {
-      file.save(class_of(size)) catch e { expect e is io.Error(_) }
+      file.save(boat_with_pupils(size)) catch e { expect e is io.Error(_) }
     }
   )
 
-  expect open("boat.json").1 is some(boat) and boat == class_of(boat.pupils.size)
-  file.save(class_of(0))
+  expect open("boat.json").1 is some(boat) and boat == boat_with_pupils(boat.pupils.size)
+  file.save(boat_with_pupils(0))
   Disk.restart(Sim.below(9))
-  expect open("boat.json").1 == class_of(0)
+  expect open("boat.json").1 == boat_with_pupils(0)
 }
 
 test "a file that appears or changes meanwhile is left alone" {
   var file = open("boat.json").0
-  if each(true, false) { file.save(class_of(1)) }
+  if each(true, false) { file.save(boat_with_pupils(1)) }
   other = each(Text("shopping list"), json.encode(example.classroom()))
   io.save("boat.json", other)
-  expect file.save(class_of(each(1, 2))) fails ChangedElsewhere {}
+  expect file.save(boat_with_pupils(each(1, 2))) fails ChangedElsewhere {}
   expect io.read_text("boat.json") == other
 }
 
 test "a file that's removed is written again, even if the plan hasn't changed" {
   var file = open("boat.json").0
-  file.save(class_of(1))
+  file.save(boat_with_pupils(1))
   io.remove("boat.json")
-  file.save(class_of(1))
-  expect open("boat.json").1 == class_of(1)
+  file.save(boat_with_pupils(1))
+  expect open("boat.json").1 == boat_with_pupils(1)
 }
 
 test "a file that's up to date isn't written, so it can be looked at on a full disk" {
-  compact = json.encode(class_of(1))
+  compact = json.encode(boat_with_pupils(1))
   io.save("boat.json", compact)
   Fs.free_bytes = 0
   var file = open("boat.json").0
-  file.save(class_of(1))
+  file.save(boat_with_pupils(1))
   expect io.read_text("boat.json") == compact
 }

@@ -1,5 +1,5 @@
 // Boats and loads that several files' tests use.
-import ./plan { Hull, Kind, Length, NeededMm, Object, Offset, Plan, Pupil, Spot, Weight }
+import ./plan { Hull, Kind, Length, NeededMm, Object, Offset, Plan, Pupil, Roof, Spot, Weight }
 
 // 10 m by 3 m, so every 300 kg sinks it by a centimetre.
 pub const barge = Hull { length: 1000, beam: 300, depth: 80, weight: 6000, centre_height: 40 }
@@ -19,10 +19,21 @@ pub fn pupil(at: Spot, weight: Weight = 30, height: Length = 75) -> Pupil {
   Pupil { lessons: at, boarding: at, dismissal: at, height, weight }
 }
 
+// It weighs too little to matter.
+pub fn light_roof(at: Spot, length: Length, width: Length, height: Length = 210) -> Roof {
+  Roof { at, length, width, height, weight: 1 }
+}
+
 pub fn loaded(hull: Hull, objects: [Object], pupils: [Pupil] = []) -> Plan {
   var boat = Plan.new(hull)
   for each in objects { boat.add_object(each) }
   for each in pupils { boat.add_pupil(each) }
+  boat
+}
+
+pub fn roofed(hull: Hull, roof: Roof, objects: [Object], pupils: [Pupil] = []) -> Plan {
+  var boat = loaded(hull, objects, pupils)
+  boat.set_roof(roof)
   boat
 }
 

@@ -69,7 +69,7 @@ pub table Mark | along: Int | across: Int {
 }
 
 // A pupil of 1 kg for each pair of marks, which are for boarding and dismissal.
-pub fn class_of(marks: [(Mark, Mark)]) -> List<Pupil> {
+pub fn marked_pupils(marks: [(Mark, Mark)]) -> List<Pupil> {
   marks.first_items(30).map(((boarding, dismissal)) => Pupil {
     lessons: Spot { along: 500, across: 0 },
     boarding: Spot { along: 500 + boarding.along, across: boarding.across },

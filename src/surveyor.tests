@@ -5,7 +5,7 @@ import ./page_reader { numbers, outcome_line, read_plan, section }
 import ./paper
 import ./plan { Hull, Object, Plan, Situation }
 import ./samples { barge, loaded, needing, pupil, spot, tender_barge }
-import ./sketches { Mark, Sketch, class_of }
+import ./sketches { Mark, Sketch, marked_pupils }
 
 fn check_inputs(boat: Plan) {
   printed = read_plan(paper.text(boat, ""))
@@ -197,7 +197,7 @@ test "each warning, and the caution, can be redone from the page" {
 test "the page has the cautions that are due, however the class is marked" (
   marks: List<(Mark, Mark)>,
 ) {
-  expect redo_estimate(paper.text(loaded(each(barge, tender_barge), [], class_of(marks)), ""))
+  expect redo_estimate(paper.text(loaded(each(barge, tender_barge), [], marked_pupils(marks)), ""))
 }
 
 fn method_of(page: Str) -> Text { section(page, "Method").join(" ").words().list().join(" ") }

@@ -8,7 +8,7 @@ import ./plan { Hull, Object, Offset, Pupil, Roof, Weight }
 import ./samples {
   barge, caution_line, loaded, needing, object, pupil, spot, tender_barge, unmarked,
 }
-import ./sketches { Mark, class_of }
+import ./sketches { Mark, marked_pupils }
 
 const up = "\x1b[A"
 const down = "\x1b[B"
@@ -760,7 +760,8 @@ test "barely stable comes before unmarked pupils, and a warning has neither" {
 // Its one battery is off the centreline, so there's a suggestion. It has a roof, since the one that
 // r would add is heavy enough to capsize the tender barge.
 fn class_boat(hull: Hull, marks: [(Mark, Mark)], name: Str = "battery") -> Plan {
-  var boat = loaded(hull, [Object { ..object(:battery, 5, spot(900, 150)), name }], class_of(marks))
+  var boat =
+    loaded(hull, [Object { ..object(:battery, 5, spot(900, 150)), name }], marked_pupils(marks))
   boat.set_roof(Roof { ..example.usual_roof(hull), weight: 1 })
   boat
 }
