@@ -1,5 +1,6 @@
 import ./example
 import ./plan { Roof }
+import ./room_model
 import ./samples { barge, light_roof, loaded, needing, object, pupil, roofed, spot }
 
 fn clearance(boat: Plan) -> Int? {
@@ -235,52 +236,6 @@ table Cover | along: Int | length: Int | height: Int {
 
 fn Cover.roof(self) -> Roof { light_roof(spot(@along, 0), @length, 200, @height) }
 
-fn is_clear_of(battery: Object, at: Spot, length: Int, width: Int) -> Bool {
-  2 * (battery.at.along - at.along).abs() >= battery.length + length
-    or 2 * (battery.at.across - at.across).abs() >= battery.width + width
-}
-
-fn is_on(cover: Cover, thing: Object) -> Bool {
-  thing.height >= cover.height and (thing.at.along - cover.along).abs() <= cover.length / 2
-}
-
-// Whether the battery at this index could be put like this, on a deck that's 4 m by 2 m.
-fn has_room(boat: Plan, cover: Cover, index: Size, battery: Object) -> Bool {
-  for other_index, other in boat.objects {
-    is_deck_between = (battery.height < 0) != (other.height < 0)
-    is_roof_between = battery.height < cover.height and is_on(cover, other)
-    if other_index == index or is_deck_between or is_roof_between { continue }
-    if not is_clear_of(battery, other.at, other.length, other.width) { return false }
-  }
-
-  25 <= battery.at.along <= 375
-    and battery.at.across.abs() <= 85
-    and (battery.height < 0
-      or boat.pupils.all(child => is_clear_of(battery, child.lessons, 30, 30)))
-}
-
-// The battery is 50 cm by 30, and each cover is as wide as the deck.
-fn is_dry(cover: Cover, battery: Object) -> Bool {
-  battery.height < 0
-    or (battery.height < cover.height
-      and (battery.at.along - cover.along).abs() + 25 <= cover.length / 2
-      and battery.at.across.abs() + 15 <= 100)
-}
-
-// Whether the battery at this index could stand anywhere on the deck under the cover.
-fn has_dry_room(boat: Plan, cover: Cover, index: Size) -> Bool {
-  var battery = boat.objects[index]
-  if is_on(cover, battery) { battery.height = max(battery.height - cover.height, 15) }
-  for along in 0..=400 by 10 {
-    for across in -100..=100 by 10 {
-      battery.at = spot(along, across)
-      if is_dry(cover, battery) and has_room(boat, cover, index, battery) { return true }
-    }
-  }
-
-  false
-}
-
 test "a battery is only ever sent where it's dry, and there's room for all of it" (
   obstacle: Place,
   child: Place,
@@ -305,10 +260,10 @@ test "a battery is only ever sent where it's dry, and there's room for all of it
   )
 
   moved = suggest(boat) else boat
-  expect moved != boat or (first is :aloft and not has_dry_room(boat, cover, 0))
+  expect moved != boat or (first is :aloft and room_model.dry_places(boat, 0, step: 10).is_empty())
   for index, battery in moved.objects {
     if battery == boat.objects[index] { continue }
-    expect is_dry(cover, battery) and has_room(moved, cover, index, battery)
+    expect room_model.is_dry(cover.roof(), battery) and room_model.is_free(moved, index, battery)
   }
 }
 
@@ -324,19 +279,14 @@ test "a battery is left out only if it has no dry place, or each would lower the
     object(:books, 40, spot(books.0, books.1)),
   ])
 
-  var battery = (suggest(boat) else boat).objects[0]
-  if is_dry(cover, battery) { return }
+  battery = (suggest(boat) else boat).objects[0]
+  if room_model.is_dry(cover.roof(), battery) { return }
 
   expect battery == boat.objects[0]
   now = judge(boat)
-  if is_on(cover, battery) { battery.height -= cover.height }
-  for along in 0..=400 by 10 {
-    for across in -100..=100 by 10 {
-      battery.at = spot(along, across)
-      if not is_dry(cover, battery) or not has_room(boat, cover, 0, battery) { continue }
-      boat.set_object(0, battery)
-      expect now.is_better_than(judge(boat))
-    }
+  for sheltered in room_model.dry_places(boat, 0, step: 10) {
+    boat.set_object(0, sheltered)
+    expect now.is_better_than(judge(boat))
   }
 }
 
@@ -351,14 +301,13 @@ test "a battery that's moved ends off the roof, and is lower only if it was on i
     object(:battery, 30, spot(from.0, from.1), height),
     object(:books, 60, spot(380, 0)),
   ])
-  (at, length) = (spot(cover.along, 0), cover.length)
-  was_on_roof = height >= cover.height and (from.0 - at.along).abs() <= length / 2
+  was_on_roof = room_model.is_on_roof(cover.roof(), boat.objects[0])
 
   // Asking again doesn't bring it any lower.
   once = suggest(boat) else return
   for moved in [once, suggest(once) else once] {
     battery = moved.objects[0]
-    expect battery.height < cover.height or (battery.at.along - at.along).abs() > length / 2
+    expect not room_model.is_on_roof(cover.roof(), battery)
     expect battery.height
       == if was_on_roof and height > 15 { max(height - cover.height, 15) } else { height }
   }

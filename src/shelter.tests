@@ -3,6 +3,7 @@
 import random { Rng }
 import ./batteries
 import ./plan { Hull, Kind, Object, Plan, Pupil, Roof, Spot }
+import ./room_model { dry_places, is_dry, is_free, roof_of }
 import ./samples { pupil, spot }
 import ./verdict { judge }
 
@@ -58,43 +59,6 @@ fn crowded_boat(edit rng: Rng) -> Plan {
   boat
 }
 
-fn roof_of(boat: Plan) -> Roof { boat.roof else panic("these boats have roofs") }
-
-fn is_on_roof(roof: Roof, thing: Object) -> Bool {
-  thing.height >= roof.height
-    and 2 * (thing.at.along - roof.at.along).abs() <= roof.length
-    and 2 * (thing.at.across - roof.at.across).abs() <= roof.width
-}
-
-fn is_within(battery: Object, middle: Spot, length: Int, width: Int) -> Bool {
-  2 * (battery.at.along - middle.along).abs() + battery.length <= length
-    and 2 * (battery.at.across - middle.across).abs() + battery.width <= width
-}
-
-fn is_dry(roof: Roof, battery: Object) -> Bool {
-  battery.height < 0
-    or (battery.height < roof.height and is_within(battery, roof.at, roof.length, roof.width))
-}
-
-fn overlaps(battery: Object, at: Spot, length: Int, width: Int) -> Bool {
-  2 * (battery.at.along - at.along).abs() < battery.length + length
-    and 2 * (battery.at.across - at.across).abs() < battery.width + width
-}
-
-// Whether the battery at this index could stand like this, in the hold or under the roof.
-fn is_free(boat: Plan, index: Size, battery: Object) -> Bool {
-  for other_index, other in boat.objects {
-    is_deck_between = (battery.height < 0) != (other.height < 0)
-    if other_index == index or is_deck_between or is_on_roof(roof_of(boat), other) { continue }
-    if overlaps(battery, other.at, other.length, other.width) { return false }
-  }
-
-  if not is_within(battery, spot(100, 0), 200, boat.hull.beam) { return false }
-  battery.height < 0 or not boat.pupils.any(child => {
-    [child.lessons, child.boarding, child.dismissal].any(at => overlaps(battery, at, 30, 30))
-  })
-}
-
 // Whether moving just this battery of `layout` can shelter it, and do as well as `boat` does.
 fn can_come_in(boat: Plan, layout: Plan, index: Size) -> Bool {
   can_come_in_among(boat, layout, index, layout)
@@ -102,17 +66,12 @@ fn can_come_in(boat: Plan, layout: Plan, index: Size) -> Bool {
 
 // The same, with things in its way where `obstacles` has them.
 fn can_come_in_among(boat: Plan, layout: Plan, index: Size, obstacles: Plan) -> Bool {
-  (roof, had) = (roof_of(boat), judge(boat))
-  var battery = layout.objects[index], trial = copy layout
-  if is_on_roof(roof, battery) { battery.height = max(battery.height - roof.height, 15) }
-  for along in -roof.length / 2..=roof.length / 2 {
-    for across in -roof.width / 2..=roof.width / 2 {
-      battery.at = spot(roof.at.along + along, roof.at.across + across)
-      if not is_dry(roof, battery) or not is_free(obstacles, index, battery) { continue }
-      trial.set_object(index, battery)
-      answer = judge(trial)
-      if answer is :clear(_) and not had.is_better_than(answer) { return true }
-    }
+  had = judge(boat)
+  var trial = copy layout
+  for battery in dry_places(obstacles, index, step: 1) {
+    trial.set_object(index, battery)
+    answer = judge(trial)
+    if answer is :clear(_) and not had.is_better_than(answer) { return true }
   }
 
   false
