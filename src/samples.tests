@@ -1,4 +1,5 @@
 // Boats and loads that several files' tests use.
+import ./example
 import ./plan { Hull, Kind, Length, NeededMm, Object, Offset, Plan, Pupil, Roof, Spot, Weight }
 
 // 10 m by 3 m, so every 300 kg sinks it by a centimetre.
@@ -7,12 +8,27 @@ pub const barge = Hull { length: 1000, beam: 300, depth: 80, weight: 6000, centr
 // Its metacentre is 3.85 m up, so its GM is 100 mm.
 pub const tender_barge = Hull { ..barge, centre_height: 375 }
 
+// A new file's hull, 12 m by 3.2 m, and a roof over the middle third of it.
+pub const bare_hull: Hull = example.bare_boat().hull
+pub const short_roof = Roof { at: spot(600, 0), length: 400, width: 320, height: 210, weight: 350 }
+
+pub const narrow_hull = Hull { length: 600, beam: 120, depth: 50, weight: 600, centre_height: 25 }
+
 pub const caution_line = "CAUTION: barely stable (GM under 150 mm). Lower the weights."
 
 pub fn spot(along: Offset, across: Offset) -> Spot { Spot { along, across } }
 
 pub fn object(kind: Kind, weight: Weight, at: Spot, height: Offset = 15) -> Object {
   Object { kind, name: kind.name, at, length: 50, width: 30, height, weight }
+}
+
+// These two have the name and size of the battery that t adds.
+pub fn usual_battery(weight: Weight, at: Spot, height: Offset) -> Object {
+  Object { ..example.usual_object(:battery, at), weight, height }
+}
+
+pub fn battery_at(along: Offset, height: Offset = 15) -> Object {
+  usual_battery(55, spot(along, 0), height)
 }
 
 pub fn pupil(at: Spot, weight: Weight = 30, height: Length = 75) -> Pupil {
@@ -35,6 +51,20 @@ pub fn roofed(hull: Hull, roof: Roof, objects: [Object], pupils: [Pupil] = []) -
   var boat = loaded(hull, objects, pupils)
   boat.set_roof(roof)
   boat
+}
+
+pub fn with_short_roof(objects: [Object]) -> Plan { roofed(bare_hull, short_roof, objects) }
+
+// No two things, and no two of a pupil's spots, are alike or near each other.
+pub fn mixed_boat() -> Plan {
+  objects = [0, 1, 2].map(n => object(:battery, 40 + n, spot(100 + 300 * n, 120), 10 + n))
+  pupils = [0, 1, 2].map(n => Pupil {
+    ..pupil(spot(100 + 300 * n, -120), 20 + n, 70 + n),
+    boarding: spot(200 + 300 * n, -40),
+    dismissal: spot(300 + 300 * n, 40),
+  })
+
+  loaded(barge, objects, pupils)
 }
 
 // The same boat, with the rush test on.

@@ -1,5 +1,6 @@
 // Generated boats of a school's size. A generated Plan is nearly always empty, or sinks.
 import ./plan { Hull, Kind, Object, Plan, Pupil, Roof, Spot }
+import ./samples { light_roof, object, roofed, spot }
 
 pub type Percent = Int where 0 <= it <= 100
 pub type Span = Int where 150 <= it <= 2000
@@ -77,4 +78,11 @@ pub fn marked_pupils(marks: [(Mark, Mark)]) -> List<Pupil> {
     height: 75,
     weight: 1,
   })
+}
+
+// Its one battery is off the centreline, so there's a suggestion. It has a roof, since the one that
+// r would add is heavy enough to capsize the tender barge.
+pub fn class_boat(hull: Hull, marks: [(Mark, Mark)], name: Str = "battery") -> Plan {
+  battery = Object { ..object(:battery, 5, spot(900, 150)), name }
+  roofed(hull, light_roof(hull.middle(), hull.length, hull.beam), [battery], marked_pupils(marks))
 }

@@ -4,11 +4,12 @@ import ./example
 import ./pictures {
   deck_cells, lean_cells, swapped_with_lessons, thirds_in, thirds_of_pupil, wanderer,
 }
-import ./plan { Hull, Object, Offset, Pupil, Roof, Weight }
+import ./plan { Hull, Object, Pupil, Roof }
 import ./samples {
-  barge, caution_line, loaded, needing, object, pupil, spot, tender_barge, unmarked,
+  bare_hull, barge, battery_at, caution_line, light_roof, loaded, mixed_boat, narrow_hull, needing,
+  object, pupil, roofed, short_roof, spot, tender_barge, unmarked, usual_battery, with_short_roof,
 }
-import ./sketches { Mark, marked_pupils }
+import ./sketches { Mark, class_boat }
 
 const up = "\x1b[A"
 const down = "\x1b[B"
@@ -123,9 +124,9 @@ fn lines_from(screen: Str, start: Str) -> (Text, Text) {
 
 test "every screen has the plan's own clearance, with a caution under it if it's barely stable" {
   hull = each(barge, tender_barge)
-  var boat = loaded(hull, [object(:books, 1, spot(500, 0))], [pupil(spot(500, 0), 2)])
+  roof = light_roof(spot(500, 0), 800, 300, 200)
+  var boat = roofed(hull, roof, [object(:books, 1, spot(500, 0))], [pupil(spot(500, 0), 2)])
   boat.move(:pupil(0), :dismissal, spot(500, 150))
-  boat.set_roof(Roof { at: spot(500, 0), length: 800, width: 300, height: 200, weight: 1 })
   screen = after(boat, each(verdict_screens)).1
   (clearance, under) = lines_from(screen, "Clearance")
   expect clearance == wording.verdict_text(verdict.judge(boat)) and screen.count("Clearance") == 1
@@ -144,8 +145,8 @@ test "a suggestion's two clearances each have their own caution" {
   // Bringing the battery down from 6 m raises GM by 95 mm.
   (centre_height, was_tender, stays_tender) =
     each((340, false, false), (360, true, false), (372, true, true))
-  var boat = loaded(Hull { ..barge, centre_height }, [object(:battery, 100, spot(700, 0), 600)])
-  boat.set_roof(Roof { at: spot(500, 0), length: 800, width: 300, height: 585, weight: 1 })
+  roof = light_roof(spot(500, 0), 800, 300, 585)
+  boat = roofed(Hull { ..barge, centre_height }, roof, [object(:battery, 100, spot(700, 0), 600)])
   screen = after(boat, "s").1
   (now, under_now) = lines_from(screen, "Now:")
   expect now == "Now: {wording.verdict_text(verdict.judge(boat))}"
@@ -205,18 +206,6 @@ test "x removes the selected thing, and / turns it" {
   expect boat.pupils.is_empty() and (boat.objects[0].length, boat.objects[0].width) == (110, 30)
   expect after(Plan.new(barge), "x").1.contains("nothing here")
   expect not after(Plan.new(barge), "x{up}").1.contains("nothing here")
-}
-
-// No two things, and no two of a pupil's spots, are alike or near each other.
-fn mixed_boat() -> Plan {
-  objects = [0, 1, 2].map(n => object(:battery, 40 + n, spot(100 + 300 * n, 120), 10 + n))
-  pupils = [0, 1, 2].map(n => Pupil {
-    ..pupil(spot(100 + 300 * n, -120), 20 + n, 70 + n),
-    boarding: spot(200 + 300 * n, -40),
-    dismissal: spot(300 + 300 * n, 40),
-  })
-
-  loaded(barge, objects, pupils)
 }
 
 // Shows a situation, and selects the thing at this position, counting the objects first.
@@ -360,7 +349,7 @@ test "the deck can't be pulled out from under the middle of the roof" {
 }
 
 test "the hull can be as shallow as a battery in the hold is deep, but no shallower" {
-  boat = loaded(example.bare_boat().hull, [battery_at(600, -60)])
+  boat = loaded(bare_hull, [battery_at(600, -60)])
   (refused, complaint) = after(boat, "d\r\t0.59\r")
   expect complaint.contains("Battery (no. 1) would be below the bottom.")
   expect refused.mode is :editing(_) and refused.boat == boat
@@ -431,12 +420,6 @@ test "a suggestion draws the batteries where they would go" {
   expect port.any(row => row.has('B')) and not starboard.any(row => row.has('B'))
 }
 
-const narrow_hull = Hull { length: 600, beam: 120, depth: 50, weight: 600, centre_height: 25 }
-
-fn usual_battery(weight: Weight, at: Spot, height: Offset) -> Object {
-  Object { ..example.usual_object(:battery, at), weight, height }
-}
-
 test "s doesn't clear a warning by lowering a cabinet that stands on the deck" {
   boat = loaded(narrow_hull, [usual_battery(600, spot(300, 0), 100)])
   expect after(boat, "").1.contains("WARNING: unstable")
@@ -446,7 +429,7 @@ test "s doesn't clear a warning by lowering a cabinet that stands on the deck" {
 }
 
 test "s moves a tall battery along the deck at its own height" {
-  boat = loaded(example.bare_boat().hull, [usual_battery(300, spot(600, 100), 60)])
+  boat = loaded(bare_hull, [usual_battery(300, spot(600, 100), 60)])
   expect after(boat, "").1.contains("Clearance 567 mm")
   offer = after(boat, "s").1
   expect offer.contains("to 6.00 m from stern, centre") and not offer.contains("down to")
@@ -455,45 +438,28 @@ test "s moves a tall battery along the deck at its own height" {
   expect screen.contains("Clearance 582 mm")
 }
 
-// The roof is 2 m up, and runs from 2 m to 10 m from the stern.
-fn roofed_boat(battery: Object) -> Plan {
-  var boat = loaded(example.bare_boat().hull, [battery])
-  boat.set_roof(Roof { at: spot(600, 0), length: 800, width: 320, height: 200, weight: 300 })
-  boat
-}
+// It runs from 2 m to 10 m from the stern.
+const long_roof = Roof { at: spot(600, 0), length: 800, width: 320, height: 200, weight: 300 }
 
 test "s brings a battery as far above the deck as it was above the roof, or to 0.15 m" {
-  offer = after(roofed_boat(usual_battery(300, spot(600, 100), 260)), "s").1
+  offer = after(roofed(bare_hull, long_roof, [usual_battery(300, spot(600, 100), 260)]), "s").1
   expect offer.contains("to 6.00 m from stern, centre, down to 0.60 m")
   expect offer.contains("After these moves:\nClearance 575 mm")
-  expect after(roofed_boat(usual_battery(300, spot(600, 100), 205)), "s").1
+  expect after(roofed(bare_hull, long_roof, [usual_battery(300, spot(600, 100), 205)]), "s").1
     .contains("to 6.00 m from stern, centre, down to 0.15 m")
 }
 
 test "a battery that's beyond the roof isn't sent over it, to be lowered by the next s" {
-  boat = roofed_boat(usual_battery(300, spot(100, 100), 220))
+  boat = roofed(bare_hull, long_roof, [usual_battery(300, spot(100, 100), 220)])
   expect after(boat, "s").1.contains("No better places")
   expect after(boat, each("s\r", "s\rs\r")).0.boat == boat
 }
 
-const short_roof = Roof { at: spot(600, 0), length: 400, width: 320, height: 210, weight: 350 }
 const no_better_places = "No better places were found for the batteries."
 
 fn crate() -> Object {
   Object { ..example.usual_object(:other, spot(1100, 0)), weight: 200 }
 }
-
-fn battery_at(along: Offset, height: Offset = 15) -> Object {
-  usual_battery(55, spot(along, 0), height)
-}
-
-fn with_roof(roof: Roof, objects: [Object]) -> Plan {
-  var boat = loaded(example.bare_boat().hull, objects)
-  boat.set_roof(roof)
-  boat
-}
-
-fn with_short_roof(objects: [Object]) -> Plan { with_roof(short_roof, objects) }
 
 // Returns the lines in the list of moves, having checked the clearances before and after them.
 fn offered_moves(boat: Plan, now_mm: Int, after_mm: Int) -> List<Text> {
@@ -582,14 +548,12 @@ test "s sends a battery in the hold beyond the roof, and says nothing of the rai
 }
 
 test "with no roof, s sends a battery anywhere, and says nothing of the rain" {
-  boat = loaded(example.bare_boat().hull, [battery_at(100)])
+  boat = loaded(bare_hull, [battery_at(100)])
   expect offered_moves(boat, 585, 589) == ["Battery (no. 1) to 5.80 m from stern, centre"]
 }
 
 test "s leaves a battery where it is if the roof is too short to shelter it" {
-  var boat = with_short_roof([battery_at(100)])
-  boat.set_roof(Roof { ..short_roof, length: 40 })
-  check_offers_nothing(boat, 576)
+  check_offers_nothing(roofed(bare_hull, stub_roof, [battery_at(100)]), 576)
 }
 
 fn check_brings_one_in(boat: Plan, now_mm: Int) {
@@ -609,7 +573,7 @@ test "s brings a battery into an aisle between two benches" {
 }
 
 test "s brings a battery in, when only a few centimetres of the deck keep the clearance" {
-  boat = with_roof(Roof { ..short_roof, at: spot(680, 0), length: 120, width: 360 }, [
+  boat = roofed(bare_hull, Roof { ..short_roof, at: spot(680, 0), length: 120, width: 360 }, [
     Object { ..object(:other, 20, spot(400, 40), 30), width: 50 },
     usual_battery(55, spot(400, -60), 15),
   ])
@@ -619,7 +583,7 @@ test "s brings a battery in, when only a few centimetres of the deck keep the cl
 test "s doesn't move a dry battery into another's only dry place" {
   roof = Roof { at: spot(600, 0), length: 120, width: 40, height: 100, weight: 20 }
   (dry, wet) = (battery_at(565), usual_battery(55, spot(100, 100), 15))
-  boat = with_roof(roof, each([dry, wet], [wet, dry]))
+  boat = roofed(bare_hull, roof, each([dry, wet], [wet, dry]))
   expect offered_moves(boat, 580, 587).count(line => line.ends_with(", out of the rain")) == 1
   expect not after(boat, "s").1.contains("Still in the rain")
   moved = after(boat, "s\r").0.boat
@@ -635,7 +599,7 @@ test "s names a battery that stays out, when it has nothing to offer" {
 }
 
 test "s names a battery that stays out, when it moves another" {
-  boat = with_roof(stub_roof, [battery_at(100), usual_battery(55, spot(600, 100), -30)])
+  boat = roofed(bare_hull, stub_roof, [battery_at(100), usual_battery(55, spot(600, 100), -30)])
   expect offered_moves(boat, 572, 578) is [line] and line.starts_with("Battery (no. 2)")
   expect lines_from(after(boat, "s").1, "Still").0 == "Still in the rain: no. 1"
 }
@@ -643,23 +607,23 @@ test "s names a battery that stays out, when it moves another" {
 test "s uses an awning that's half over the water only if the battery fits on the deck under it" {
   awning = Roof { at: spot(600, 160), length: 400, width: 50, height: 210, weight: 20 }
   battery = usual_battery(55, spot(100, 147), 15)
-  boat = with_roof(awning, [battery])
+  boat = roofed(bare_hull, awning, [battery])
   check_offers_nothing(boat, 579)
   expect lines_from(after(boat, "s").1, no_better_places).1 == "Still in the rain: no. 1"
-  expect offered_moves(with_roof(Roof { ..awning, width: 52 }, [battery]), 579, 582)
+  expect offered_moves(roofed(bare_hull, Roof { ..awning, width: 52 }, [battery]), 579, 582)
     == ["Battery (no. 1) to 4.80 m from stern, 1.47 m to starboard, out of the rain"]
 }
 
 test "s brings in one battery and names the other, if the roof has room for just one" {
   roof = Roof { at: spot(600, 0), length: 50, width: 25, height: 100, weight: 20 }
-  boat = with_roof(roof, [battery_at(100), battery_at(200)])
+  boat = roofed(bare_hull, roof, [battery_at(100), battery_at(200)])
   expect offered_moves(boat, 580, 584)
     == ["Battery (no. 1) to 6.00 m from stern, centre, out of the rain"]
   expect lines_with(after(boat, "s").1, "Still") == ["Still in the rain: no. 2"]
 }
 
 test "s names five batteries that stay out and counts the rest, unless there's no roof" {
-  boat = with_roof(stub_roof, List.filled_by(7, index => battery_at(300 + 100 * index)))
+  boat = roofed(bare_hull, stub_roof, List.filled_by(7, index => battery_at(300 + 100 * index)))
   expect lines_from(after(boat, "s").1, no_better_places).1
     == "Still in the rain: no. 1, no. 2, no. 3, no. 4, no. 5 and 2 more"
   expect not after(boat, "rxs").1.contains("rain")
@@ -757,15 +721,6 @@ test "barely stable comes before unmarked pupils, and a warning has neither" {
   expect warned.contains("WARNING: unstable") and not warned.contains("CAUTION")
 }
 
-// Its one battery is off the centreline, so there's a suggestion. It has a roof, since the one that
-// r would add is heavy enough to capsize the tender barge.
-fn class_boat(hull: Hull, marks: [(Mark, Mark)], name: Str = "battery") -> Plan {
-  var boat =
-    loaded(hull, [Object { ..object(:battery, 5, spot(900, 150)), name }], marked_pupils(marks))
-  boat.set_roof(Roof { ..example.usual_roof(hull), weight: 1 })
-  boat
-}
-
 test "each clearance has just the cautions that are due, however the class is marked" (
   marks: List<(Mark, Mark)>,
   is_tender: Bool,
@@ -814,20 +769,19 @@ fn unspaced(text: Str) -> Text { text.words().list().join("") }
 fn shows_whole(screen: Str, sentence: Str) -> Bool { unspaced(screen).contains(unspaced(sentence)) }
 
 // Its one battery is on the roof, 2.2 m up, at the starboard edge.
-fn boat_with_battery(name: Str) -> Plan {
-  var boat = loaded(barge, [Object { ..object(:battery, 300, spot(900, 150), 220), name }])
-  boat.set_roof(example.usual_roof(barge))
-  boat
+fn with_battery_aloft(name: Str) -> Plan {
+  battery = Object { ..object(:battery, 300, spot(900, 150), 220), name }
+  roofed(barge, example.usual_roof(barge), [battery])
 }
 
 test "a suggestion says that a battery has to come down, even if it has a long name" {
-  screen = after(boat_with_battery("Solar battery for the lights, 200 Ah"), "s").1
+  screen = after(with_battery_aloft("Solar battery for the lights, 200 Ah"), "s").1
   expect shows_whole(screen, "down to 0.15 m")
 }
 
 test "what the screen says about a thing is never cut short by its name" {
   name = "battery ".repeat(20).first_bytes(each(1..=150)).trim()
-  boat = boat_with_battery(name)
+  boat = with_battery_aloft(name)
   sentences: List<(Text, Text)> = [
     ("s", wording.moves_text(boat, after(boat, "s\r").0.boat)[0]),
     ("\t", "{name} (no. 1): 300 kg, 2.20 m up, 9.00 m from stern, 1.50 m to starboard"),
@@ -840,7 +794,7 @@ test "what the screen says about a thing is never cut short by its name" {
 
 test "a name that would fill the screen doesn't push the clearance off it" {
   name = "battery ".repeat(400)
-  boat = each(boat_with_battery(name), class_boat(tender_barge, [(:unmoved, :unmoved)], name))
+  boat = each(with_battery_aloft(name), class_boat(tender_barge, [(:unmoved, :unmoved)], name))
   screen = after(boat, each("s", "\t", "\tx", "\t ", "\t\t", "\t\tx", "\t\t ")).1
   expect screen.lines().any(line => line.starts_with("Clearance"))
 }
@@ -923,7 +877,7 @@ test "a warning in a rush replaces the clearance, and is followed by FAIL" {
 }
 
 test "a pupil who's at the rail already makes a rush no worse than lessons" {
-  boat = loaded(example.bare_boat().hull, [], [pupil(spot(600, 160), 300)])
+  boat = loaded(bare_hull, [], [pupil(spot(600, 160), 300)])
   clearance = "Clearance 558 mm, at the starboard bow corner during lessons"
   expect result_from(after(boat, "c558\r").1, "Clearance")
     == (clearance, "PASS: 558 mm needed. She takes up to 1 pupil.")
@@ -933,7 +887,7 @@ test "a pupil who's at the rail already makes a rush no worse than lessons" {
 
 test "she can pass and take no pupils, or take 500, or have none to count" {
   ballast = object(:other, 2200, spot(1200, 0), 30)
-  balanced = loaded(example.bare_boat().hull, [ballast], List.filled(20, pupil(spot(0, 0))))
+  balanced = loaded(bare_hull, [ballast], List.filled(20, pupil(spot(0, 0))))
   expect result_from(after(balanced, "c300\r").1, "Clearance")
     == (
       "Clearance 345 mm, at the port bow corner during a rush from lessons",
@@ -955,7 +909,7 @@ test "she can pass and take no pupils, or take 500, or have none to count" {
 
 test "no name is long enough to push the rush test's line off the screen" {
   name = "battery ".repeat(each(10, 100, 400))
-  boat = each(boat_with_battery(name), class_boat(tender_barge, [(:unmoved, :unmoved)], name))
+  boat = each(with_battery_aloft(name), class_boat(tender_barge, [(:unmoved, :unmoved)], name))
   screen = after(needing(boat, 0), each("s", "\t", "\tx", "\t ", "\tc")).1
   expect result_from(screen, "Clearance").1.starts_with("PASS")
 
