@@ -1,4 +1,4 @@
-// A Session runs the view with no terminal.
+// What the screen shows, and what each key does.
 import ./by_hand { cautions_due }
 import ./example
 import ./pictures {
@@ -9,28 +9,102 @@ import ./samples {
   bare_hull, barge, battery_at, caution_line, light_roof, loaded, mixed_boat, narrow_hull, needing,
   object, pupil, roofed, short_roof, spot, tender_barge, unmarked, usual_battery, with_short_roof,
 }
+import ./screens {
+  after, back_tab, delete, down, far_down, far_left, far_right, left, lines_from, lines_with,
+  listing, render, result_from, right, shows_whole, unspaced, up, verdict_screens,
+}
 import ./sketches { Mark, class_boat }
 
-const up = "\x1b[A"
-const down = "\x1b[B"
-const right = "\x1b[C"
-const left = "\x1b[D"
-const far_down = "\x1b[1;2B"
-const far_right = "\x1b[1;2C"
-const far_left = "\x1b[1;2D"
-const back_tab = "\x1b[Z"
-const delete = "\x1b[3~"
+// Centimetres above the short roof, and forward of its edge at 8 m.
+type Nudge = Int where -2 <= it <= 4
 
-fn render(edit session: ui.Session, edit state: App) -> Text {
-  session.render((edit provider) => with ui.View = edit provider { show(edit state) }).text()
+// It runs from 2 m to 10 m from the stern.
+const long_roof = Roof { at: spot(600, 0), length: 800, width: 320, height: 200, weight: 300 }
+const no_better_places = "No better places were found for the batteries."
+const stub_roof = Roof { ..short_roof, length: 40 }
+
+// Things to put on a boat whose roof is 2.10 m up, and as wide as its 3 m deck.
+table Cargo | kind: Kind | height: Int | width: Int {
+  dry       | :battery   | 15          | 30
+  in_hold   | :battery   | -30         | 30
+  on_roof   | :battery   | 225         | 30
+  too_tall  | :battery   | 420         | 30
+  too_wide  | :battery   | 15          | 301
+  wet_books | :books     | 225         | 30
 }
 
-// Returns the state and the screen after these keys.
-fn after(take boat: Plan, keys: Str, size: (Int, Int) = (80, 24)) -> (App, Text) {
-  var state = App.new(boat), session = ui.Session.new(size)
-  session.send_keys(keys, uses_alt: false)
-  screen = render(edit session, edit state)
-  (state, screen)
+const example_rush = "Clearance 461 mm, at the starboard bow corner during a rush from boarding"
+
+// Checks the side and end views that are under this situation's title.
+fn check_wanderer(lines: [Text], situation: Situation) {
+  titles = lines.find_where(line => line.starts_with("{situation.title}. Side:"))
+    else panic("the lean is drawn")
+  (side, end) = lean_cells(lines, titles, 6, 80)
+  expect (thirds_of_pupil(side).0, thirds_of_pupil(end).0) == thirds_in(situation)
+}
+
+// The lines between the heading and the verdict, without the situation's name.
+fn drawings_in(boat: Plan, situation: Situation, keys: Str) -> List<Text> {
+  screen = after(boat, "{Int(situation) + 1}{keys}", (100, 24)).1
+  screen.cut_text("Clearance").0.lines()[1..].map(line => if line.contains("Side:") {
+    line.words().list()[1..].join(" ")
+  } else {
+    Text(line)
+  })
+}
+
+// Shows a situation, and selects the thing at this position, counting the objects first.
+fn selecting(situation: Situation, position: Size) -> Text {
+  "{Int(situation) + 1}{"\t".repeat(position + 1)}"
+}
+
+fn crate() -> Object {
+  Object { ..example.usual_object(:other, spot(1100, 0)), weight: 200 }
+}
+
+// Returns the lines in the list of moves, having checked the clearances before and after them.
+fn offered_moves(boat: Plan, now_mm: Int, after_mm: Int) -> List<Text> {
+  offer = after(boat, "s").1
+  expect offer.contains("Now: Clearance {now_mm} mm")
+  expect offer.contains("After these moves:\nClearance {after_mm} mm")
+  offer.lines().filter(line => line.starts_with("Battery")).map(line => Text(line.trim_end()))
+}
+
+fn check_offers_nothing(boat: Plan, now_mm: Int) {
+  (state, screen) = after(boat, "s")
+  expect state.mode is :browsing and state.boat == boat
+  expect screen.contains("Clearance {now_mm} mm") and screen.contains(no_better_places)
+}
+
+// The example's roof is as wide as the deck, and runs from 1.40 m to 10.20 m.
+fn count_under_example_roof(boat: Plan) -> Int {
+  boat.objects.count(
+    each => each.kind is :battery
+      and each.height == 15
+      and 165 <= each.at.along <= 995
+      and each.at.across.abs() <= 147
+  )
+}
+
+fn check_brings_one_in(boat: Plan, now_mm: Int) {
+  offer = after(boat, "s").1
+  expect offer.contains("Now: Clearance {now_mm} mm") and offer.count(", out of the rain") == 1
+  expect verdict.judge(after(boat, "s\r").0.boat) is :clear(found) and found.millimetres >= now_mm
+}
+
+// Both cautions are due, and a clearance may be missing only if they are too.
+fn check_cautions_show(name: Str, keys: Str, size: (Int, Int)) {
+  boat = class_boat(tender_barge, [(:unmoved, :unmoved)], name)
+  for shown in [boat, needing(boat, 0)] {
+    screen = unspaced(after(shown, keys, size).1)
+    expect screen.count(unspaced(cautions_due(boat).join(""))) >= screen.count("Clearance")
+  }
+}
+
+// Its one battery is on the roof, 2.2 m up, at the starboard edge.
+fn with_battery_aloft(name: Str) -> Plan {
+  battery = Object { ..object(:battery, 300, spot(900, 150), 220), name }
+  roofed(barge, example.usual_roof(barge), [battery])
 }
 
 test "the clearance is the worst situation's, whichever one is on the screen" {
@@ -70,30 +144,12 @@ test "v shows the side and the end in all three situations" {
   expect after(example.classroom(), "v\x1b").0.mode is :browsing
 }
 
-// Checks the side and end views that are under this situation's title.
-fn check_wanderer(lines: [Text], situation: Situation) {
-  titles = lines.find_where(line => line.starts_with("{situation.title}. Side:"))
-    else panic("the lean is drawn")
-  (side, end) = lean_cells(lines, titles, 6, 80)
-  expect (thirds_of_pupil(side).0, thirds_of_pupil(end).0) == thirds_in(situation)
-}
-
 test "the screen draws the pupil at the spot for the situation that it names" {
   situation = each(Situation.all)
   lines = after(wanderer(), "{Int(situation) + 1}").1.lines().map(line => Text(line))
   expect thirds_of_pupil(deck_cells(lines)) == thirds_in(situation)
   check_wanderer(lines, situation)
   check_wanderer(after(wanderer(), "v").1.lines().map(line => Text(line)), situation)
-}
-
-// The lines between the heading and the verdict, without the situation's name.
-fn drawings_in(boat: Plan, situation: Situation, keys: Str) -> List<Text> {
-  screen = after(boat, "{Int(situation) + 1}{keys}", (100, 24)).1
-  screen.cut_text("Clearance").0.lines()[1..].map(line => if line.contains("Side:") {
-    line.words().list()[1..].join(" ")
-  } else {
-    Text(line)
-  })
 }
 
 test "a situation is drawn as lessons would be with the same spots, in a suggestion too" {
@@ -108,18 +164,6 @@ test "an unstable boat gets warnings, and neither a figure nor a picture of its 
   screen = after(loaded(barge, [object(:other, 4000, spot(500, 0), 900)]), each("", "v")).1
   expect screen.contains("WARNING: unstable") and screen.contains("No estimate")
   expect not ["Clearance", " mm", "°", "level", "~"].any(figure => screen.contains(figure))
-}
-
-// Each of these leads to a different screen with the verdict on it, if there's an object to select.
-const verdict_screens: List<Text> = [
-  "1", "2", "3", "4", "v", "w", "d", "r", "\t ", "\t\r", "d\r", "r\r", "c", "cx\r",
-]
-
-// The line that starts with this, and the one under it.
-fn lines_from(screen: Str, start: Str) -> (Text, Text) {
-  lines = screen.lines()
-  row = lines.find_where(line => line.starts_with(start)) else panic("no {start} in {screen}")
-  (lines[row].trim_end(), lines[row + 1].trim_end())
 }
 
 test "every screen has the plan's own clearance, with a caution under it if it's barely stable" {
@@ -206,11 +250,6 @@ test "x removes the selected thing, and / turns it" {
   expect boat.pupils.is_empty() and (boat.objects[0].length, boat.objects[0].width) == (110, 30)
   expect after(Plan.new(barge), "x").1.contains("nothing here")
   expect not after(Plan.new(barge), "x{up}").1.contains("nothing here")
-}
-
-// Shows a situation, and selects the thing at this position, counting the objects first.
-fn selecting(situation: Situation, position: Size) -> Text {
-  "{Int(situation) + 1}{"\t".repeat(position + 1)}"
 }
 
 test "the keys for one object change that object alone" {
@@ -380,9 +419,6 @@ test "raising the roof names what it leaves behind, which keeps its height" {
   expect lines_with(screen, "below the roof") == lines
 }
 
-// Centimetres above the short roof, and forward of its edge at 8 m.
-type Nudge = Int where -2 <= it <= 4
-
 test "however the roof is redrawn, it names just what was on it and is now lower" (
   things: List<(Kind, Nudge, Nudge)>,
   rise: Nudge,
@@ -438,9 +474,6 @@ test "s moves a tall battery along the deck at its own height" {
   expect screen.contains("Clearance 582 mm")
 }
 
-// It runs from 2 m to 10 m from the stern.
-const long_roof = Roof { at: spot(600, 0), length: 800, width: 320, height: 200, weight: 300 }
-
 test "s brings a battery as far above the deck as it was above the roof, or to 0.15 m" {
   offer = after(roofed(bare_hull, long_roof, [usual_battery(300, spot(600, 100), 260)]), "s").1
   expect offer.contains("to 6.00 m from stern, centre, down to 0.60 m")
@@ -453,36 +486,6 @@ test "a battery that's beyond the roof isn't sent over it, to be lowered by the 
   boat = roofed(bare_hull, long_roof, [usual_battery(300, spot(100, 100), 220)])
   expect after(boat, "s").1.contains("No better places")
   expect after(boat, each("s\r", "s\rs\r")).0.boat == boat
-}
-
-const no_better_places = "No better places were found for the batteries."
-
-fn crate() -> Object {
-  Object { ..example.usual_object(:other, spot(1100, 0)), weight: 200 }
-}
-
-// Returns the lines in the list of moves, having checked the clearances before and after them.
-fn offered_moves(boat: Plan, now_mm: Int, after_mm: Int) -> List<Text> {
-  offer = after(boat, "s").1
-  expect offer.contains("Now: Clearance {now_mm} mm")
-  expect offer.contains("After these moves:\nClearance {after_mm} mm")
-  offer.lines().filter(line => line.starts_with("Battery")).map(line => Text(line.trim_end()))
-}
-
-fn check_offers_nothing(boat: Plan, now_mm: Int) {
-  (state, screen) = after(boat, "s")
-  expect state.mode is :browsing and state.boat == boat
-  expect screen.contains("Clearance {now_mm} mm") and screen.contains(no_better_places)
-}
-
-// The example's roof is as wide as the deck, and runs from 1.40 m to 10.20 m.
-fn count_under_example_roof(boat: Plan) -> Int {
-  boat.objects.count(
-    each => each.kind is :battery
-      and each.height == 15
-      and 165 <= each.at.along <= 995
-      and each.at.across.abs() <= 147
-  )
 }
 
 test "s shelters all of the example's batteries, and says which two it brings in" {
@@ -556,12 +559,6 @@ test "s leaves a battery where it is if the roof is too short to shelter it" {
   check_offers_nothing(roofed(bare_hull, stub_roof, [battery_at(100)]), 576)
 }
 
-fn check_brings_one_in(boat: Plan, now_mm: Int) {
-  offer = after(boat, "s").1
-  expect offer.contains("Now: Clearance {now_mm} mm") and offer.count(", out of the rain") == 1
-  expect verdict.judge(after(boat, "s\r").0.boat) is :clear(found) and found.millimetres >= now_mm
-}
-
 test "s brings a battery into an aisle between two benches" {
   benches = [-70, 60].map(across => Object {
     ..object(:bench, 100, spot(600, across), 30),
@@ -589,8 +586,6 @@ test "s doesn't move a dry battery into another's only dry place" {
   moved = after(boat, "s\r").0.boat
   expect moved.objects.all(battery => moved.shelters(battery))
 }
-
-const stub_roof = Roof { ..short_roof, length: 40 }
 
 test "s names a battery that stays out, when it has nothing to offer" {
   boat = with_short_roof([crate(), battery_at(100)])
@@ -627,29 +622,6 @@ test "s names five batteries that stay out and counts the rest, unless there's n
   expect lines_from(after(boat, "s").1, no_better_places).1
     == "Still in the rain: no. 1, no. 2, no. 3, no. 4, no. 5 and 2 more"
   expect not after(boat, "rxs").1.contains("rain")
-}
-
-// The line that should list these objects, if there are any.
-fn listing(heading: Str, numbers: [Int]) -> List<Text> {
-  if numbers.is_empty() { return [] }
-  var line = "{heading}: no. {numbers[0]}"
-  for position in 1..min(numbers.size, 5) { line += ", no. {numbers[position]}" }
-  if numbers.size > 5 { line += " and {numbers.size - 5} more" }
-  [line]
-}
-
-fn lines_with(screen: Str, words: Str) -> List<Text> {
-  screen.lines().filter(line => line.contains(words)).map(line => Text(line.trim_end()))
-}
-
-// Things to put on a boat whose roof is 2.10 m up, and as wide as its 3 m deck.
-table Cargo | kind: Kind | height: Int | width: Int {
-  dry       | :battery   | 15          | 30
-  in_hold   | :battery   | -30         | 30
-  on_roof   | :battery   | 225         | 30
-  too_tall  | :battery   | 420         | 30
-  too_wide  | :battery   | 15          | 301
-  wet_books | :books     | 225         | 30
 }
 
 test "s names just the batteries that it leaves unsheltered, even on the fullest screen" (
@@ -743,15 +715,6 @@ test "each clearance has just the cautions that are due, however the class is ma
   }
 }
 
-// Both cautions are due, and a clearance may be missing only if they are too.
-fn check_cautions_show(name: Str, keys: Str, size: (Int, Int)) {
-  boat = class_boat(tender_barge, [(:unmoved, :unmoved)], name)
-  for shown in [boat, needing(boat, 0)] {
-    screen = unspaced(after(shown, keys, size).1)
-    expect screen.count(unspaced(cautions_due(boat).join(""))) >= screen.count("Clearance")
-  }
-}
-
 test "no name is long enough to part a clearance from its cautions" {
   keys = each("s", "\t", "\t ", "\t\r", "\t\rx\r", "\t\r\t\t99\r", "\td\r", "\tr\r")
   for lines in 1..=24 {
@@ -762,16 +725,6 @@ test "no name is long enough to part a clearance from its cautions" {
 test "no terminal is small enough to part a clearance from its cautions" {
   (keys, columns) = (each("", "v", "s", "\t\r", "\t\t\r", "d\r", "c"), each(20, 40, 60, 80))
   for rows in 1..24 { check_cautions_show("battery", keys, (columns, rows)) }
-}
-
-// Wrapping only moves the spaces about.
-fn unspaced(text: Str) -> Text { text.words().list().join("") }
-fn shows_whole(screen: Str, sentence: Str) -> Bool { unspaced(screen).contains(unspaced(sentence)) }
-
-// Its one battery is on the roof, 2.2 m up, at the starboard edge.
-fn with_battery_aloft(name: Str) -> Plan {
-  battery = Object { ..object(:battery, 300, spot(900, 150), 220), name }
-  roofed(barge, example.usual_roof(barge), [battery])
 }
 
 test "a suggestion says that a battery has to come down, even if it has a long name" {
@@ -804,14 +757,6 @@ test "s says why it has no suggestion" {
   expect after(Plan.new(barge), "ts").1.contains("No better places")
   expect after(Plan.new(barge), "t\r30000\rs").1.contains("that would clear the warning")
 }
-
-// The first line that starts with this, and the rush test's line, which comes after any cautions.
-fn result_from(screen: Str, start: Str) -> (Text, Text) {
-  lines = screen.lines().filter(line => not line.starts_with("CAUTION"))
-  lines_from(lines.join("\n"), start)
-}
-
-const example_rush = "Clearance 461 mm, at the starboard bow corner during a rush from boarding"
 
 test "c turns the rush test on, and its line follows the clearance on every screen" {
   before = after(example.classroom(), "").1
