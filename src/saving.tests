@@ -8,6 +8,7 @@ import ./example
 import ./main
 import ./paper
 import ./plan { Plan }
+import ./screens { far_down, far_left, far_right, up }
 
 fn screen(process: HostProcess) -> Text {
   var pane = tui.Pane.new(80, 24, 0)
@@ -28,6 +29,33 @@ fn start(arguments: Str = "boat.json") -> HostProcess {
 }
 
 fn saved_plan() -> Plan? { json.try_decode<Plan>(try read_file("boat.json")) }
+
+test "the example in README.md runs as it's shown" with scenarios {
+  scenarios.run(main.main, autostart: false, () => {
+    process = start()
+    aft = far_left.repeat(2)
+    press(process, "", "Clearance 590 mm")
+    press(process, "d{aft}{up}", "Deck: 10.00 x 3.00 m")
+    press(process, "\r3500\r", "Clearance 583 mm")
+    press(process, "r{aft}\r\r", "Clearance 564 mm")
+    press(process, "k{far_left}b", "Clearance 563 mm")
+    press(process, "{aft}{"p".repeat(20)}g", "Clearance 517 mm")
+    press(process, "", "CAUTION: still on lesson spots")
+    press(process, "{far_right.repeat(6)}{far_down}t", "up, 9.00 m from stern, 1.00 m to starboard")
+    press(process, "2{aft}g3{aft}g", "Gathered every pupil here for dismissal")
+    press(process, "", "Clearance 483 mm, at the starboard bow corner during boarding")
+    expect not screen(process).contains("CAUTION")
+    press(process, "c450\r4", "Rush to starboard from lessons")
+    press(process, "", "Clearance 457 mm, at the starboard stern corner during a rush from lessons")
+    press(process, "", "PASS: 450 mm needed. She takes up to 21 pupils.")
+    press(process, "s", "Battery (no. 3) to 7.75 m from stern, 0.10 m to port, out of the rain")
+    press(process, "\rw", "Wrote survey-plan.txt")
+    press(process, "", "Clearance 459 mm")
+    process.type_text("q")
+    expect process.wait_for_exit(5s) == 0
+    expect read_file("survey-plan.txt") == run_command("boat.json --print").stdout
+  })
+}
 
 test "work is saved on quitting, and is there the next time" with scenarios {
   scenarios.run(main.main, autostart: false, () => {
